@@ -1,0 +1,41 @@
+# Notes
+
+## Open questions
+The brief is silent on these, so each is a decision that the owner may want to change.
+- **How is a game won?** By points: 5 for your own delay, 2 for each rival's, and 1 for each rival who guesses yours wrong. Showing the garment that has just changed in your broadcast is a *scoop*, and your first three score 1 each. Without scoops everyone would show stale garments, and nobody would seem to foresee anything.
+- **Does the host play?** Yes. They enter the garments, and know no more about the history or the delays than anyone else.
+- **May a player lie?** No. They choose a hat, a coat or shoes, and the group sees the one in their broadcast.
+- **May players share a delay?** Yes, and now and then all of them have none.
+
+## Rules that always hold
+### Who may see and do what
+- A visitor can only sign in or join.
+- Anyone who is signed in can host a game. Whoever has its code can see its lobby and take a seat, until it starts.
+- Nobody is seated by someone else, or seated twice. A game has at most six seats, and one is its host's.
+- Only the host can add a robot, remove someone else, start the game or call it off.
+- A game's name, host, pace and wardrobe never change. Once it has started its seats don't either, and it can't be called off.
+- Only its players can see a game that has started. Staff and admins look after accounts, and see no more of a game than anyone else.
+
+### The game
+- Each step of the history changes exactly one garment.
+- Each delay is zero to three steps, and at least one player has none.
+- The history and the delays stay fixed for the whole game.
+- Every broadcast matches the history at exactly that player's delay.
+- Until the game ends, a player sees only their own broadcasts so far, with no date on them. Nobody sees a delay, even their own.
+- Each player shows one garment a round, from their own broadcast. Nobody else sees it until the round closes, and then it can't be changed.
+- Guesses come after eight rounds. Nobody else sees them until the game ends, and then nothing changes.
+- Nobody chooses a garment or guesses for another person.
+- A robot knows only what a person in its seat would.
+
+## Other rules
+- A wardrobe has 2 to 8 each of hats, coats and shoes. Each name has up to 30 characters, and differs from the others of its kind.
+- A game needs two players, and robots count.
+- Someone whom the host removes can come back, if they still have the code.
+- A round closes as soon as everyone has chosen, and until then a player can change their mind. The same goes for guesses.
+- A turn has 2 minutes in a live game, and a day in a slow one. The guesses get three times as long. Nothing happens when that runs out, except that any player who has moved may then go on without the rest.
+- A player who is left behind shows a random garment from their broadcast, or makes no guesses. Someone who makes no guesses isn't fooled by anyone.
+- Nobody has to wait for a player who missed the last round too, except at the guesses.
+- Guesses needn't include a delay of zero, so a player can hedge.
+- Players with equal points share a place.
+- The first player to ask for a rematch hosts it, with the same wardrobe, pace and robots. The others choose whether to join.
+- How a player has slid the logbook's rows is kept on their device only.
