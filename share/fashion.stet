@@ -1,0 +1,52 @@
+// What there is to wear.
+import unicode
+
+pub table Kind | label: Str | plural: Str {
+  hat          | "Hat"      | "Hats"
+  coat         | "Coat"     | "Coats"
+  shoes        | "Shoes"    | "Shoes"
+}
+
+pub const min_rail_size = 2
+pub const max_rail_size = 8
+const max_name_length = 30
+
+// The names of the garments of one kind.
+pub type Rail = List<Text>
+  where min_rail_size <= it.size <= max_rail_size and names_problem(it) is none,
+    "Enter 2 to 8 different names, of up to 30 characters each."
+
+pub data Wardrobe { hats: Rail, coats: Rail, shoes: Rail }
+
+pub fn Wardrobe.rail(self, kind: Kind) -> Rail {
+  match kind {
+    :hat => @hats
+    :coat => @coats
+    :shoes => @shoes
+  }
+}
+
+// Returns why these names don't make a Rail, or none if they do.
+pub fn rail_problem(names: [Text]) -> Text? {
+  if names.size < min_rail_size {
+    return "Enter at least {min_rail_size}, so that fashions can change."
+  }
+
+  if names.size > max_rail_size { return "There's only room for {max_rail_size}." }
+  names_problem(names)
+}
+
+fn names_problem(names: [Text]) -> Text? {
+  var seen = Set<Text>()
+  for name in names {
+    name_key = unicode.name_key(name)
+    if name_key.is_empty() { return "Each garment needs a name." }
+    if name.char_count() > max_name_length {
+      return "Keep each name to {max_name_length} characters."
+    }
+
+    if not seen.add(name_key) { return "“{name}” is there twice." }
+  }
+
+  none
+}

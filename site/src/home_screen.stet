@@ -1,0 +1,6 @@
+// The first screen.
+import ./layout { Shell }
+
+view HomeScreen() at "/" in Shell {
+  <main class="flow"><h1>"How far behind the times are you?"</h1></main>
+}
