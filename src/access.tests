@@ -13,6 +13,9 @@ test "each route keeps users apart" with scenarios {
   access_test.run(play, set_up_users, [
     :shared("/_calls/account/join"),
     :shared("/_calls/reset/*"),
+
+    // A lobby is open to whoever has its code.
+    :shared("/_calls/games/one /_calls/lobby/join /_calls/lobby/leave"),
   ])
 }
 

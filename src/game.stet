@@ -13,9 +13,22 @@ pub data Game {
   wardrobe: Wardrobe,
   created: Moment,
   players: List<Player>,
-} where players.size <= max_players
+} where players.size <= max_players and players.has(:person(host_id)) and are_distinct(players)
+
+fn are_distinct(players: [Player]) -> Bool {
+  every i in 0..players.size {
+    every j in 0..i { players[i] != players[j] }
+  }
+}
 
 pub fn Game.seat_of(self, user_id: Str) -> Int? { @players.find(:person(user_id)) }
+
+pub fn Game.has_setup_of(self, other: Game) -> Bool {
+  @title == other.title
+    and @host_id == other.host_id
+    and @pace == other.pace
+    and @wardrobe == other.wardrobe
+}
 
 pub data GameIndexes { player: store.Index<Text> }
 

@@ -2,9 +2,10 @@
 import calls
 import server/backend { After, Tx, User }
 import ../share/fashion { Wardrobe }
-import ../share/setup { Pace, Title }
+import ../share/setup { max_players, Pace, Title }
+import ./access
 import ./codes
-import ./game { Game }
+import ./game { Game, Player }
 import ./state { State }
 
 // Opens a lobby with the caller in its first seat, and returns its code.
@@ -36,4 +37,47 @@ NewGame is backend.Change {
 
     @code
   }
+}
+
+export mutation join(edit db: State, edit tx: Tx, code: Text) {
+  saved = access.game(db, code)
+  if saved.seat_of(tx.user_id) is none { add_player(edit db, code, saved, :person(tx.user_id)) }
+}
+
+export mutation leave(edit db: State, edit tx: Tx, code: Text) {
+  saved = access.game(db, code)
+  remove_player(edit db, code, saved, :person(tx.user_id))
+}
+
+const robot_names: List<Text> = ["Zorp", "Blix", "Quux", "Vreep", "Mox"]
+const no_seat_left = "All {max_players} seats are taken."
+
+export mutation add_robot(edit db: State, edit tx: Tx, code: Text) {
+  saved = access.own_lobby(db, tx.user_id, code)
+  name = robot_names.first_where(it => not saved.players.has(:robot(it)))
+    else fail calls.invalid(no_seat_left)
+  add_player(edit db, code, saved, :robot(name))
+}
+
+export mutation remove(edit db: State, edit tx: Tx, code: Text, player: Player) {
+  saved = access.own_lobby(db, tx.user_id, code)
+  remove_player(edit db, code, saved, player)
+}
+
+export mutation call_off(edit db: State, edit tx: Tx, code: Text) {
+  _ = access.own_lobby(db, tx.user_id, code)
+  db.games.remove(code)
+}
+
+fn add_player(edit db: State, code: Str, saved: Game, player: Player) {
+  if saved.players.size >= max_players { fail calls.invalid(no_seat_left) }
+  db.games.put(code, Game { ..saved, players: saved.players + [player] })
+}
+
+fn remove_player(edit db: State, code: Str, saved: Game, player: Player) {
+  if player == :person(saved.host_id) {
+    fail calls.invalid("The host can't leave, but can call the game off.")
+  }
+
+  db.games.put(code, Game { ..saved, players: saved.players.filter(other => other != player) })
 }

@@ -1,6 +1,8 @@
+import tasks
 import server/scenarios { TestClient, anonymous }
 import ../share/fashion { sample_wardrobe }
 import ./account { joined }
+import ./games
 import ./main { play }
 
 pub fn hosted_by(client: TestClient, pace: Pace = :live) -> Text {
@@ -26,5 +28,68 @@ test "the server refuses a bad wardrobe, even without the form" with scenarios {
       expect (reply.status() == 200) == is_good
       expect reply.contains("Enter 2 to 8 different names") != is_good
     }
+  })
+}
+
+fn names_in(client: TestClient, code: Str) -> List<Text> {
+  client.send(Server.games.one(code)).seats.map(seat => seat.name)
+}
+
+test "whoever has the code takes one seat, and can leave it" with scenarios {
+  play(() => {
+    (ann, bo) = (joined("ann"), joined("bo"))
+    code = hosted_by(ann)
+    for _ in 0..2 { bo.send(Server.lobby.join(code)) }
+    expect names_in(ann, code) == ["ann", "bo"]
+    bo.send(Server.lobby.leave(code))
+    expect names_in(ann, code) == ["ann"]
+    expect ann.send(Server.lobby.leave(code)) fails e and e.message.contains("The host can't leave")
+    expect bo.send(Server.lobby.join("WRONG")) fails e and e.kind is :not_found
+  })
+}
+
+test "only the host adds robots, removes players and calls the game off" with scenarios {
+  play(() => {
+    (ann, bo) = (joined("ann"), joined("bo"))
+    code = hosted_by(ann)
+    bo.send(Server.lobby.join(code))
+    for _ in 0..2 { ann.send(Server.lobby.add_robot(code)) }
+    for call in [
+      Server.lobby.add_robot(code),
+      Server.lobby.remove(code, :robot("Zorp")),
+      Server.lobby.call_off(code),
+    ] {
+      expect bo.send(call) fails e and e.message == "Only the host can do that."
+    }
+
+    ann.send(Server.lobby.remove(code, ann.send(Server.games.one(code)).seats[1].player))
+    expect names_in(ann, code) == ["ann", "Zorp", "Blix"]
+    ann.send(Server.lobby.call_off(code))
+    expect names_in(ann, code) fails e and e.kind is :not_found
+  })
+}
+
+test "players with the same name can be told apart" with scenarios {
+  play(() => {
+    zorp = joined("Zorp")
+    code = hosted_by(zorp)
+    for _ in 0..2 { zorp.send(Server.lobby.add_robot(code)) }
+    expect names_in(zorp, code) == ["Zorp (1)", "Zorp (2)", "Blix"]
+  })
+}
+
+test "three people race for the last seat, and one gets it" with scenarios {
+  play(() => {
+    ann = joined("ann")
+    code = hosted_by(ann)
+    for _ in 0..4 { ann.send(Server.lobby.add_robot(code)) }
+    racers = ["bo", "cy", "di"].map(name => joined(name))
+    simulate(only: [], () => {
+      replies = tasks.map_index(racers.size, i => racers[i].post_call(Server.lobby.join(code)))
+      expect replies.count(reply => reply.status() == 200) == 1
+      expect replies.count(reply => reply.contains("All 6 seats are taken.")) == 2
+    })
+
+    expect ann.send(Server.lobby.add_robot(code)) fails e and e.message == "All 6 seats are taken."
   })
 }

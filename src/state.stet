@@ -3,7 +3,7 @@
 import server/members
 import server/saved_state
 import server/store
-import ./game { Game, GameIndexes }
+import ./game { Game, GameIndexes, Player }
 import ./roles { Role }
 
 // A form shows the message that follows each `where`.
@@ -48,7 +48,33 @@ pub State is saved_state.Stored {
       only_own_name or tx.role >= Role.staff.rank(),
     )
 
-    hosts_own = games.all_new_values(before.games, game => game.host_id, id => id == tx.user_id)
-    tx.guard_rule("nobody hosts a game in someone else's name", hosts_own)
+    setup_is_fixed = games.all_changes(before.games, (_, old_game, new_game) => {
+      (some(was), some(now)) = (old_game, new_game) else return true
+      now.has_setup_of(was)
+    })
+
+    tx.guard_rule("a game's name, host, pace and wardrobe never change", setup_is_fixed)
+
+    only_host = games.all_changes(
+      before.games,
+      (_, old_game, new_game) => match (old_game, new_game) {
+        (some(game), none) | (none, some(game)) => game.host_id == tx.user_id
+        else => true
+      },
+    )
+    tx.guard_rule("only its host opens a game or calls it off", only_host)
+
+    fair_seating = games.all_changes(before.games, (_, old_game, new_game) => {
+      now = new_game else return true
+      may_reseat(tx.user_id, old_game?.players else [], now)
+    })
+
+    tx.guard_rule("people seat themselves, and only the host changes other seats", fair_seating)
   }
+}
+
+fn may_reseat(user_id: Str, old_players: [Player], now: Game) -> Bool {
+  (user, is_host) = (Player.person(user_id), now.host_id == user_id)
+  now.players.all(it => old_players.has(it) or it == user or (is_host and it is :robot(_)))
+    and old_players.all(it => now.players.has(it) or it == user or is_host)
 }

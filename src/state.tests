@@ -1,7 +1,6 @@
 // These tests break each rule in `State.rules` on purpose. The mutations never do, so nothing else
 // would notice if a rule were weakened or removed.
-import ../share/fashion { sample_wardrobe }
-import ./game { Player }
+import ../share/fashion { sample_wardrobe, Wardrobe }
 
 fn anns_game(take players: List<Player>) -> Game {
   Game {
@@ -31,8 +30,34 @@ test "only staff can set someone else's name" {
   expect is_allowed("bo", Role.staff.rank(), current => current.names.put("ann", "Ann"))
 }
 
-test "nobody hosts a game in someone else's name" {
+test "a game's name, host, pace and wardrobe never change" {
+  was = anns_game([:person("ann"), :person("bo")])
+  changed = each(
+    Game { ..was, title: "Saturday" },
+    Game { ..was, host_id: "bo" },
+    Game { ..was, pace: :slow },
+    Game { ..was, wardrobe: Wardrobe { ..was.wardrobe, hats: ["Fez", "Cap"] } },
+  )
+  expect not is_allowed("ann", current => current.games.put("lobby", changed))
+}
+
+test "only its host opens a game or calls it off" {
   hosted = anns_game([:person("ann")])
   expect is_allowed("ann", current => current.games.put("new", hosted))
   expect not is_allowed("bo", current => current.games.put("new", hosted))
+  expect is_allowed("ann", current => current.games.remove("lobby"))
+  expect not is_allowed("bo", current => current.games.remove("lobby"))
+}
+
+// Whether `user_id` may leave these players in the seats after Ann's.
+fn may_seat(user_id: Str, others: [Player], code: Str = "lobby") -> Bool {
+  reseated = anns_game([Player.person("ann")] + others)
+  is_allowed(user_id, current => current.games.put(code, reseated))
+}
+
+test "people seat themselves, and only the host changes other seats" {
+  user = each("ann", "bo", "cy")
+  expect may_seat(user, [:person("bo"), :person("cy")]) == (user == "cy")
+  expect may_seat(user, [:person("bo"), :robot("Zorp")]) == (user == "ann")
+  expect may_seat(user, []) == (user != "cy")
 }

@@ -1,0 +1,44 @@
+// What the page shows of a game.
+import server/backend { User }
+import ../share/fashion { Wardrobe }
+import ../share/setup { Pace }
+import ./access
+import ./account
+import ./game { Game, Player }
+import ./state { State }
+
+pub data Seat { player: Player, name: Text, is_host: Bool, is_mine: Bool }
+
+pub data GamePage { code: Text, title: Text, pace: Pace, wardrobe: Wardrobe, seats: List<Seat> }
+
+export query one(user: User, db: State, code: Text) -> GamePage {
+  saved = access.game(db, code)
+  GamePage {
+    code,
+    title: saved.title,
+    pace: saved.pace,
+    wardrobe: saved.wardrobe,
+    seats: seats_of(db, user, saved),
+  }
+}
+
+// Players who have the same name get their seats' numbers too, so that rivals can tell them apart.
+fn seats_of(db: State, user: User, saved: Game) -> List<Seat> {
+  names = saved.players.map(player => name_of(db, player))
+  List.filled_by(names.size, seat => {
+    (player, name) = (saved.players[seat], names[seat])
+    Seat {
+      player,
+      name: if names.count(other => other == name) > 1 { "{name} ({seat + 1})" } else { name },
+      is_host: player == :person(saved.host_id),
+      is_mine: player == :person(user.id),
+    }
+  })
+}
+
+fn name_of(db: State, player: Player) -> Text {
+  match player {
+    :person(id) => account.name_of(db, id)
+    :robot(name) => name
+  }
+}
