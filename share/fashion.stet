@@ -50,3 +50,28 @@ fn names_problem(names: [Text]) -> Text? {
 
   none
 }
+
+// `index` is the garment's position on the rail of its kind.
+pub data Garment { kind: Kind, index: Int }
+
+pub fn Wardrobe.name_of(self, garment: Garment) -> Text { @rail(garment.kind)[garment.index] }
+
+// A position on each rail.
+pub data Outfit { hat: Int, coat: Int, shoes: Int }
+
+pub fn Outfit.garment(self, kind: Kind) -> Garment {
+  index = match kind {
+    :hat => @hat
+    :coat => @coat
+    :shoes => @shoes
+  }
+
+  Garment { kind, index }
+}
+
+pub fn Outfit.has(self, garment: Garment) -> Bool { @garment(garment.kind) == garment }
+
+// Whether the garment of this kind in `outfits[at]` has just come in. Nothing has in the first.
+pub fn is_new(outfits: [Outfit], at: Int, kind: Kind) -> Bool {
+  at > 0 and not outfits[at - 1].has(outfits[at].garment(kind))
+}

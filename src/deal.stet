@@ -1,0 +1,82 @@
+// The two secrets that a game begins with: the history of fashions, and each seat's delay.
+import ../share/fashion { Kind, Outfit, Rail, Wardrobe }
+import ../share/setup { max_players, min_players }
+import ../share/timeline { Delay, history_size, max_delay }
+import ./dice { Dice }
+
+pub data Deal { history: List<Outfit>, delays: List<Delay> }
+  where history.size == history_size and is_gradual(history) and delays.has(0)
+
+fn is_gradual(history: [Outfit]) -> Bool {
+  every step in 1..history.size { is_one_change(history[step - 1], history[step]) }
+}
+
+fn is_one_change(a: Outfit, b: Outfit) -> Bool {
+  (a.hat == b.hat, a.coat == b.coat, a.shoes == b.shoes) is (false, true, true)
+    | (true, false, true)
+    | (true, true, false)
+}
+
+pub fn Deal.new(wardrobe: Wardrobe, player_count: Int, edit dice: Dice) -> Deal {
+  require min_players <= player_count <= max_players
+  claim result.delays.size == player_count
+
+  history = make_history(wardrobe, edit dice)
+
+  // allow(slow-guard): it looks at eleven outfits, once a game.
+  Deal { history, delays: make_delays(player_count, edit dice) }
+}
+
+// Every step is drawn in the same way, from a start where every outfit is as likely. So one stretch
+// of the history looks like any other, and a player's broadcasts alone say nothing of their delay.
+fn make_history(wardrobe: Wardrobe, edit dice: Dice) -> List<Outfit> {
+  claim result.size == history_size and is_gradual(result)
+  claim every outfit in result { is_from(wardrobe, outfit) }
+
+  var history: List<Outfit> = [any_outfit(wardrobe, edit dice)]
+  for step in 1..history_size {
+    history.push(next_outfit(wardrobe, history[step - 1], edit dice))
+  }
+
+  history
+}
+
+spec fn is_from(wardrobe: Wardrobe, outfit: Outfit) -> Bool {
+  0 <= outfit.hat < wardrobe.hats.size
+    and 0 <= outfit.coat < wardrobe.coats.size
+    and 0 <= outfit.shoes < wardrobe.shoes.size
+}
+
+fn any_outfit(wardrobe: Wardrobe, edit dice: Dice) -> Outfit {
+  Outfit {
+    hat: dice.below(wardrobe.hats.size),
+    coat: dice.below(wardrobe.coats.size),
+    shoes: dice.below(wardrobe.shoes.size),
+  }
+}
+
+pub fn any_kind(edit dice: Dice) -> Kind { Kind.all[dice.below(Kind.all.size)] }
+
+fn next_outfit(wardrobe: Wardrobe, last: Outfit, edit dice: Dice) -> Outfit {
+  match any_kind(edit dice) {
+    :hat => Outfit { ..last, hat: another(wardrobe.hats, last.hat, edit dice) }
+    :coat => Outfit { ..last, coat: another(wardrobe.coats, last.coat, edit dice) }
+    :shoes => Outfit { ..last, shoes: another(wardrobe.shoes, last.shoes, edit dice) }
+  }
+}
+
+fn another(rail: Rail, worn: Int, edit dice: Dice) -> Int {
+  drawn = dice.below(rail.size - 1)
+  if drawn < worn { drawn } else { drawn + 1 }
+}
+
+fn make_delays(player_count: Int, edit dice: Dice) -> List<Delay> {
+  require min_players <= player_count <= max_players
+  claim result.size == player_count and result.has(0)
+
+  var delays = List<Delay>()
+  for _ in 0..player_count { delays.push(dice.below(max_delay + 1)) }
+  on_time = dice.below(player_count)
+  delays[on_time] = 0
+  delays
+}
