@@ -1,0 +1,68 @@
+import ./dice { seeded }
+
+// An outfit is written as three digits, for its hat, its coat and its shoes, each counting from 1.
+const sample_history = [111, 211, 221, 222, 322, 323, 333, 433, 443, 444, 544]
+
+fn digits(outfit: Outfit) -> Int { outfit.hat * 100 + outfit.coat * 10 + outfit.shoes + 111 }
+
+// The three seats run two, zero and three steps late.
+pub fn sample_contest(take is_robot: List<Bool> = [false, false, false]) -> Contest {
+  history =
+    sample_history.map(n => Outfit { hat: n / 100 - 1, coat: n / 10 % 10 - 1, shoes: n % 10 - 1 })
+  var dice = seeded(1)
+  Contest(Deal { history, delays: [2, 0, 3] }, is_robot, edit dice)
+}
+
+pub fn moved(take contest: Contest, seat: Int, move: Move) -> Contest {
+  contest.make_move(seat, move)
+  contest
+}
+
+// The first seat always shows its hat, the second its coat and the third its shoes.
+pub fn after_rounds(count: Int, take contest: Contest) -> Contest {
+  for round in 0..count {
+    for seat, kind in Kind.all {
+      if not contest.is_robot[seat] { contest = moved(contest, seat, :show(round, kind)) }
+    }
+  }
+
+  contest
+}
+
+test "each seat receives the history at its own delay" {
+  contest = after_rounds(8, sample_contest())
+  expect contest.sight(0).broadcasts.map(digits) == [211, 221, 222, 322, 323, 333, 433, 443]
+  expect contest.sight(1).broadcasts.map(digits) == [222, 322, 323, 333, 433, 443, 444, 544]
+  expect contest.sight(2).broadcasts.map(digits) == [111, 211, 221, 222, 322, 323, 333, 433]
+  expect after_rounds(2, sample_contest()).sight(0).broadcasts.map(digits) == [211, 221, 222]
+}
+
+test "a choice can be changed, and is hidden until everyone has chosen" {
+  var contest = moved(sample_contest(), 0, :show(0, :hat))
+  contest = moved(contest, 0, :show(0, :shoes))
+  contest = moved(contest, 1, :show(0, :shoes))
+  expect contest.sight(0).my_pick == :shoes and contest.sight(2).my_pick is none
+  expect contest.sight(2).aliens.map(it => it.has_moved) == [true, true, false]
+  expect contest.sight(2).aliens.all(it => it.shown.is_empty())
+
+  contest = moved(contest, 2, :show(0, :hat))
+  expect contest.sight(2).aliens.map(it => (it.shown[0].kind, it.shown[0].index))
+    == [(Kind.shoes, 0), (Kind.shoes, 1), (Kind.hat, 0)]
+}
+
+test "a garment can only be shown in the round that's open" {
+  expect moved(
+    after_rounds(2, sample_contest()),
+    0,
+    :show(each(-1, 1, 3, 99), :hat),
+  ) fails Refusal.round_not_open
+  expect moved(
+    after_rounds(8, sample_contest()),
+    0,
+    :show(each(7, 8), :hat),
+  ) fails Refusal.round_not_open
+}
+
+test "nobody waits for a robot" {
+  expect moved(sample_contest([false, true, true]), 0, :show(0, :hat)).sight(0).turn == 1
+}
