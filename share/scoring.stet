@@ -1,0 +1,45 @@
+// What a game is played for.
+import ./timeline { Delay }
+
+pub const own_delay_points = 5
+pub const rival_points = 2
+pub const fooling_points = 1
+pub const scoop_points = 1
+pub const max_scoops = 3
+
+// Each field is a number of points.
+pub data Score { own_delay: Int, rivals: Int, fooling: Int, scoops: Int }
+
+pub fn Score.total(self) -> Int { @own_delay + @rivals + @fooling + @scoops }
+
+// How one seat ended the game. `guesses` has a delay for each seat, if they made any.
+pub data Ending { delay: Delay, guesses: List<Delay>?, scoops: Size }
+
+pub fn score(endings: [Ending], seat: Int) -> Score {
+  var rivals = 0, fooling = 0
+  for other in 0..endings.size {
+    if other == seat { continue }
+    if is_right(endings, seat, about: other) == true { rivals += rival_points }
+    if is_right(endings, other, about: seat) == false { fooling += fooling_points }
+  }
+
+  Score {
+    own_delay: if is_right(endings, seat, about: seat) == true { own_delay_points } else { 0 },
+    rivals,
+    fooling,
+    scoops: min(endings[seat].scoops, max_scoops) * scoop_points,
+  }
+}
+
+// Returns none if the guesser made no guesses.
+fn is_right(endings: [Ending], guesser: Int, about: Int) -> Bool? {
+  guesses = try endings[guesser].guesses
+  guesses[about] == endings[about].delay
+}
+
+// The winner's place is 1, and equal totals share a place.
+pub fn place(scores: [Score], seat: Int) -> Int {
+  claim (result == 1) == every other in scores { other.total() <= scores[seat].total() }
+
+  1 + scores.count(other => other.total() > scores[seat].total())
+}
