@@ -25,6 +25,7 @@ test "a robot finds who is ahead of it and who is behind" {
     broadcasts: [2, 3, 4, 5].map(with_hat),
     aliens: shown.map(hats => Alien { shown: hats.map(hat), has_moved: false }),
     my_pick: none,
+    my_guesses: none,
   }
 
   expect robot_guesses(seen) is [2, 0, 3]

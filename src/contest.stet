@@ -1,8 +1,12 @@
 // A game that has started. Its fields are private, so other modules learn of it only through a
-// player's Sight, and change it only by a Move.
+// player's Sight or its final Outcome, and change it only by a Move.
+part moves
+
 import ../share/fashion { Garment, Kind, Outfit }
-import ../share/sight { Alien, Sight }
-import ../share/timeline { round_count, step_at, Turn }
+import ../share/scoring { Ending }
+import ../share/sight { Alien, Outcome, Sight }
+import ../share/sleuthing
+import ../share/timeline { Delay, game_over, guessing_turn, round_count, step_at, Turn }
 import ./deal { any_kind, Deal }
 import ./dice { Dice }
 
@@ -12,8 +16,16 @@ data Pick { kind: Kind, is_chosen: Bool }
 type Picks = List<Pick> where it.size == round_count
 
 // Each list has an item for each seat.
-pub type Contest { dealt: Deal, is_robot: List<Bool>, picks: List<Picks>, turn: Turn }
-  where is_robot.size == dealt.delays.size and picks.size == dealt.delays.size
+pub type Contest {
+  dealt: Deal,
+  is_robot: List<Bool>,
+  picks: List<Picks>,
+  guesses: List<List<Delay>?>,
+  turn: Turn,
+}
+  where is_robot.size == dealt.delays.size
+    and picks.size == dealt.delays.size
+    and guesses.size == dealt.delays.size
 
 pub fn Contest.new(take dealt: Deal, take is_robot: List<Bool>, edit dice: Dice) -> Contest {
   var picks = List<Picks>()
@@ -21,7 +33,8 @@ pub fn Contest.new(take dealt: Deal, take is_robot: List<Bool>, edit dice: Dice)
     picks.push(List.filled_by(round_count, _ => Pick { kind: any_kind(edit dice), is_chosen }))
   }
 
-  Contest { dealt, is_robot, picks, turn: 0 }
+  guesses: List<List<Delay>?> = List.filled(is_robot.size, none)
+  Contest { dealt, is_robot, picks, guesses, turn: 0 }
 }
 
 pub fn Contest.seat_count(self) -> Size { @dealt.delays.size }
@@ -36,6 +49,7 @@ pub fn Contest.sight(self, seat: Int) -> Sight {
     broadcasts: List.filled_by(min(@turn + 1, round_count), round => @broadcast(seat, round)),
     aliens: List.filled_by(@seat_count(), other => @alien(other)),
     my_pick: if is_choosing and @has_moved(seat) { @picks[seat][@turn].kind } else { none },
+    my_guesses: @guesses[seat],
   }
 }
 
@@ -56,31 +70,19 @@ fn Contest.shown(self, seat: Int, round: Int) -> Garment {
 }
 
 fn Contest.has_moved(self, seat: Int) -> Bool {
-  @turn < round_count and @picks[seat][@turn].is_chosen
+  if @turn < round_count { @picks[seat][@turn].is_chosen } else { @guesses[seat] is not none }
 }
 
-// ## What players do
+// Returns none until the game is over.
+pub fn Contest.outcome(self) -> Outcome? {
+  claim (result is none) == (@turn != game_over)
 
-// A move names its turn, so that one from a screen that's behind can't land in the next.
-pub type Move = show(round: Int, kind: Kind)
+  if @turn != game_over { return none }
+  endings = List.filled_by(@seat_count(), seat => Ending {
+    delay: @dealt.delays[seat],
+    guesses: @guesses[seat],
+    scoops: @sight(seat).scoop_count(),
+  })
 
-pub table Refusal | message: Str {
-  round_not_open  | "That round isn't open any more, so your choice wasn't saved."
-}
-
-pub fn Contest.make_move(edit self, seat: Int, move: Move) {
-  match move {
-    :show(round, kind) => @show(seat, round, kind)
-  }
-
-  if @has_everyone_moved() { @turn += 1 }
-}
-
-fn Contest.show(edit self, seat: Int, round: Int, kind: Kind) {
-  if round != @turn or round >= round_count { fail Refusal.round_not_open }
-  @picks[seat][round] = Pick { kind, is_chosen: true }
-}
-
-fn Contest.has_everyone_moved(self) -> Bool {
-  every seat in 0..@seat_count() { @has_moved(seat) }
+  Outcome { history: @dealt.history, endings }
 }

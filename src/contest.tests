@@ -66,3 +66,39 @@ test "a garment can only be shown in the round that's open" {
 test "nobody waits for a robot" {
   expect moved(sample_contest([false, true, true]), 0, :show(0, :hat)).sight(0).turn == 1
 }
+
+test "guesses come after eight rounds, with one for each seat" {
+  expect moved(after_rounds(each(0, 7), sample_contest()), 0, :guess([
+    0, 0, 0,
+  ])) fails Refusal.too_soon_to_guess
+  ready = after_rounds(8, sample_contest())
+  expect moved(ready, 0, :guess(List.filled(each(0, 2, 4), 0))) fails Refusal.wrong_guess_count
+}
+
+test "the last guess ends the game, and then nothing changes" {
+  var contest = moved(after_rounds(8, sample_contest()), 0, :guess([1, 1, 1]))
+  contest = moved(contest, 0, :guess([2, 0, 3]))
+  contest = moved(contest, 1, :guess([0, 0, 0]))
+  expect contest.outcome() is none and contest.sight(2).my_guesses is none
+
+  contest = moved(contest, 2, :guess([3, 2, 1]))
+  expect contest.outcome()?.endings == [
+    Ending { delay: 2, guesses: some([2, 0, 3]), scoops: 2 },
+    Ending { delay: 0, guesses: some([0, 0, 0]), scoops: 2 },
+    Ending { delay: 3, guesses: some([3, 2, 1]), scoops: 2 },
+  ]
+  expect moved(contest, 1, :guess([2, 0, 3])) fails Refusal.is_over
+}
+
+test "only a garment that has just come in is a scoop" {
+  kind = each(Kind.hat, Kind.coat, Kind.shoes)
+  contest = moved(sample_contest([false, true, true]), 0, :show(0, kind))
+  expect contest.sight(0).scoop_count() == 0
+  expect (moved(contest, 0, :show(1, kind)).sight(0).scoop_count() == 1) == (kind is :coat)
+}
+
+test "a robot guesses from its own sight, once the rounds are over" {
+  contest = after_rounds(8, sample_contest([false, true, false]))
+  expect contest.guesses[1] == sleuthing.robot_guesses(contest.sight(1))
+  expect contest.sight(0).aliens.map(it => it.has_moved) == [false, true, false]
+}

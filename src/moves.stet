@@ -1,0 +1,48 @@
+// What players do.
+part of contest
+
+// A move names its turn, so that one from a screen that's behind can't land in the next.
+pub type Move = show(round: Int, kind: Kind) | guess(delays: List<Delay>)
+
+pub table Refusal   | message: Str {
+  is_over           | "This game is over, so nothing more can be changed."
+  round_not_open    | "That round isn't open any more, so your choice wasn't saved."
+  too_soon_to_guess | "Guesses come after the eighth round."
+  wrong_guess_count | "Guess one delay for each player."
+}
+
+pub fn Contest.make_move(edit self, seat: Int, move: Move) {
+  if @turn == game_over { fail Refusal.is_over }
+  match move {
+    :show(round, kind) => @show(seat, round, kind)
+    :guess(delays) => @guess(seat, delays)
+  }
+
+  if @has_everyone_moved() { @close_turn() }
+}
+
+fn Contest.show(edit self, seat: Int, round: Int, kind: Kind) {
+  if round != @turn or round >= round_count { fail Refusal.round_not_open }
+  @picks[seat][round] = Pick { kind, is_chosen: true }
+}
+
+fn Contest.guess(edit self, seat: Int, take delays: List<Delay>) {
+  if @turn != guessing_turn { fail Refusal.too_soon_to_guess }
+  if delays.size != @seat_count() { fail Refusal.wrong_guess_count }
+  @guesses[seat] = delays
+}
+
+fn Contest.has_everyone_moved(self) -> Bool {
+  every seat in 0..@seat_count() { @has_moved(seat) }
+}
+
+fn Contest.close_turn(edit self) {
+  @turn += 1
+  if @turn == guessing_turn { @let_robots_guess() }
+}
+
+fn Contest.let_robots_guess(edit self) {
+  @guesses = List.filled_by(@seat_count(), seat => {
+    if @is_robot[seat] { some(sleuthing.robot_guesses(@sight(seat))) } else { @guesses[seat] }
+  })
+}
