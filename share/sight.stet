@@ -4,17 +4,18 @@ import ./fashion { Garment, is_new, Kind, Outfit }
 import ./scoring { Ending }
 import ./timeline { Delay, Turn }
 
-// `broadcasts` has one for each round so far, and `aliens` one for each seat.
+// `broadcasts` has one for each round so far, and `aliens` one for each seat. From `due`, those who have moved may go on without the rest.
 pub data Sight {
   seat: Int,
   turn: Turn,
+  due: Moment,
   broadcasts: List<Outfit>,
   aliens: List<Alien>,
   my_pick: Kind?, my_guesses: List<Delay>?,
 }
 
 // What everyone knows of a player. `shown` has a garment for each round that has closed.
-pub data Alien { shown: List<Garment>, has_moved: Bool }
+pub data Alien { shown: List<Garment>, has_moved: Bool, is_away: Bool }
 
 // A scoop is a garment that was shown in the round when it came into the player's broadcast.
 pub fn Sight.scoop_count(self) -> Size {

@@ -22,8 +22,9 @@ test "a robot finds who is ahead of it and who is behind" {
   seen = Sight {
     seat: 0,
     turn: 4,
+    due: Moment.epoch(),
     broadcasts: [2, 3, 4, 5].map(with_hat),
-    aliens: shown.map(hats => Alien { shown: hats.map(hat), has_moved: false }),
+    aliens: shown.map(hats => Alien { shown: hats.map(hat), has_moved: false, is_away: false }),
     my_pick: none,
     my_guesses: none,
   }

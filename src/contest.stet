@@ -4,6 +4,7 @@ part moves
 
 import ../share/fashion { Garment, Kind, Outfit }
 import ../share/scoring { Ending }
+import ../share/setup { Pace }
 import ../share/sight { Alien, Outcome, Sight }
 import ../share/sleuthing
 import ../share/timeline { Delay, game_over, guessing_turn, round_count, step_at, Turn }
@@ -22,19 +23,27 @@ pub type Contest {
   picks: List<Picks>,
   guesses: List<List<Delay>?>,
   turn: Turn,
+  turn_began: Moment,
+  pace: Pace,
 }
   where is_robot.size == dealt.delays.size
     and picks.size == dealt.delays.size
     and guesses.size == dealt.delays.size
 
-pub fn Contest.new(take dealt: Deal, take is_robot: List<Bool>, edit dice: Dice) -> Contest {
+pub fn Contest.new(
+  take dealt: Deal,
+  take is_robot: List<Bool>,
+  pace: Pace,
+  now: Moment,
+  edit dice: Dice,
+) -> Contest {
   var picks = List<Picks>()
   for is_chosen in is_robot {
     picks.push(List.filled_by(round_count, _ => Pick { kind: any_kind(edit dice), is_chosen }))
   }
 
   guesses: List<List<Delay>?> = List.filled(is_robot.size, none)
-  Contest { dealt, is_robot, picks, guesses, turn: 0 }
+  Contest { dealt, is_robot, picks, guesses, turn: 0, turn_began: now, pace }
 }
 
 pub fn Contest.seat_count(self) -> Size { @dealt.delays.size }
@@ -46,6 +55,7 @@ pub fn Contest.sight(self, seat: Int) -> Sight {
   Sight {
     seat,
     turn: @turn,
+    due: @due(),
     broadcasts: List.filled_by(min(@turn + 1, round_count), round => @broadcast(seat, round)),
     aliens: List.filled_by(@seat_count(), other => @alien(other)),
     my_pick: if is_choosing and @has_moved(seat) { @picks[seat][@turn].kind } else { none },
@@ -61,6 +71,7 @@ fn Contest.alien(self, seat: Int) -> Alien {
   Alien {
     shown: List.filled_by(min(@turn, round_count), round => @shown(seat, round)),
     has_moved: @has_moved(seat),
+    is_away: @is_away(seat),
   }
 }
 
@@ -71,6 +82,18 @@ fn Contest.shown(self, seat: Int, round: Int) -> Garment {
 
 fn Contest.has_moved(self, seat: Int) -> Bool {
   if @turn < round_count { @picks[seat][@turn].is_chosen } else { @guesses[seat] is not none }
+}
+
+// Someone who missed the last round is away until they choose again, or the guesses begin.
+fn Contest.is_away(self, seat: Int) -> Bool {
+  0 < @turn < round_count and not @has_moved(seat) and not @picks[seat][@turn - 1].is_chosen
+}
+
+// From this moment, those who have moved may go on without the rest.
+fn Contest.due(self) -> Moment {
+  if @turn >= guessing_turn { return @turn_began + @pace.guessing_time }
+  is_worth_waiting = any seat in 0..@seat_count() { not @has_moved(seat) and not @is_away(seat) }
+  if is_worth_waiting { @turn_began + @pace.round_time } else { @turn_began }
 }
 
 // Returns none until the game is over.

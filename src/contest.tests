@@ -10,11 +10,11 @@ pub fn sample_contest(take is_robot: List<Bool> = [false, false, false]) -> Cont
   history =
     sample_history.map(n => Outfit { hat: n / 100 - 1, coat: n / 10 % 10 - 1, shoes: n % 10 - 1 })
   var dice = seeded(1)
-  Contest(Deal { history, delays: [2, 0, 3] }, is_robot, edit dice)
+  Contest(Deal { history, delays: [2, 0, 3] }, is_robot, :live, Moment.epoch(), edit dice)
 }
 
-pub fn moved(take contest: Contest, seat: Int, move: Move) -> Contest {
-  contest.make_move(seat, move)
+pub fn moved(take contest: Contest, seat: Int, move: Move, at: Duration = 0s) -> Contest {
+  contest.make_move(seat, move, Moment.epoch() + at)
   contest
 }
 
@@ -101,4 +101,40 @@ test "a robot guesses from its own sight, once the rounds are over" {
   contest = after_rounds(8, sample_contest([false, true, false]))
   expect contest.guesses[1] == sleuthing.robot_guesses(contest.sight(1))
   expect contest.sight(0).aliens.map(it => it.has_moved) == [false, true, false]
+}
+
+test "a player who has moved may go on without the rest, once their time is up" {
+  waiting = moved(sample_contest(), 0, :show(0, :hat), at: 1m)
+  expect moved(waiting, 0, :go_on(0), at: 119s) fails Refusal.still_has_time
+  expect moved(waiting, 1, :go_on(0), at: 2m) fails Refusal.move_first
+
+  next = moved(waiting, 0, :go_on(0), at: 2m)
+  expect next.sight(0).due == Moment.epoch() + 4m
+  expect next.sight(2).broadcasts[0].has(next.sight(0).aliens[2].shown[0])
+  expect moved(next, 0, :go_on(0), at: 1h) fails Refusal.already_gone_on
+}
+
+test "a late move counts if nobody has gone on" {
+  expect moved(sample_contest(), 0, :show(0, :hat), at: 9000h).sight(0).my_pick == :hat
+}
+
+test "nobody waits for a player who is away, until they're back" {
+  var contest = moved(sample_contest([false, false, true]), 0, :show(0, :hat))
+  contest = moved(contest, 0, :go_on(0), at: 2m)
+  contest = moved(contest, 0, :show(1, :hat), at: 2m)
+  expect contest.sight(0).aliens.map(it => it.is_away) == [false, true, false]
+  expect moved(contest, 0, :go_on(1), at: 2m).turn == 2
+
+  contest = moved(contest, 1, :show(1, :hat), at: 2m)
+  contest = moved(contest, 0, :show(2, :hat), at: 2m)
+  expect moved(contest, 0, :go_on(2), at: 3m) fails Refusal.still_has_time
+}
+
+test "even a player who was away has the full time to guess" {
+  var contest = moved(after_rounds(7, sample_contest()), 0, :show(7, :hat))
+  contest = moved(contest, 0, :go_on(7), at: 2m)
+  contest = moved(contest, 0, :guess([2, 0, 3]), at: 2m)
+  expect moved(contest, 0, :go_on(8), at: 8m - 1s) fails Refusal.still_has_time
+  expect moved(contest, 0, :go_on(8), at: 8m).outcome() is some(end)
+    and end.endings[1].guesses is none
 }

@@ -2,23 +2,27 @@
 part of contest
 
 // A move names its turn, so that one from a screen that's behind can't land in the next.
-pub type Move = show(round: Int, kind: Kind) | guess(delays: List<Delay>)
+pub type Move = show(round: Int, kind: Kind) | guess(delays: List<Delay>) | go_on(turn: Int)
 
 pub table Refusal   | message: Str {
   is_over           | "This game is over, so nothing more can be changed."
   round_not_open    | "That round isn't open any more, so your choice wasn't saved."
   too_soon_to_guess | "Guesses come after the eighth round."
   wrong_guess_count | "Guess one delay for each player."
+  already_gone_on   | "The game has already moved on."
+  move_first        | "Make your own move first."
+  still_has_time    | "The others still have time to move."
 }
 
-pub fn Contest.make_move(edit self, seat: Int, move: Move) {
+pub fn Contest.make_move(edit self, seat: Int, move: Move, now: Moment) {
   if @turn == game_over { fail Refusal.is_over }
   match move {
     :show(round, kind) => @show(seat, round, kind)
     :guess(delays) => @guess(seat, delays)
+    :go_on(turn) => @check_may_go_on(seat, turn, now)
   }
 
-  if @has_everyone_moved() { @close_turn() }
+  if move is :go_on(_) or @has_everyone_moved() { @close_turn(now) }
 }
 
 fn Contest.show(edit self, seat: Int, round: Int, kind: Kind) {
@@ -32,12 +36,19 @@ fn Contest.guess(edit self, seat: Int, take delays: List<Delay>) {
   @guesses[seat] = delays
 }
 
+fn Contest.check_may_go_on(self, seat: Int, turn: Int, now: Moment) {
+  if turn != @turn { fail Refusal.already_gone_on }
+  if not @has_moved(seat) { fail Refusal.move_first }
+  if now < @due() { fail Refusal.still_has_time }
+}
+
 fn Contest.has_everyone_moved(self) -> Bool {
   every seat in 0..@seat_count() { @has_moved(seat) }
 }
 
-fn Contest.close_turn(edit self) {
+fn Contest.close_turn(edit self, now: Moment) {
   @turn += 1
+  @turn_began = now
   if @turn == guessing_turn { @let_robots_guess() }
 }
 
