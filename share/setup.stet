@@ -7,7 +7,7 @@ pub type Title = Text
   where not it.is_blank() and it.char_count() <= 60, "Enter a name of up to 60 characters."
 
 // The times are how long a player has before the others may go on without them.
-pub table Pace | label: Str | detail: Str | round_time: Duration | guessing_time: Duration {
-  live | "Live" | "2 minutes a round" | 2m | 6m
-  slow | "Slow" | "a day a round"     | 24h | 72h
+pub table Pace | label: Str | detail: Str         | round_time: Duration | guessing_time: Duration {
+  live         | "Live"     | "2 minutes a round" | 2m                   | 6m
+  slow         | "Slow"     | "a day a round"     | 24h                  | 72h
 }

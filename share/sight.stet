@@ -4,14 +4,16 @@ import ./fashion { Garment, is_new, Kind, Outfit }
 import ./scoring { Ending }
 import ./timeline { Delay, Turn }
 
-// `broadcasts` has one for each round so far, and `aliens` one for each seat. From `due`, those who have moved may go on without the rest.
+// `broadcasts` has one for each round so far, and `aliens` one for each seat. From `due`, those who
+// have moved may go on without the rest.
 pub data Sight {
   seat: Int,
   turn: Turn,
   due: Moment,
   broadcasts: List<Outfit>,
   aliens: List<Alien>,
-  my_pick: Kind?, my_guesses: List<Delay>?,
+  my_pick: Kind?,
+  my_guesses: List<Delay>?,
 }
 
 // What everyone knows of a player. `shown` has a garment for each round that has closed.

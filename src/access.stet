@@ -1,19 +1,62 @@
 // Who may see and do what. Queries and mutations get their rows from these functions, and don't
 // test the user themselves.
 import calls
+import server/private_rows { Private }
+import ../share/sight { Outcome, Sight }
+import ./contest { Contest, Move }
 import ./game { Game }
 import ./state { State }
 
-// Knowing a game's code is an invitation to it.
-pub fn game(db: State, code: Str) -> Game {
-  db.games.get(code)
+// ## Games
+
+// Knowing a game's code is an invitation to it, until it starts.
+pub fn game(db: State, user_id: Str, code: Str) -> Game {
+  saved = db.games.get(code)
     else fail calls.not_found("There's no game with that code. It may have been called off.")
+  if db.contests.has(code) and saved.seat_of(user_id) is none {
+    fail calls.forbidden("That game has started without you.")
+  }
+
+  saved
 }
 
-pub fn is_host(saved: Game, user_id: Str) -> Bool { saved.host_id == user_id }
+pub fn lobby(db: State, user_id: Str, code: Str) -> Game {
+  saved = game(db, user_id, code)
+  if db.contests.has(code) { fail calls.invalid("The game has already started.") }
+  saved
+}
 
 pub fn own_lobby(db: State, user_id: Str, code: Str) -> Game {
-  saved = game(db, code)
-  if not is_host(saved, user_id) { fail calls.forbidden("Only the host can do that.") }
+  saved = lobby(db, user_id, code)
+  if saved.host_id != user_id { fail calls.forbidden("Only the host can do that.") }
   saved
+}
+
+// ## Contests
+// A Contest never leaves this file, so no export can look from another seat.
+
+// Returns none unless the game has started and the user is playing.
+pub fn sight(db: State, user_id: Str, code: Str) -> Sight? {
+  (contest, seat) = try seated(db, user_id, code)
+  contest.sight(seat)
+}
+
+// Returns none unless the game is over and the user played.
+pub fn outcome(db: State, user_id: Str, code: Str) -> Outcome? {
+  (contest, _) = try seated(db, user_id, code)
+  contest.outcome()
+}
+
+pub fn make_move(edit db: State, user_id: Str, code: Str, move: Move, now: Moment) {
+  _ = game(db, user_id, code)
+  (saved, seat) = seated(db, user_id, code) else fail calls.invalid("The game hasn't started yet.")
+  var contest = saved
+  contest.make_move(seat, move, now) catch refusal { fail calls.invalid(refusal.message) }
+  db.contests.put(code, Private(code, contest))
+}
+
+fn seated(db: State, user_id: Str, code: Str) -> (Contest, Int)? {
+  seat = try (try db.games.get(code)).seat_of(user_id)
+  stored = try db.contests.get(code)
+  (try stored.read(private_rows.read_as(code)), seat)
 }

@@ -1,13 +1,14 @@
 import server/access_test { Customer }
-import server/scenarios { anonymous }
+import server/scenarios { TestClient, anonymous, wait }
 import server/two_worlds
 import ./account { joined, signed_in }
+import ./lobby { hosted_by }
 import ./main { play }
 import ./people { invited }
+import ./turns { play_rounds, started_by }
 
 // This fails if a user can see or change what's another's, or use what's only for staff. It finds
-// each export by itself, so keep it when you replace the example. If the app is meant to share
-// something, list that here.
+// each export by itself.
 test "each route keeps users apart" with scenarios {
   set_time_limit(5m)
   access_test.run(play, set_up_users, [
@@ -20,8 +21,7 @@ test "each route keeps users apart" with scenarios {
 }
 
 // The test above lets a `:shared` route send anything. This one plays a scene twice, changing only
-// a secret, and fails if any route then sends an outsider something different. Copy it for each
-// thing that your app hides, such as a private title or a bid.
+// a secret, and fails if any route then sends an outsider something different.
 test "only staff can tell what a member's email address is" with scenarios {
   set_time_limit(5m)
   two_worlds.run(play, worlds => {
@@ -33,6 +33,51 @@ test "only staff can tell what a member's email address is" with scenarios {
       () => admin.post_call(Server.people.invite("Ann", "amy@example.com", :member)),
     )
   })
+}
+
+test "a rival can't tell which garment a player has chosen, until the round closes" with scenarios {
+  set_time_limit(5m)
+  two_worlds.run(play, worlds => {
+    players = ["ann", "bo", "cy"].map(name => joined(name))
+    code = started_by(players)
+    play_rounds(players, code, 1)
+    _ = worlds.secretly_either(
+      owner: players[1],
+      outsiders: [players[0], anonymous()],
+      () => players[1].post_call(Server.turns.show(code, 1, :hat)),
+      () => players[1].post_call(Server.turns.show(code, 1, :shoes)),
+    )
+    try_refused_calls(players[0], code, 1)
+    players[0].send(Server.turns.show(code, 1, :hat))
+  })
+}
+
+test "a rival can't tell what a player has guessed, until the game ends" with scenarios {
+  set_time_limit(5m)
+  two_worlds.run(play, worlds => {
+    players = ["ann", "bo", "cy"].map(name => joined(name))
+    code = started_by(players)
+    play_rounds(players, code, 8)
+    _ = worlds.secretly_either(
+      owner: players[1],
+      outsiders: [players[0], anonymous()],
+      () => players[1].post_call(Server.turns.guess(code, [0, 1, 2])),
+      () => players[1].post_call(Server.turns.guess(code, [3, 0, 0])),
+    )
+    try_refused_calls(players[0], code, 8)
+    players[0].send(Server.turns.guess(code, [0, 0, 0]))
+  })
+}
+
+// A refusal could give a secret away too, and two_worlds can't make these calls up.
+fn try_refused_calls(player: TestClient, code: Str, turn: Int) {
+  for call in [
+    Server.lobby.leave(code),
+    Server.turns.guess(code, [0]),
+    Server.turns.go_on(code, turn),
+  ] {
+    expect player.send(call) fails e and e.kind is :invalid
+  }
 }
 
 // List what a lower role may use after `except`, so that a route that's added later is refused too.
@@ -48,6 +93,7 @@ fn set_up_users(name: Str) -> Customer {
   expect signed_out.post("/_calls/sign_out", "").status() == 204
   ((clerk, _), (leaver, leaver_id)) =
     (invited("clerk-{name}", :staff), invited("left-{name}", :staff))
+  set_up_games(user, leaver)
   Customer {
     people: [user],
     staff: [copy admin, copy clerk],  // They may see every user's data.
@@ -55,4 +101,16 @@ fn set_up_users(name: Str) -> Customer {
     refused: [(signed_out, "/_calls/account/my_name"), (clerk, only_for_admins)],
     leavers: [(leaver, admin.new_call(Server.people.set_disabled(leaver_id, true)))],
   }
+}
+
+// Makes a game at each stage, so that every route has one to work on.
+fn set_up_games(user: TestClient, rival: TestClient) {
+  players = [copy user, copy rival]
+  finished = started_by(players)
+  play_rounds(players, finished, 8)
+  user.send(Server.turns.guess(finished, [0, 1]))
+  wait(6m)
+  user.send(Server.turns.go_on(finished, 8))
+  _ = started_by(players)
+  user.send(Server.lobby.add_robot(hosted_by(user, :slow)))
 }

@@ -2,6 +2,7 @@
 // player's Sight or its final Outcome, and change it only by a Move.
 part moves
 
+import server/store
 import ../share/fashion { Garment, Kind, Outfit }
 import ../share/scoring { Ending }
 import ../share/setup { Pace }
@@ -29,6 +30,8 @@ pub type Contest {
   where is_robot.size == dealt.delays.size
     and picks.size == dealt.delays.size
     and guesses.size == dealt.delays.size
+
+pub Contest is store.Row
 
 pub fn Contest.new(
   take dealt: Deal,

@@ -2,6 +2,7 @@
 import server/backend { User }
 import ../share/fashion { Wardrobe }
 import ../share/setup { Pace }
+import ../share/sight { Outcome, Sight }
 import ./access
 import ./account
 import ./game { Game, Player }
@@ -9,16 +10,27 @@ import ./state { State }
 
 pub data Seat { player: Player, name: Text, is_host: Bool, is_mine: Bool }
 
-pub data GamePage { code: Text, title: Text, pace: Pace, wardrobe: Wardrobe, seats: List<Seat> }
+// `sight` is none in the lobby, and `outcome` is none until the game is over.
+pub data GamePage {
+  code: Text,
+  title: Text,
+  pace: Pace,
+  wardrobe: Wardrobe,
+  seats: List<Seat>,
+  sight: Sight?,
+  outcome: Outcome?,
+}
 
 export query one(user: User, db: State, code: Text) -> GamePage {
-  saved = access.game(db, code)
+  saved = access.game(db, user.id, code)
   GamePage {
     code,
     title: saved.title,
     pace: saved.pace,
     wardrobe: saved.wardrobe,
     seats: seats_of(db, user, saved),
+    sight: access.sight(db, user.id, code),
+    outcome: access.outcome(db, user.id, code),
   }
 }
 

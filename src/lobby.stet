@@ -1,10 +1,14 @@
 // Getting a game ready.
 import calls
 import server/backend { After, Tx, User }
+import server/private_rows { Private }
 import ../share/fashion { Wardrobe }
-import ../share/setup { max_players, Pace, Title }
+import ../share/setup { max_players, min_players, Pace, Title }
 import ./access
 import ./codes
+import ./contest { Contest }
+import ./deal { Deal }
+import ./dice { Dice }
 import ./game { Game, Player }
 import ./state { State }
 
@@ -21,18 +25,18 @@ export mutation host(
 data NewGame { code: Text, title: Title, pace: Pace, wardrobe: Wardrobe }
 
 NewGame is backend.Change {
-  fn save(self, user: User, edit db: State, edit tx: Tx) -> Text {
+  fn save(self, _user: User, edit db: State, edit tx: Tx) -> Text {
     if db.games.has(@code) {
       fail calls.invalid("Another game drew the same code. Try again.")
     }
 
     db.games.insert(@code, Game {
       title: @title,
-      host_id: user.id,
+      host_id: tx.user_id,
       pace: @pace,
       wardrobe: @wardrobe,
       created: tx.now,
-      players: [:person(user.id)],
+      players: [:person(tx.user_id)],
     })
 
     @code
@@ -40,12 +44,12 @@ NewGame is backend.Change {
 }
 
 export mutation join(edit db: State, edit tx: Tx, code: Text) {
-  saved = access.game(db, code)
+  saved = access.lobby(db, tx.user_id, code)
   if saved.seat_of(tx.user_id) is none { add_player(edit db, code, saved, :person(tx.user_id)) }
 }
 
 export mutation leave(edit db: State, edit tx: Tx, code: Text) {
-  saved = access.game(db, code)
+  saved = access.lobby(db, tx.user_id, code)
   remove_player(edit db, code, saved, :person(tx.user_id))
 }
 
@@ -80,4 +84,26 @@ fn remove_player(edit db: State, code: Str, saved: Game, player: Player) {
   }
 
   db.games.put(code, Game { ..saved, players: saved.players.filter(other => other != player) })
+}
+
+// Deals the history and the delays, for whoever has a seat by then.
+export mutation start(_user: User, code: Text) -> After<Start, ()> {
+  After(Start { code, rolled: dice.roll() })
+}
+
+data Start { code: Text, rolled: Dice }
+
+Start is backend.Change {
+  fn save(self, _user: User, edit db: State, edit tx: Tx) {
+    saved = access.own_lobby(db, tx.user_id, @code)
+    if saved.players.size < min_players {
+      fail calls.invalid("You need a rival. Invite someone, or add a robot.")
+    }
+
+    var rolled = copy @rolled
+    dealt = Deal(saved.wardrobe, saved.players.size, edit rolled)
+    is_robot = saved.players.map(player => player is :robot(_))
+    contest = Contest(dealt, is_robot, saved.pace, tx.now, edit rolled)
+    db.contests.insert(@code, Private(@code, contest))
+  }
 }

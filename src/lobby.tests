@@ -4,6 +4,7 @@ import ../share/fashion { sample_wardrobe }
 import ./account { joined }
 import ./games
 import ./main { play }
+import ./turns
 
 pub fn hosted_by(client: TestClient, pace: Pace = :live) -> Text {
   client.send(Server.lobby.host("Friday night", pace, sample_wardrobe()))
@@ -91,5 +92,30 @@ test "three people race for the last seat, and one gets it" with scenarios {
     })
 
     expect ann.send(Server.lobby.add_robot(code)) fails e and e.message == "All 6 seats are taken."
+  })
+}
+
+test "the host starts a game once they have a rival, and then its seats are fixed" with scenarios {
+  play(() => {
+    (ann, bo) = (joined("ann"), joined("bo"))
+    code = hosted_by(ann)
+    expect ann.send(Server.lobby.start(code)) fails e and e.message.contains("You need a rival")
+    bo.send(Server.lobby.join(code))
+    expect bo.send(Server.lobby.start(code)) fails e and e.kind is :forbidden
+    expect bo.send(Server.turns.show(code, 0, :hat)) fails e
+      and e.message == "The game hasn't started yet."
+
+    ann.send(Server.lobby.start(code))
+    expect bo.send(Server.lobby.leave(code)) fails e
+      and e.message == "The game has already started."
+    removal = Server.lobby.remove(code, ann.send(Server.games.one(code)).seats[1].player)
+    for call in [
+      Server.lobby.start(code),
+      Server.lobby.add_robot(code),
+      Server.lobby.call_off(code),
+      removal,
+    ] {
+      expect ann.send(call) fails e and e.message == "The game has already started."
+    }
   })
 }

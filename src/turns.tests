@@ -1,0 +1,120 @@
+import tasks
+import server/scenarios { TestClient, kill, start, wait }
+import ../share/setup { Pace }
+import ../share/sight { Outcome, Sight }
+import ./account { joined, signed_in }
+import ./games
+import ./lobby { hosted_by }
+import ./main { play }
+
+// Starts a game that the first player hosts, and returns its code.
+pub fn started_by(players: [TestClient], robots: Int = 0, pace: Pace = :live) -> Text {
+  code = hosted_by(players[0], pace)
+  for player in players[1..] { player.send(Server.lobby.join(code)) }
+  for _ in 0..robots { players[0].send(Server.lobby.add_robot(code)) }
+  players[0].send(Server.lobby.start(code))
+  code
+}
+
+// Each player shows a hat, a coat and shoes in turn, and each seat begins one further on.
+pub fn play_rounds(players: [TestClient], code: Str, count: Int) {
+  for round in 0..count {
+    for seat, player in players {
+      player.send(Server.turns.show(code, round, Kind.all[(round + seat) % 3]))
+    }
+  }
+}
+
+pub fn sight_of(player: TestClient, code: Str) -> Sight {
+  player.send(Server.games.one(code)).sight else panic("it hasn't started")
+}
+
+pub fn outcome_of(player: TestClient, code: Str) -> Outcome {
+  player.send(Server.games.one(code)).outcome else panic("it isn't over")
+}
+
+test "what's revealed at the end explains every broadcast, even after a restart" with scenarios {
+  play(() => {
+    players = ["ann", "bo", "cy"].map(name => joined(name))
+    code = started_by(players, robots: 3)
+    first_broadcasts = players.map(player => sight_of(player, code).broadcasts)
+    kill()
+    start([])
+    play_rounds(players, code, 8)
+    for player in players {
+      expect player.send(Server.games.one(code)).outcome is none
+      player.send(Server.turns.guess(code, [0, 1, 2, 3, 0, 1]))
+    }
+
+    end = outcome_of(players[0], code)
+    expect end.endings.any(it => it.delay == 0)
+    for seat, player in players {
+      first = 3 - end.endings[seat].delay
+      expect first_broadcasts[seat] == [end.history[first]]
+      expect sight_of(player, code).broadcasts == end.history[first..first + 8]
+    }
+  })
+}
+
+test "a stranger can't see or play a game that has started, and nor can an admin" with scenarios {
+  play(() => {
+    code = started_by([joined("ann")], robots: 1)
+    for stranger in [joined("mal"), signed_in("admin")] {
+      expect stranger.send(Server.games.one(code)) fails e and e.kind is :forbidden
+      for call in [
+        Server.lobby.join(code),
+        Server.turns.show(code, 0, :hat),
+        Server.turns.guess(code, [0, 0]),
+        Server.turns.go_on(code, 0),
+      ] {
+        expect stranger.send(call) fails e and e.message == "That game has started without you."
+      }
+    }
+  })
+}
+
+test "three players choose at once, and the round closes once" with scenarios {
+  play(() => {
+    players = ["ann", "bo", "cy"].map(name => joined(name))
+    code = started_by(players)
+    simulate(only: [], () => {
+      replies =
+        tasks.map_index(3, i => players[i].post_call(Server.turns.show(code, 0, Kind.all[i])))
+      expect replies.all(reply => reply.status() == 200)
+    })
+
+    seen = sight_of(players[0], code)
+    expect seen.turn == 1 and seen.aliens.map(it => it.shown[0].kind) == Kind.all
+  })
+}
+
+test "two players go on at once after a day, and skip only one round" with scenarios {
+  play(() => {
+    players = ["ann", "bo", "cy"].map(name => joined(name))
+    code = started_by(players, pace: :slow)
+    play_rounds(players[..2], code, 1)
+    wait(23h)
+    expect players[0].send(Server.turns.go_on(code, 0)) fails e
+      and e.message == "The others still have time to move."
+    wait(1h)
+    simulate(only: [], () => {
+      replies = tasks.map_index(2, i => players[i].post_call(Server.turns.go_on(code, 0)))
+      expect replies.count(reply => reply.status() == 200) == 1
+    })
+
+    expect players[2].send(Server.turns.show(code, 0, :hat)) fails e
+      and e.message.contains("isn't open any more")
+    expect sight_of(players[2], code).turn == 1
+  })
+}
+
+test "a move is made once, even if the server crashes or its disk fails" with scenarios {
+  play(() => {
+    ann = joined("ann")
+    code = started_by([ann], robots: 1)
+    same_call = ann.with_header("idempotency-key", "first-move")
+    _ = simulate(() => same_call.post_call(Server.turns.show(code, 0, :coat)))
+    same_call.send(Server.turns.show(code, 0, :coat))
+    expect sight_of(ann, code).aliens[0].shown.map(it => it.kind) == [Kind.coat]
+  })
+}
