@@ -13,8 +13,17 @@ const max_name_length = 30
 
 // The names of the garments of one kind.
 pub type Rail = List<Text>
-  where min_rail_size <= it.size <= max_rail_size and names_problem(it) is none,
-    "Enter 2 to 8 different names, of up to 30 characters each."
+  where min_rail_size <= it.size <= max_rail_size
+      and it.all(name => is_name(name))
+      and are_different(it), "Enter 2 to 8 different names, of up to 30 characters each."
+
+fn is_name(text: Str) -> Bool {
+  not unicode.trim(text).is_empty() and text.char_count() <= max_name_length
+}
+
+fn are_different(names: [Text]) -> Bool {
+  Set.of(names.map(name => unicode.name_key(name))).size == names.size
+}
 
 pub data Wardrobe { hats: Rail, coats: Rail, shoes: Rail }
 
@@ -33,21 +42,11 @@ pub fn rail_problem(names: [Text]) -> Text? {
   }
 
   if names.size > max_rail_size { return "There's only room for {max_rail_size}." }
-  names_problem(names)
-}
-
-fn names_problem(names: [Text]) -> Text? {
-  var seen = Set<Text>()
-  for name in names {
-    name_key = unicode.name_key(name)
-    if name_key.is_empty() { return "Each garment needs a name." }
-    if name.char_count() > max_name_length {
-      return "Keep each name to {max_name_length} characters."
-    }
-
-    if not seen.add(name_key) { return "“{name}” is there twice." }
+  if not names.all(name => is_name(name)) {
+    return "Give each a name of 1 to {max_name_length} characters."
   }
 
+  if not are_different(names) { return "Two of these have the same name." }
   none
 }
 

@@ -10,10 +10,10 @@ expect rail_problem(["Fez", "Beret"]) is none
 expect rail_problem(["Fez"]) == "Enter at least 2, so that fashions can change."
 expect rail_problem(List.filled_by(8, i => "Hat {i}")) is none
 expect rail_problem(List.filled_by(9, i => "Hat {i}")) == "There's only room for 8."
-expect rail_problem(["Béret", "Fez", "BÉRET "]) == "“BÉRET ” is there twice."
-expect rail_problem(["Fez", " "]) == "Each garment needs a name."
+expect rail_problem(["Béret", "Fez", "BÉRET "]) == "Two of these have the same name."
+expect rail_problem(["Fez", " "]) == "Give each a name of 1 to 30 characters."
 expect rail_problem(["Fez", "é".repeat(30)]) is none
-expect rail_problem(["Fez", "é".repeat(31)]) == "Keep each name to 30 characters."
+expect rail_problem(["Fez", "é".repeat(31)]) == "Give each a name of 1 to 30 characters."
 
 test "the form accepts just the rails that the server does" (names: List<Text>) {
   expect (rail_problem(names) is none) == (Rail.of(names) is not none)

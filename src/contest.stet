@@ -1,5 +1,6 @@
 // A game that has started. Its fields are private, so other modules learn of it only through a
 // player's Sight or its final Outcome, and change it only by a Move.
+part fair_play
 part moves
 
 import server/store

@@ -13,6 +13,11 @@ pub fn sample_contest(take is_robot: List<Bool> = [false, false, false]) -> Cont
   Contest(Deal { history, delays: [2, 0, 3] }, is_robot, :live, Moment.epoch(), edit dice)
 }
 
+pub fn redealt(take contest: Contest) -> Contest {
+  contest.dealt.delays[0] = 1
+  contest
+}
+
 pub fn moved(take contest: Contest, seat: Int, move: Move, at: Duration = 0s) -> Contest {
   contest.make_move(seat, move, Moment.epoch() + at)
   contest

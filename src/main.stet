@@ -18,7 +18,12 @@ import ./routes
 import ./state { database }
 
 // Nothing else can look inside a contest, where the history, the delays and the sealed moves are.
-claim never uses private_rows.read_as except [access.sight, access.outcome, access.make_move]
+claim never uses private_rows.read_as except [
+  access.sight,
+  access.outcome,
+  access.make_move,
+  state.State.rules,
+]
 
 fn main() {
   system.private_file_modes()  // so that this machine's other users can't read what it saves

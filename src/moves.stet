@@ -15,6 +15,10 @@ pub table Refusal   | message: Str {
 }
 
 pub fn Contest.make_move(edit self, seat: Int, move: Move, now: Moment) {
+  claim if succeeds { @keeps_deal_of(old self) }
+  claim if succeeds { @keeps_past_of(old self) }
+  claim if succeeds { @keeps_others_of(old self, seat) }
+
   if @turn == game_over { fail Refusal.is_over }
   match move {
     :show(round, kind) => @show(seat, round, kind)

@@ -45,7 +45,7 @@ pub State is saved_state.Stored {
   // nothing is saved. state.tests breaks each one on purpose.
   fn rules(before: State, after: State, edit tx: saved_state.Tx) {
     // A new table won't compile until it's listed here. Give it a rule, or write `name: _`.
-    State { names, games, contests: _ } = after
+    State { names, games, contests } = after
 
     only_own_name = names.all_changes(before.names, (member_id, _, _) => member_id == tx.user_id)
     tx.guard_rule(
@@ -58,7 +58,9 @@ pub State is saved_state.Stored {
       now.has_setup_of(was)
     })
 
-    tx.guard_rule("a game's name, host, pace and wardrobe never change", setup_is_fixed)
+    kept_setup_is_fixed =
+      tx.keeps_rule("a game's name, host, pace and wardrobe never change", setup_is_fixed)
+    proved require kept_setup_is_fixed
 
     only_host = games.all_changes(
       before.games,
@@ -67,14 +69,61 @@ pub State is saved_state.Stored {
         else => true
       },
     )
-    tx.guard_rule("only its host opens a game or calls it off", only_host)
+    kept_only_host = tx.keeps_rule("only its host opens a game or calls it off", only_host)
+    proved require kept_only_host
 
     fair_seating = games.all_changes(before.games, (_, old_game, new_game) => {
       now = new_game else return true
       may_reseat(tx.user_id, old_game?.players else [], now)
     })
 
-    tx.guard_rule("people seat themselves, and only the host changes other seats", fair_seating)
+    kept_fair_seating =
+      tx.keeps_rule("people seat themselves, and only the host changes other seats", fair_seating)
+    proved require kept_fair_seating
+
+    seats_are_fixed = games.all_changes(
+      before.games,
+      (code, old_game, _) => old_game is none or not contests.has(code),
+    )
+    kept_seats_are_fixed = tx.keeps_rule(
+      "a game that has started keeps its seats, and isn't called off",
+      seats_are_fixed,
+    )
+    proved require kept_seats_are_fixed
+
+    host_starts = contests.all_changes(before.contests, (code, old_row, _) => {
+      old_row is not none or games.get(code)?.host_id == tx.user_id
+    })
+
+    kept_host_starts = tx.keeps_rule("only its host starts a game", host_starts)
+    proved require kept_host_starts
+
+    deal_is_fixed = contests.all_changes(before.contests, (_, old_row, new_row) => {
+      is_fair(old_row, new_row, (was, now) => now.keeps_deal_of(was))
+    })
+
+    kept_deal_is_fixed = tx.keeps_rule("the history and the delays never change", deal_is_fixed)
+    proved require kept_deal_is_fixed
+
+    past_is_fixed = contests.all_changes(before.contests, (_, old_row, new_row) => {
+      is_fair(old_row, new_row, (was, now) => now.keeps_past_of(was))
+    })
+
+    kept_past_is_fixed = tx.keeps_rule("a turn that has closed never changes", past_is_fixed)
+    proved require kept_past_is_fixed
+
+    only_own_moves = contests.all_changes(before.contests, (code, old_row, new_row) => {
+      seat = games.get(code)?.seat_of(tx.user_id)
+      is_fair(
+        old_row,
+        new_row,
+        (was, now) => seat is some(mover) and now.keeps_others_of(was, mover),
+      )
+    })
+
+    kept_only_own_moves =
+      tx.keeps_rule("only players move, and each only for themselves", only_own_moves)
+    proved require kept_only_own_moves
   }
 }
 
@@ -82,4 +131,19 @@ fn may_reseat(user_id: Str, old_players: [Player], now: Game) -> Bool {
   (user, is_host) = (Player.person(user_id), now.host_id == user_id)
   now.players.all(it => old_players.has(it) or it == user or (is_host and it is :robot(_)))
     and old_players.all(it => now.players.has(it) or it == user or is_host)
+}
+
+// A contest may be added, but once it's there it has to stay, and each edit has to be allowed.
+fn is_fair(
+  old_row: Private<Contest>?,
+  new_row: Private<Contest>?,
+  allows: fn(Contest, Contest) -> Bool,
+) -> Bool {
+  was = old_row else return true
+  now = new_row else return false
+  allows(opened(was), opened(now))
+}
+
+fn opened(row: Private<Contest>) -> read Contest {
+  row.read(private_rows.read_as(row.owner)) else panic("its owner can read it")
 }

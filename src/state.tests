@@ -1,6 +1,7 @@
 // These tests break each rule in `State.rules` on purpose. The mutations never do, so nothing else
 // would notice if a rule were weakened or removed.
-import ../share/fashion { sample_wardrobe, Wardrobe }
+import ../share/fashion { Kind, sample_wardrobe, Wardrobe }
+import ./contest { after_rounds, moved, redealt, sample_contest }
 
 fn anns_game(take players: List<Player>) -> Game {
   Game {
@@ -13,11 +14,15 @@ fn anns_game(take players: List<Player>) -> Game {
   }
 }
 
+fn in_second_round() -> Contest { after_rounds(1, sample_contest()) }
+
 // Returns whether the rules let `user_id` make this edit, starting from a State in which Ann has
-// a lobby with Bo in it.
+// a lobby with Bo in it, and a game with Bo and Cy that's in its second round.
 fn is_allowed(user_id: Str, role: Int = 0, make_edit: fn(edit State)) -> Bool {
   var before = State {}
   before.games.insert("lobby", anns_game([:person("ann"), :person("bo")]))
+  before.games.insert("started", anns_game([:person("ann"), :person("bo"), :person("cy")]))
+  before.contests.insert("started", Private("started", in_second_round()))
   var after = copy before, tx = saved_state.fake_tx(user_id, Moment.epoch(), role)
   make_edit(edit after)
   saved_state.run_rules(before, after, edit tx)
@@ -60,4 +65,39 @@ test "people seat themselves, and only the host changes other seats" {
   expect may_seat(user, [:person("bo"), :person("cy")]) == (user == "cy")
   expect may_seat(user, [:person("bo"), :robot("Zorp")]) == (user == "ann")
   expect may_seat(user, []) == (user != "cy")
+}
+
+test "a game that has started keeps its seats, and isn't called off" {
+  expect not may_seat("ann", [:person("bo")], code: "started")
+  expect not may_seat("ann", [:person("cy"), :person("bo")], code: "started")
+  expect not is_allowed("ann", current => current.games.remove("started"))
+}
+
+fn may_save(user_id: Str, saved: Contest, code: Str = "started") -> Bool {
+  is_allowed(user_id, current => current.contests.put(code, Private(code, saved)))
+}
+
+test "only its host starts a game" {
+  expect may_save("ann", sample_contest(), code: "lobby")
+  expect not may_save("bo", sample_contest(), code: "lobby")
+  expect not may_save("ann", sample_contest(), code: "missing")
+}
+
+test "the history and the delays never change" {
+  expect not may_save("ann", redealt(in_second_round()))
+  expect not is_allowed("ann", current => current.contests.remove("started"))
+}
+
+test "a turn that has closed never changes" {
+  var replayed = sample_contest()
+  for seat, kind in [Kind.coat, Kind.coat, Kind.shoes] {
+    replayed = moved(replayed, seat, :show(0, kind))
+  }
+
+  expect not may_save("ann", replayed)
+}
+
+test "only players move, and each only for themselves" {
+  user = each("ann", "bo", "mal")
+  expect may_save(user, moved(in_second_round(), 1, :show(1, :hat))) == (user == "bo")
 }

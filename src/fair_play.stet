@@ -1,0 +1,23 @@
+// How a contest may differ after a change. `State.rules` asks these about every save.
+part of contest
+
+pub fn Contest.keeps_deal_of(self, was: Contest) -> Bool { @dealt == was.dealt }
+
+// The turns that had closed are still closed, and still have the same moves.
+pub fn Contest.keeps_past_of(self, was: Contest) -> Bool {
+  if was.turn == game_over { return self == was }
+  if @turn < was.turn or @seat_count() != was.seat_count() { return false }
+  every seat in 0..@seat_count() {
+    every round in 0..min(was.turn, round_count) { @picks[seat][round] == was.picks[seat][round] }
+  }
+}
+
+// No move has changed but those of `mover`, and the guesses that robots make for themselves.
+pub fn Contest.keeps_others_of(self, was: Contest, mover: Int) -> Bool {
+  if @is_robot != was.is_robot { return false }
+  every seat in 0..@seat_count() {
+    seat == mover
+      or (@picks[seat] == was.picks[seat]
+        and (@is_robot[seat] or @guesses[seat] == was.guesses[seat]))
+  }
+}
