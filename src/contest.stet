@@ -2,6 +2,7 @@
 // player's Sight or its final Outcome, and change it only by a Move.
 part fair_play
 part moves
+part promises
 
 import server/store
 import ../share/fashion { Garment, Kind, Outfit }
@@ -55,6 +56,9 @@ pub fn Contest.seat_count(self) -> Size { @dealt.delays.size }
 // ## What players see
 
 pub fn Contest.sight(self, seat: Int) -> Sight {
+  require 0 <= seat < @seat_count()
+  claim never panics
+
   is_choosing = @turn < round_count
   Sight {
     seat,

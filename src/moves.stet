@@ -19,6 +19,11 @@ pub fn Contest.make_move(edit self, seat: Int, move: Move, now: Moment) {
   claim if succeeds { @keeps_past_of(old self) }
   claim if succeeds { @keeps_others_of(old self, seat) }
 
+  // Refusing every move would keep those too, so this says when a garment is accepted.
+  claim if move is :show(round, kind) and round == old @turn and round < 8 {
+    succeeds and @picks[seat][round].kind == kind
+  }
+
   if @turn == game_over { fail Refusal.is_over }
   match move {
     :show(round, kind) => @show(seat, round, kind)

@@ -1,0 +1,58 @@
+// What players rely on, proved for every contest. None of this runs. The numbers come from the
+// brief, and not from the constants that the code uses.
+part of contest
+
+// A player has one broadcast for each round so far, and each is the history at exactly their delay.
+pub proof fn broadcasts_match_history(contest: Contest, seat: Int) {
+  require 0 <= seat < contest.seat_count()
+
+  spec broadcasts = contest.sight(seat).broadcasts
+  spec delay = contest.dealt.delays[seat]
+  claim 0 <= delay <= 3 and broadcasts.size == min(contest.turn + 1, 8)
+  claim every round in 0..broadcasts.size {
+    broadcasts[round] == contest.dealt.history[3 + round - delay]
+  }
+}
+
+// Everyone sees one garment from each player for each closed round, out of that player's broadcast.
+pub proof fn shows_are_honest(contest: Contest, seat: Int, rival: Int) {
+  require 0 <= seat < contest.seat_count() and 0 <= rival < contest.seat_count()
+
+  spec shown = contest.sight(seat).aliens[rival].shown
+  claim shown.size == min(contest.turn, 8)
+  claim every round in 0..shown.size { contest.sight(rival).broadcasts[round].has(shown[round]) }
+}
+
+// Two contests look the same from a seat if they agree on what it may know. So a Sight gives away
+// nothing else about the delays, the history, or the others' broadcasts, sealed picks and guesses.
+pub proof fn sight_keeps_secrets(a: Contest, b: Contest, seat: Int) {
+  require 0 <= seat < a.seat_count() and a.seat_count() == b.seat_count()
+  require a.turn == b.turn and a.turn_began == b.turn_began and a.pace == b.pace
+  require identical(a.picks[seat], b.picks[seat]) and identical(a.guesses[seat], b.guesses[seat])
+  require every round in 0..min(a.turn + 1, 8) {
+    a.broadcast(seat, round) == b.broadcast(seat, round)
+  }
+
+  require every other in 0..a.seat_count() { acted_alike(a, b, other) }
+  claim a.sight(seat) == b.sight(seat)
+}
+
+// This seat showed the same garments in both, and moved in the same turns.
+spec fn acted_alike(a: Contest, b: Contest, seat: Int) -> Bool {
+  (every round in 0..min(a.turn, 8) { a.shown(seat, round) == b.shown(seat, round) })
+    and (every round in 0..8 {
+      a.picks[seat][round].is_chosen == b.picks[seat][round].is_chosen
+    })
+    and (a.guesses[seat] is none) == (b.guesses[seat] is none)
+}
+
+// The logbook never crosses out a garment when a rival's row is slid to where it truly belongs.
+pub proof fn truth_never_clashes(contest: Contest, seat: Int, rival: Int, round: Int) {
+  require 0 <= seat < contest.seat_count() and 0 <= rival < contest.seat_count()
+  require 0 <= round < min(contest.turn, 8)
+
+  spec seen = contest.sight(seat)
+  spec lead = contest.dealt.delays[seat] - contest.dealt.delays[rival]
+  claim sleuthing.verdict(seen.broadcasts, round + lead, seen.aliens[rival].shown[round])
+    != :clashes
+}
