@@ -15,7 +15,11 @@ pub fn Score.total(self) -> Int { @own_delay + @rivals + @fooling + @scoops }
 // How one seat ended the game. `guesses` has a delay for each seat, if they made any.
 pub data Ending { delay: Delay, guesses: List<Delay>?, scoops: Size }
 
-pub fn score(endings: [Ending], seat: Int) -> Score {
+pub fn score_all(endings: [Ending]) -> List<Score> {
+  List.filled_by(endings.size, seat => score(endings, seat))
+}
+
+fn score(endings: [Ending], seat: Int) -> Score {
   var rivals = 0, fooling = 0
   for other in 0..endings.size {
     if other == seat { continue }

@@ -19,6 +19,8 @@ pub data Sight {
 // What everyone knows of a player. `shown` has a garment for each round that has closed.
 pub data Alien { shown: List<Garment>, has_moved: Bool, is_away: Bool }
 
+pub fn Sight.has_moved(self) -> Bool { @aliens[@seat].has_moved }
+
 // A scoop is a garment that was shown in the round when it came into the player's broadcast.
 pub fn Sight.scoop_count(self) -> Size {
   shown = @aliens[@seat].shown

@@ -9,11 +9,13 @@
   --signal: #7df0b4;
   --news: #ffd23f;
   --clash: #ff7a85;
-  --background: #110d26;
-  --card: #1c1738;
-  --popover: #1c1738;
-  --muted: #27214a;
-  --secondary: #2c2552;
+
+  /* The page is always night, so the light colors are only for paper. */
+  --background: light-dark(white, #110d26);
+  --card: light-dark(white, #1c1738);
+  --popover: light-dark(white, #1c1738);
+  --muted: light-dark(white, #27214a);
+  --secondary: light-dark(white, #2c2552);
   --border: #352e5e;
 }
 
@@ -43,3 +45,14 @@ body {
 .sign-in-again > .row { order: -1 }
 .sign-in-again::backdrop { background: var(--background) }
 fieldset[name=code] { display: contents }
+
+/* A list with no markers, which lays its items out as cards. */
+.tiles {
+  display: grid;
+  grid-template-columns: repeat(auto-fill, minmax(min(var(--tile-width, 16rem), 100%), 1fr));
+  gap: .75rem;
+  margin: 0;
+  padding: 0;
+  list-style: none;
+}
+.tiles > li { margin: 0 }

@@ -32,6 +32,11 @@ pub fn own_lobby(db: State, user_id: Str, code: Str) -> Game {
   saved
 }
 
+// The games in which the user has a seat, each with its code.
+pub fn own_games(db: State, user_id: Str) -> List<(Text, Game)> {
+  db.games.all_with_key(it => it.player, user_id).to_list()
+}
+
 // ## Contests
 // A Contest never leaves this file, so no export can look from another seat.
 

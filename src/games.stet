@@ -34,17 +34,25 @@ export query one(user: User, db: State, code: Text) -> GamePage {
   }
 }
 
-// Players who have the same name get their seats' numbers too, so that rivals can tell them apart.
 fn seats_of(db: State, user: User, saved: Game) -> List<Seat> {
-  names = saved.players.map(player => name_of(db, player))
+  names = names_in(db, saved)
   List.filled_by(names.size, seat => {
-    (player, name) = (saved.players[seat], names[seat])
+    player = saved.players[seat]
     Seat {
       player,
-      name: if names.count(other => other == name) > 1 { "{name} ({seat + 1})" } else { name },
+      name: names[seat],
       is_host: player == :person(saved.host_id),
       is_mine: player == :person(user.id),
     }
+  })
+}
+
+// Players who have the same name get their seats' numbers too, so that rivals can tell them apart.
+pub fn names_in(db: State, saved: Game) -> List<Text> {
+  names = saved.players.map(player => name_of(db, player))
+  List.filled_by(names.size, seat => {
+    name = names[seat]
+    if names.count(other => other == name) > 1 { "{name} ({seat + 1})" } else { name }
   })
 }
 

@@ -5,6 +5,7 @@ import ./account
 import ./account_mail
 import ./games
 import ./lobby
+import ./my_games
 import ./people
 import ./reset
 import ./state { database }
@@ -22,6 +23,7 @@ pub fn add(edit router: backend.Router) {
   account.add_routes(edit router)
   games.add_routes(edit router)
   lobby.add_routes(edit router)
+  my_games.add_routes(edit router)
   people.add_routes(edit router)
   reset.add_routes(edit router)
   turns.add_routes(edit router)

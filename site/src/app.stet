@@ -4,6 +4,7 @@ import calls { CallError }
 import site
 import ./layout { FormLayout }
 import ./account_screen
+import ./game_screen
 import ./home_screen
 import ./host_screen
 import ./people_screen

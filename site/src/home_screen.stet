@@ -1,9 +1,90 @@
-// The first screen.
+// The first screen: ways into a game, and the games that the user has a seat in.
+import router
+import extra/data_table
+import ../../share/timeline { round_count }
+import ../../src/my_games { Finished, Ongoing }
 import ./layout { Shell }
+import ./words
 
 view HomeScreen() at "/" in Shell {
+  live mine = await Server.my_games.list()
+
+  fn find(code: Text) { router.push("/games/{code.replace(" ", "").upper_ascii()}") }
+
   <main class="flow">
     <h1>"How far behind the times are you?"</h1>
-    <a class="button primary" href="/host">"Host a game"</a>
+    <div class="row">
+      <a class="button primary" href="/host">"Host a game"</a>
+      <span class="muted">"or"</span>
+      <form class="row" on.submit={find(form)}>
+        <input
+          name="code"
+          aria-label="Game code"
+          placeholder="Game code"
+          autocomplete="off"
+          required
+        />
+        <button>"Join"</button>
+      </form>
+    </div>
+    <section>
+      <h2>"On the air"</h2>
+      if @mine.ongoing.is_empty() {
+        <p class="muted">
+          "You aren't in a game. Host one for your friends, or to practice against robots."
+        </p>
+      } else {
+        <ul class="tiles">
+          for game in @mine.ongoing { <OngoingCard game={game}/> }
+        </ul>
+      }
+    </section>
+    if not @mine.finished.is_empty() {
+      <section>
+        <h2>"Past games"</h2>
+        <PastGames finished={@mine.finished}/>
+      </section>
+    }
   </main>
+}
+
+view OngoingCard(game: Ongoing) {
+  <li>
+    <a class="card ongoing" href="/games/{game.code}">
+      <strong>{game.title}</strong>
+      <small class="muted">{game.players}</small>
+      <span class="row">
+        <span class="badge">
+          match game.turn {
+            none => "In the lobby"
+            some(turn) if turn < round_count => "Round {turn + 1} of {round_count}"
+            some(_) => "Guessing"
+          }
+        </span>
+        if game.is_my_move { <span class="badge warning">"Your move"</span> }
+      </span>
+    </a>
+  </li>
+}
+
+view PastGames(finished: List<Finished>) {
+  live columns = [
+    data_table.column("title", "Game", cell_class: "wrap"),
+    data_table.column("players", "Aliens", sortable: false, cell_class: "wrap"),
+    data_table.column("created", "Hosted"),
+    data_table.column("place", "Your place"),
+    data_table.column("points", "Your points"),
+  ]
+  live past = data_table.table(finished, game => game.code, @columns, default_sort: "-created")
+
+  <data_table.Table table={@past} label="Past games">
+    view cell(game, field) {
+      match field {
+        "title" => <a class="row-link" href="/games/{game.code}">{game.title}</a>
+        "place" => "{words.place(game.place)}"
+        else => "{@past.cell_text(game, field)}"
+      }
+    }
+  </data_table.Table>
+  if @past.page_count > 1 { <data_table.Footer table={@past}/> }
 }

@@ -1,0 +1,126 @@
+// A game that hasn't started, as its host, a player or someone who is invited sees it.
+import browser
+import icons { Icon }
+import router
+import widgets/dialog
+import widgets/toasts
+import ../../share/fashion { Garment, Kind, Wardrobe }
+import ../../share/setup { max_players, min_players }
+import ../../src/games { GamePage, Seat }
+import ../../src/lobby
+import ./pictures { Face, GarmentTag }
+
+pub view Lobby(game: GamePage) {
+  live is_hosting = game.seats.any(seat => seat.is_mine and seat.is_host)
+
+  <div class="card invitation">
+    <div>
+      <p class="muted">"Rivals join with this code"</p>
+      <p class="code">{game.code}</p>
+    </div>
+    <button on.click={copy_link()}><Icon name={icons.link}/>"Copy link"</button>
+    <div class="row end">
+      if @is_hosting { <HostButtons game={game}/> } else { <GuestButtons game={game}/> }
+    </div>
+  </div>
+  <section>
+    <header>
+      <hgroup>
+        <h2>"Aliens"</h2>
+        <p>"{game.seats.size} of {max_players} seats taken, with {game.pace.detail}."</p>
+      </hgroup>
+      if @is_hosting and game.seats.size < max_players {
+        <button on.click={await Server.lobby.add_robot(game.code)}>
+          <Icon name={icons.bot}/>"Add a robot"
+        </button>
+      }
+    </header>
+    <ul class="tiles">
+      for number, seat in game.seats key seat.player {
+        <SeatCard
+          code={game.code}
+          number={number}
+          seat={seat}
+          may_remove={@is_hosting and not seat.is_host}
+        />
+      }
+    </ul>
+  </section>
+  <section>
+    <h2>"Earth's wardrobe"</h2>
+    <Rails wardrobe={game.wardrobe}/>
+  </section>
+}
+
+action copy_link() {
+  skip if running
+
+  if await Clipboard.write("{window.origin}{router.url}") {
+    toasts.show("Link copied.", kind: :success)
+  } else {
+    toasts.show("This browser wouldn't copy it. Send them this page's address.", kind: :warning)
+  }
+}
+
+view HostButtons(game: GamePage) {
+  live needs_rival = game.seats.size < min_players
+
+  if @needs_rival {
+    <span class="muted">"You need a rival, even if it's a robot."</span>
+  }
+  <button
+    class="ghost"
+    on.click={
+      if await dialog.confirm("Call this game off?", accept: "Call it off", is_destructive: true) {
+        await Server.lobby.call_off(game.code)
+        router.replace("/")
+      }
+    }
+  >
+    "Call off"
+  </button>
+  <button class="primary" disabled={@needs_rival} on.click={await Server.lobby.start(game.code)}>
+    "Start the broadcasts"
+  </button>
+}
+
+view GuestButtons(game: GamePage) {
+  if game.seats.any(seat => seat.is_mine) {
+    <span role="status">"You're in. Waiting for the host to start."</span>
+    <button on.click={await Server.lobby.leave(game.code)}>"Leave"</button>
+  } else if game.seats.size < max_players {
+    <button class="primary" on.click={await Server.lobby.join(game.code)}>"Take a seat"</button>
+  } else {
+    <span>"This game is full."</span>
+  }
+}
+
+view SeatCard(code: Str, number: Int, seat: Seat, may_remove: Bool) {
+  <li class="card seat">
+    <Face seat={number} is_robot={seat.player is :robot(_)}/>
+    <strong>{seat.name}</strong>
+    if seat.is_host { <span class="badge">"Host"</span> }
+    if seat.is_mine { <span class="badge primary">"You"</span> }
+    if may_remove {
+      <button
+        class="ghost icon end"
+        aria-label="Remove {seat.name}"
+        on.click={await Server.lobby.remove(code, seat.player)}
+      >
+        <Icon name={icons.x}/>
+      </button>
+    }
+  </li>
+}
+
+view Rails(wardrobe: Wardrobe) {
+  <div class="columns">
+    for kind in Kind.all {
+      <ul class="card rail" aria-label={kind.plural}>
+        for index in 0..wardrobe.rail(kind).size {
+          <li><GarmentTag wardrobe={wardrobe} garment={Garment { kind, index }}/></li>
+        }
+      </ul>
+    }
+  </div>
+}
