@@ -1,7 +1,12 @@
 // One game, at whatever stage it has reached.
-import ../../src/games
+import ../../share/sight { Sight }
+import ../../share/timeline { round_count }
+import ../../src/games { GamePage }
+import ./crew { Crew }
 import ./layout { Shell }
 import ./lobby_view { Lobby }
+import ./round_view { Round }
+import ./words
 
 view GameScreen(code: Text) at "/games/{code}" in Shell {
   live game = await Server.games.one(code)
@@ -9,8 +14,21 @@ view GameScreen(code: Text) at "/games/{code}" in Shell {
   <title>{@game.title}</title>
   <main class="flow">
     <header>
-      <h1>{@game.title}</h1>
+      <div class="row">
+        <h1>{@game.title}</h1>
+        <span class="badge primary stage" role="status">{words.stage(@game.sight?.turn)}</span>
+      </div>
     </header>
-    if @game.sight is none { <Lobby game={@game}/> }
+    match @game.sight {
+      none => <Lobby game={@game}/>
+      some(seen) => <Playing game={@game} seen={seen}/>
+    }
   </main>
+}
+
+view Playing(game: GamePage, seen: Sight) {
+  <div class="desk">
+    if seen.turn < round_count { <Round game={game} seen={seen}/> }
+    <Crew game={game} seen={seen}/>
+  </div>
 }

@@ -1,7 +1,6 @@
 // The first screen: ways into a game, and the games that the user has a seat in.
 import router
 import extra/data_table
-import ../../share/timeline { round_count }
 import ../../src/my_games { Finished, Ongoing }
 import ./layout { Shell }
 import ./words
@@ -54,13 +53,7 @@ view OngoingCard(game: Ongoing) {
       <strong>{game.title}</strong>
       <small class="muted">{game.players}</small>
       <span class="row">
-        <span class="badge">
-          match game.turn {
-            none => "In the lobby"
-            some(turn) if turn < round_count => "Round {turn + 1} of {round_count}"
-            some(_) => "Guessing"
-          }
-        </span>
+        <span class="badge">{words.stage(game.turn)}</span>
         if game.is_my_move { <span class="badge warning">"Your move"</span> }
       </span>
     </a>

@@ -1,0 +1,74 @@
+// Who has moved in this turn, and what to do about those who haven't.
+import widgets/relative_time { RelativeTime }
+import ../../share/sight { Alien, Sight }
+import ../../share/timeline { round_count }
+import ../../src/games { GamePage }
+import ../../src/turns
+import ./pictures { Face, GarmentTag }
+
+pub view Crew(game: GamePage, seen: Sight) {
+  <div class="card crew">
+    <div class="row">
+      <h2>"Aliens"</h2>
+      if seen.turn > 0 {
+        <small class="muted end">"Shown in round {seen.turn}"</small>
+      }
+    </div>
+    <ul>
+      for number, alien in seen.aliens key number {
+        <CrewMember game={game} number={number} alien={alien}/>
+      }
+    </ul>
+    if seen.has_moved() { <Waiting key={seen.due} code={game.code} seen={seen}/> }
+  </div>
+}
+
+view CrewMember(game: GamePage, number: Int, alien: Alien) {
+  live seat = game.seats[number]
+
+  <li>
+    <Face seat={number} is_robot={@seat.player is :robot(_)}/>
+    <div>
+      <strong>
+        {@seat.name} if @seat.is_mine { " (you)" }
+      </strong>
+      if alien.has_moved {
+        <small class="status success">"Ready"</small>
+      } else if alien.is_away {
+        <small class="status warning">"Away"</small>
+      } else {
+        <small class="status">"Thinking"</small>
+      }
+    </div>
+    if alien.shown.last() is some(garment) {
+      <GarmentTag wardrobe={game.wardrobe} garment={garment}/>
+    }
+  </li>
+}
+
+view Waiting(code: Str, seen: Sight) {
+  var is_due = Clock.now() >= seen.due
+
+  task notice_when_due {
+    while not @is_due {
+      await sleep(1s)
+      @is_due = Clock.now() >= seen.due
+    }
+  }
+
+  if @is_due {
+    <button on.click={await Server.turns.go_on(code, seen.turn)}>"Go on without them"</button>
+    <small class="muted">
+      if seen.turn < round_count {
+        "Whoever isn't ready will show a garment at random."
+      } else {
+        "Whoever isn't ready will make no guesses."
+      }
+    </small>
+  } else {
+    <small class="muted">
+      "You can change your mind until everyone is ready. Their time is up "
+      <RelativeTime at={seen.due}/> "."
+    </small>
+  }
+}

@@ -1,0 +1,108 @@
+import test_tabs { css }
+import server/scenarios { becomes_true, wait }
+import ../../share/fashion { Outfit, sample_wardrobe }
+import ../account { joined }
+import ../main { play }
+import ../turns { sight_of, started_by }
+
+with scenarios, test_tabs
+
+// The names of an outfit's hat, coat and shoes.
+pub fn names_of(outfit: Outfit) -> List<Text> {
+  wardrobe = sample_wardrobe()
+  [wardrobe.hats[outfit.hat], wardrobe.coats[outfit.coat], wardrobe.shoes[outfit.shoes]]
+}
+
+test "each player chooses from their own broadcast, and then sees what the other showed" {
+  play(() => {
+    players = [joined("ann"), joined("bo")]
+    code = started_by(players)
+    (ann, bo) = (players[0].open_tab("/games/{code}"), players[1].open_tab("/games/{code}"))
+    first = players.map(player => names_of(sight_of(player, code).broadcasts[0]))
+    expect ann.texts(css(".choice .garment")) == first[0]
+    expect bo.texts(css(".choice .garment")) == first[1]
+
+    ann.click(css(".choice-hat"))
+    ann.click(css(".choice-coat"))
+    expect ann.texts(css(".choice[aria-pressed=true] .garment")) == [first[0][1]]
+    expect becomes_true(2s, () => bo.texts(css(".crew .status")) == ["Ready", "Thinking"])
+    expect bo.count(css(".crew .garment")) == 0
+
+    bo.click(css(".choice-shoes"))
+    expect becomes_true(2s, () => ann.is_visible("Round 2 of 8"))
+    expect ann.texts(css(".crew .garment")) == [first[0][1], first[1][2]]
+    expect ann.texts(css(".choice .garment")) == names_of(sight_of(players[0], code).broadcasts[1])
+    for kind in ["hat", "coat", "shoes"] {
+      for name in ["d", "fill"] {
+        expect ann.attribute(css(".television .worn-{kind} path:first-child"), name) is some(worn)
+          and ann.attribute(css(".choice-{kind} path:first-child"), name) == worn
+      }
+    }
+  })
+}
+
+test "the garment that has changed is offered as a scoop, three times" {
+  play(() => {
+    ann = joined("ann")
+    tab = ann.open_tab("/games/{started_by([ann], robots: 1)}")
+    before = tab.texts(css(".choice .garment"))
+    expect not tab.is_visible("Scoop +1")
+    tab.click(css(".choice-hat"))
+    for i, kind in ["hat", "coat", "shoes"] {
+      has_changed = tab.texts(css(".choice .garment"))[i] != before[i]
+      expect tab.has_text(css(".choice-{kind}"), "Scoop +1") == has_changed
+    }
+
+    for scored in 1..=3 {
+      tab.click(css(".choice .badge", text: "Scoop +1"))
+      expect tab.is_visible("Scoops scored: {scored} of 3.")
+    }
+
+    tab.click(css(".choice .badge", text: "New"))
+    expect tab.is_visible("Scoops scored: 3 of 3.")
+  })
+}
+
+test "a player goes on without a rival who has gone, and needn't wait for them again" {
+  play(() => {
+    players = [joined("ann"), joined("bo")]
+    tab = players[0].open_tab("/games/{started_by(players)}")
+    tab.click(css(".choice-hat"))
+    wait(110s)
+    expect not tab.is_visible("Go on without them")
+    wait(12s)
+    tab.click("Go on without them")
+    expect tab.texts(css(".crew .status")) == ["Thinking", "Away"]
+    expect not tab.is_visible("Go on without them")
+    tab.click(css(".choice-hat"))
+    tab.click("Go on without them")
+    expect tab.is_visible("Round 3 of 8")
+  })
+}
+
+test "one press plays one round, whatever the network does" {
+  play(() => {
+    ann = joined("ann")
+    tab = ann.open_tab("/games/{started_by([ann], robots: 1)}")
+    tab.set_network(each(:ok, :lost_request(1), :lost_reply(1), :repeat(5s)))
+    tab.double_click(css(".choice-hat"))
+    wait(45s)
+    expect tab.is_visible("Round 2 of 8")
+  })
+}
+
+test "a change of mind that arrives late is refused, and doesn't land in the next round" {
+  play(() => {
+    players = [joined("ann"), joined("bo")]
+    code = started_by(players)
+    tab = players[0].open_tab("/games/{code}")
+    tab.click(css(".choice-hat"))
+    tab.set_network(:late_request(2s))
+    tab.click(css(".choice-coat"))
+    players[1].send(Server.turns.show(code, 0, :hat))
+    wait(10s)
+    expect tab.has_text(css("body"), "That round isn't open any more, so your choice wasn't saved.")
+    seen = sight_of(players[0], code)
+    expect seen.my_pick is none and seen.aliens[0].shown[0].kind is :hat
+  })
+}
