@@ -16,6 +16,7 @@
   --popover: light-dark(white, #1c1738);
   --muted: light-dark(white, #27214a);
   --secondary: light-dark(white, #2c2552);
+  --accent: light-dark(white, #3a3168);
   --border: #352e5e;
 }
 
@@ -27,6 +28,9 @@ body {
     radial-gradient(2px 2px at 90px 300px, #c3a6ff88, transparent) 0 0 / 521px 467px,
     var(--background);
 }
+
+.shell > header { position: static }
+.flow > section { padding-top: 0; border: 0 }
 
 /* Each seat has a color, which is its alien's skin. */
 .seat-0 { --seat: #8fe36b }

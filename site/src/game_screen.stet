@@ -1,10 +1,13 @@
 // One game, at whatever stage it has reached.
+import storage
 import ../../share/sight { Sight }
+import ../../share/sleuthing { Lead }
 import ../../share/timeline { round_count }
 import ../../src/games { GamePage }
 import ./crew { Crew }
 import ./layout { Shell }
 import ./lobby_view { Lobby }
+import ./logbook { Logbook }
 import ./round_view { Round }
 import ./words
 
@@ -27,8 +30,25 @@ view GameScreen(code: Text) at "/games/{code}" in Shell {
 }
 
 view Playing(game: GamePage, seen: Sight) {
+  live stored_leads = storage.slot("leads-{game.code}", List<Lead>())
+  live leads = List.filled_by(game.seats.size, seat => @stored_leads.value.get(seat) else Lead(0))
+
+  fn slide(rival: Int, lead: Lead) {
+    var slid = copy @leads
+    slid[rival] = lead
+    @stored_leads.set(slid)
+  }
+
   <div class="desk">
     if seen.turn < round_count { <Round game={game} seen={seen}/> }
     <Crew game={game} seen={seen}/>
   </div>
+  <hgroup>
+    <h2>"Logbook"</h2>
+    <p>
+      "Slide each rival's row until it agrees with your broadcasts. "
+      "If they showed a garment before it reached you, slide them right: they're ahead."
+    </p>
+  </hgroup>
+  <Logbook game={game} seen={seen} leads={@leads} on.slide={slide(value.0, value.1)}/>
 }

@@ -14,5 +14,5 @@
 }
 .choice:hover { border-color: var(--primary) }
 .choice[aria-pressed=true] { border-color: var(--signal) }
-.choice .row { --gap: .25rem; justify-content: end }
+.choice .row { --gap: .15rem; flex: none; flex-direction: column; align-items: end }
 .scoops { white-space: nowrap }

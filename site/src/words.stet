@@ -18,3 +18,8 @@ pub fn place(number: Int) -> Text {
     else => "{number}th"
   }
 }
+
+pub fn lead(rounds: Int) -> Text {
+  if rounds == 0 { return "level with you" }
+  if rounds > 0 { "{rounds} ahead of you" } else { "{-rounds} behind you" }
+}

@@ -1,0 +1,135 @@
+// Everything that a player has seen, with a column for each round. They slide a rival's row along
+// until it agrees with their own broadcasts.
+import fields
+import icons { Icon }
+import extra/data_table
+import ../../share/fashion { is_new, Kind }
+import ../../share/sight { Sight }
+import ../../share/sleuthing { Lead }
+import ../../share/timeline { max_delay, round_count }
+import ../../src/games { GamePage }
+import ./pictures { Face, GarmentTag }
+import ./words
+
+// A row is either one kind of garment in the player's broadcasts, or what a rival has shown.
+data Row { id: Text, kind: Kind? = none, rival: Int? = none }
+
+Row is fields.Fields
+
+// `leads` has one for each seat, and `on.slide` is given a seat and its new lead.
+pub view Logbook(game: GamePage, seen: Sight, leads: List<Lead>, on.slide: (Int, Lead)) {
+  live log = data_table.table(rows_for(seen), row => row.id, columns())
+
+  <data_table.Table table={@log} label="Logbook" cards={false} class="logbook pin-first">
+    view cell(row, field) {
+      match (row.kind, row.rival, field.to_int()) {
+        (some(kind), _, none) => <strong>"Your {kind.name}"</strong>
+        (some(kind), _, some(round)) => <Received
+          game={game}
+          seen={seen}
+          kind={kind}
+          round={round}
+        />
+        (_, some(rival), none) => <Slider
+          game={game}
+          seen={seen}
+          rival={rival}
+          lead={leads[rival]}
+          on.slide={on.slide((rival, value))}
+        />
+        (_, some(rival), some(round)) => <Shown
+          game={game}
+          seen={seen}
+          rival={rival}
+          lead={leads[rival]}
+          column={round}
+        />
+        else => {}
+      }
+    }
+  </data_table.Table>
+}
+
+fn rows_for(seen: Sight) -> List<Row> {
+  var rows = Kind.all.map(kind => Row { id: kind.name, kind })
+  for rival in 0..seen.aliens.size {
+    if rival != seen.seat { rows.push(Row { id: "seat-{rival}", rival }) }
+  }
+
+  rows
+}
+
+// A round's column has its number for a field.
+fn columns() -> List<data_table.Column> {
+  rounds = List.filled_by(
+    round_count,
+    round => data_table.column("{round}", "{round + 1}", has_data: false),
+  )
+  [data_table.column("source", "Round", has_data: false)] + rounds
+}
+
+view Received(game: GamePage, seen: Sight, kind: Kind, round: Int) {
+  if seen.broadcasts.get(round) is some(outfit) {
+    <div class="entry my-{kind.name}" class.is-new={is_new(seen.broadcasts, round, kind)}>
+      <GarmentTag wardrobe={game.wardrobe} garment={outfit.garment(kind)}/>
+      if is_new(seen.broadcasts, round, kind) { <span class="mark">"new"</span> }
+    </div>
+  }
+}
+
+// The garment that has been slid into this column, if there is one.
+view Shown(game: GamePage, seen: Sight, rival: Int, lead: Lead, column: Int) {
+  if seen.aliens[rival].shown.get(column - lead) is some(garment) {
+    verdict = sleuthing.verdict(seen.broadcasts, column, garment)
+    <div class="entry seat-{rival} {verdict.name}">
+      <GarmentTag wardrobe={game.wardrobe} garment={garment}/>
+      match verdict {
+        :matches => <span class="mark" role="img" aria-label="matches">
+          <Icon name={icons.check}/>
+        </span>
+        :clashes => <span class="mark" role="img" aria-label="clashes"><Icon name={icons.x}/></span>
+        :unknown => {}
+      }
+    </div>
+  }
+}
+
+view Slider(game: GamePage, seen: Sight, rival: Int, lead: Lead, on.slide: Lead) {
+  live seat = game.seats[rival]
+  live found = sleuthing.fit(seen.broadcasts, seen.aliens[rival].shown, lead)
+
+  fn slide_by(steps: Int) {
+    if Lead.of(lead + steps) is some(next) { on.slide(next) }
+  }
+
+  <div class="rival seat-{rival}">
+    <div class="who">
+      <Face seat={rival} is_robot={@seat.player is :robot(_)}/>
+      <div>
+        <strong>{@seat.name}</strong>
+        <small class="fit muted">
+          "{@found.matches.with_noun("match", "matches")}, {@found.clashes.with_noun("clash", "clashes")}"
+        </small>
+      </div>
+    </div>
+    <div class="slider">
+      <button
+        class="icon small"
+        aria-label="Slide {@seat.name} left"
+        disabled={lead == -max_delay}
+        on.click={slide_by(-1)}
+      >
+        <Icon name={icons.chevron_left}/>
+      </button>
+      <output>{words.lead(lead)}</output>
+      <button
+        class="icon small"
+        aria-label="Slide {@seat.name} right"
+        disabled={lead == max_delay}
+        on.click={slide_by(1)}
+      >
+        <Icon name={icons.chevron_right}/>
+      </button>
+    </div>
+  </div>
+}
