@@ -17,6 +17,7 @@
   --muted: light-dark(white, #27214a);
   --secondary: light-dark(white, #2c2552);
   --accent: light-dark(white, #3a3168);
+  --input: #8d86b3;
   --border: #352e5e;
 }
 

@@ -5,9 +5,11 @@ import ../../share/sleuthing { Lead }
 import ../../share/timeline { round_count }
 import ../../src/games { GamePage }
 import ./crew { Crew }
+import ./guess_form { GuessForm }
 import ./layout { Shell }
 import ./lobby_view { Lobby }
 import ./logbook { Logbook }
+import ./results { Results }
 import ./round_view { Round }
 import ./words
 
@@ -22,9 +24,10 @@ view GameScreen(code: Text) at "/games/{code}" in Shell {
         <span class="badge primary stage" role="status">{words.stage(@game.sight?.turn)}</span>
       </div>
     </header>
-    match @game.sight {
-      none => <Lobby game={@game}/>
-      some(seen) => <Playing game={@game} seen={seen}/>
+    match (@game.sight, @game.outcome) {
+      (none, _) => <Lobby game={@game}/>
+      (some(seen), none) => <Playing game={@game} seen={seen}/>
+      (some(seen), some(outcome)) => <Results game={@game} outcome={outcome} my_seat={seen.seat}/>
     }
   </main>
 }
@@ -40,7 +43,11 @@ view Playing(game: GamePage, seen: Sight) {
   }
 
   <div class="desk">
-    if seen.turn < round_count { <Round game={game} seen={seen}/> }
+    if seen.turn < round_count {
+      <Round game={game} seen={seen}/>
+    } else {
+      <GuessForm game={game} seen={seen} leads={@leads}/>
+    }
     <Crew game={game} seen={seen}/>
   </div>
   <hgroup>

@@ -23,3 +23,23 @@ pub fn lead(rounds: Int) -> Text {
   if rounds == 0 { return "level with you" }
   if rounds > 0 { "{rounds} ahead of you" } else { "{-rounds} behind you" }
 }
+
+pub fn delay(steps: Int) -> Text {
+  if steps == 0 { "on time" } else { "{steps.with_noun("step", "steps")} late" }
+}
+
+pub fn own_result(truth: Int, guess: Int?) -> Text {
+  news = "Your news was {delay(truth)}"
+  guessed = guess else return "{news}."
+  if guessed == truth {
+    "{news}, just as you guessed."
+  } else {
+    "{news}, but you guessed {guessed}."
+  }
+}
+
+pub fn victory(winners: [Text]) -> Text {
+  last = winners.size - 1
+  if last == 0 { return "{winners[0]} wins!" }
+  "{winners[..last].join(", ")} and {winners[last]} share the win!"
+}

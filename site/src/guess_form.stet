@@ -1,0 +1,81 @@
+// The last turn, in which a player guesses everyone's delay.
+import widgets/toasts
+import ../../share/scoring { own_delay_points, rival_points }
+import ../../share/sight { Sight }
+import ../../share/sleuthing { Lead }
+import ../../share/timeline { Delay, max_delay }
+import ../../src/games { GamePage }
+import ../../src/turns
+import ./pictures { Face }
+
+// `leads` is how the player has slid the logbook's rows.
+pub view GuessForm(game: GamePage, seen: Sight, leads: List<Lead>) {
+  // These are the changes that haven't been sent, by seat. The rest show what the server has.
+  var changes = Map<Int, Delay>()
+  live chosen = List.filled_by(game.seats.size, seat => {
+    if @changes.has(seat) { @changes.get(seat) } else { seen.my_guesses?.get(seat) }
+  })
+
+  live guesses = @chosen.filter_map(delay => delay)
+  live is_sent = seen.my_guesses == @guesses
+
+  fn copy_from_logbook() {
+    if sleuthing.delays_from(leads) is some(delays) {
+      for seat, delay in delays { @changes[seat] = delay }
+    } else {
+      toasts.show(
+        "Your logbook has two aliens more than {max_delay} steps apart, which can't be.",
+        kind: :warning,
+      )
+    }
+  }
+
+  <form
+    class="card"
+    on.submit={
+      sent = copy @guesses
+      await Server.turns.guess(game.code, sent)
+      @changes.retain((seat, delay) => delay != sent[seat])
+    }
+  >
+    <hgroup>
+      <h2>"How many steps late is everyone?"</h2>
+      <p>
+        "At least one alien has no delay. Yours is worth {own_delay_points} points, "
+        "and each rival's is worth {rival_points}."
+      </p>
+    </hgroup>
+    for seat, delay in @chosen key seat {
+      <DelayPicker game={game} number={seat} chosen={delay} on.pick={@changes[seat] = value}/>
+    }
+    <footer>
+      <button type="button" on.click={copy_from_logbook()}>"Copy from my logbook"</button>
+      <button class="primary" disabled={@is_sent or @guesses.size < game.seats.size}>
+        if @is_sent { "Guesses sent" } else { "Send my guesses" }
+      </button>
+    </footer>
+  </form>
+}
+
+view DelayPicker(game: GamePage, number: Int, chosen: Delay?, on.pick: Delay) {
+  live seat = game.seats[number]
+
+  <div class="picker">
+    <Face seat={number} is_robot={@seat.player is :robot(_)}/>
+    <strong>
+      {@seat.name} if @seat.is_mine { " (you)" }
+    </strong>
+    <div class="segmented">
+      for delay in 0..=max_delay {
+        <button
+          type="button"
+          aria-label="{@seat.name} is {delay} late"
+          aria-pressed={chosen == delay}
+          on.click={on.pick(delay)}
+        >
+          "{delay}"
+        </button>
+      }
+    </div>
+  </div>
+}

@@ -1,0 +1,113 @@
+// The end of a game: who won, and why.
+import fields
+import extra/data_table
+import ../../share/scoring { Score }
+import ../../share/sight { Outcome }
+import ../../src/games { GamePage }
+import ./pictures { Face }
+import ./runway { Runway }
+import ./words
+
+data Standing { seat: Int, name: Text, place: Int, delay: Int, score: Score, total: Int }
+
+Standing is fields.Fields
+
+pub view Results(game: GamePage, outcome: Outcome, my_seat: Int) {
+  live standings = standings_of(game, outcome)
+  live winners = @standings.filter(it => it.place == 1)
+  live mine = outcome.endings[my_seat]
+
+  <div class="card verdict">
+    <div class="row">
+      for winner in @winners key winner.seat {
+        <Face seat={winner.seat} is_robot={game.seats[winner.seat].player is :robot(_)}/>
+      }
+    </div>
+    <hgroup>
+      <h2>{words.victory(@winners.map(it => it.name))}</h2>
+      <p>{words.own_result(@mine.delay, @mine.guesses?.get(my_seat))}</p>
+    </hgroup>
+  </div>
+  <section>
+    <h2>"Scores"</h2>
+    <Scores game={game} standings={@standings}/>
+  </section>
+  <section>
+    <h2>"What Earth really wore"</h2>
+    <Runway game={game} outcome={outcome} my_seat={my_seat}/>
+  </section>
+  <section>
+    <h2>"Who guessed what"</h2>
+    <Guesses game={game} outcome={outcome} standings={@standings}/>
+  </section>
+}
+
+fn standings_of(game: GamePage, outcome: Outcome) -> List<Standing> {
+  scores = scoring.score_all(outcome.endings)
+  List.filled_by(scores.size, seat => Standing {
+    seat,
+    name: game.seats[seat].name,
+    place: scoring.place(scores, seat),
+    delay: outcome.endings[seat].delay,
+    score: scores[seat],
+    total: scores[seat].total(),
+  })
+}
+
+view Scores(game: GamePage, standings: List<Standing>) {
+  live columns = [
+    data_table.column("name", "Alien", cell_class: "wrap"),
+    data_table.column("place", "Place", cell_class: "card-top"),
+    data_table.column("delay", "True delay"),
+    data_table.column("score.own_delay", "Knew their own"),
+    data_table.column("score.rivals", "Read rivals"),
+    data_table.column("score.fooling", "Fooled rivals"),
+    data_table.column("score.scoops", "Scoops"),
+    data_table.column("total", "Points"),
+  ]
+  live scores = data_table.table(standings, it => "{it.seat}", @columns, default_sort: "place")
+
+  <data_table.Table table={@scores} label="Scores" class="scores">
+    view cell(standing, field) {
+      match field {
+        "name" => <Name game={game} seat={standing.seat}/>
+        "place" => "{words.place(standing.place)}"
+        "delay" => "{words.delay(standing.delay)}"
+        "total" => <strong class="total">"{standing.total}"</strong>
+        else => "+{@scores.cell_text(standing, field)}"
+      }
+    }
+  </data_table.Table>
+}
+
+// Each row is a guesser, and each further column has the number of a seat for its field.
+view Guesses(game: GamePage, outcome: Outcome, standings: List<Standing>) {
+  live columns = [data_table.column("name", "Guesser", sortable: false, cell_class: "wrap")]
+    + standings.map(
+      it => data_table.column("{it.seat}", "{it.name} was {it.delay}", has_data: false)
+    )
+  live guesses = data_table.table(standings, it => "{it.seat}", @columns)
+
+  <data_table.Table table={@guesses} label="Guesses" class="guesses">
+    view cell(guesser, field) {
+      if field.to_int() is some(about) {
+        match outcome.endings[guesser.seat].guesses?.get(about) {
+          none => <span class="muted">"No guess"</span>
+          some(guess) if guess == outcome.endings[about].delay => <span class="badge success">
+            "{guess}, right"
+          </span>
+          some(guess) => <span class="badge danger">"{guess}, wrong"</span>
+        }
+      } else {
+        <Name game={game} seat={guesser.seat}/>
+      }
+    }
+  </data_table.Table>
+}
+
+view Name(game: GamePage, seat: Int) {
+  <span class="name">
+    <Face seat={seat} is_robot={game.seats[seat].player is :robot(_)}/>
+    <strong>{game.seats[seat].name}</strong>
+  </span>
+}

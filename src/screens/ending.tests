@@ -1,0 +1,116 @@
+import test_tabs { BrowserTab, css }
+import server/scenarios { TestClient, becomes_true, wait }
+import ../../share/sight { Outcome }
+import ../account { joined }
+import ../main { play }
+import ../turns { outcome_of, play_rounds, sight_of, started_by }
+import ./logbook { slide }
+import ./rounds { names_of }
+
+with scenarios, test_tabs
+
+const names: List<Text> = ["ann", "bo", "cy"]
+const delays: List<Text> = ["on time", "1 step late", "2 steps late", "3 steps late"]
+
+fn ready_to_guess() -> (List<TestClient>, Text) {
+  players = names.map(name => joined(name))
+  code = started_by(players)
+  play_rounds(players, code, 8)
+  (players, code)
+}
+
+fn chosen_in(tab: BrowserTab) -> List<Text> { tab.texts(css(".picker [aria-pressed=true]")) }
+
+test "a player copies their guesses from the logbook, changes one, and sends them" {
+  play(() => {
+    (players, code) = ready_to_guess()
+    tab = players[1].open_tab("/games/{code}")
+    tab.click("bo is 1 late")
+    expect tab.is_disabled("Send my guesses")
+    slide(tab, "ann", 2)
+    slide(tab, "cy", -2)
+    tab.click("Copy from my logbook")
+    expect tab.has_text(css("body"), "more than 3 steps apart") and chosen_in(tab) == ["1"]
+
+    slide(tab, "cy", 1)
+    tab.click("Copy from my logbook")
+    expect chosen_in(tab) == ["0", "2", "3"]
+    tab.click("Send my guesses")
+    expect tab.is_disabled("Guesses sent")
+    tab.click("cy is 1 late")
+    tab.click("Send my guesses")
+    expect sight_of(players[1], code).my_guesses is some([0, 2, 1])
+
+    // They change their mind again, on another device.
+    players[1].send(Server.turns.guess(code, [3, 0, 0]))
+    expect becomes_true(2s, () => chosen_in(tab) == ["3", "0", "0"])
+  })
+}
+
+// Ann says that nobody is late, Bo says that the delays are 1, 2 and 3, and Cy runs out of time.
+fn finish(players: [TestClient], code: Str) -> Outcome {
+  players[0].send(Server.turns.guess(code, [0, 0, 0]))
+  players[1].send(Server.turns.guess(code, [1, 2, 3]))
+  wait(6m)
+  players[0].send(Server.turns.go_on(code, 8))
+  outcome_of(players[0], code)
+}
+
+// Each seat's points after `finish`, for its own delay, rivals read, rivals fooled and scoops.
+fn points_in(end: Outcome) -> List<List<Int>> {
+  ann = end.endings.map(it => if it.delay == 0 { 1 } else { 0 })
+  bo = List.filled_by(3, seat => if end.endings[seat].delay == seat + 1 { 1 } else { 0 })
+  scoops = end.endings.map(it => min(Int(it.scoops), 3))
+  [
+    [5 * ann[0], 2 * (ann[1] + ann[2]), 1 - bo[0], scoops[0]],
+    [5 * bo[1], 2 * (bo[0] + bo[2]), 1 - ann[1], scoops[1]],
+    [0, 0, 2 - ann[2] - bo[2], scoops[2]],
+  ]
+}
+
+test "the scores add up, and the first screen remembers a player's own" {
+  play(() => {
+    (players, code) = ready_to_guess()
+    end = finish(players, code)
+    totals = points_in(end).map(points => points.sum())
+    for seat, player in players {
+      tab = player.open_tab("/games/{code}")
+      place = ["1st", "2nd", "3rd"][totals.count(other => other > totals[seat])]
+      parts = points_in(end)[seat].map(points => "+{points}").join("|")
+      row = "{names[seat]}|{place}|{delays[end.endings[seat].delay]}|{parts}|{totals[seat]}|"
+      expect "{tab.texts(css(".scores tbody tr > *")).join("|")}|".contains(row)
+      expect tab.has_text(css(".verdict h2"), names[seat]) == (place == "1st")
+      expect tab.has_text(css(".verdict p"), delays[end.endings[seat].delay])
+
+      tab.visit("/")
+      expect tab.texts(css("tbody tr > *"))[3..].join("|") == "{place}|{totals[seat]}"
+    }
+  })
+}
+
+test "the end shows the history, what each player received of it, and every guess" {
+  play(() => {
+    (players, code) = ready_to_guess()
+    tab = players[2].open_tab("/games/{code}")
+    end = finish(players, code)
+    expect becomes_true(2s, () => tab.is_visible("Finished"))
+
+    (history, captions) = (end.history.map(names_of), tab.texts(css("figcaption")))
+    for step in 1..11 {
+      expect history[step].has(captions[step]) and not history[step - 1].has(captions[step])
+    }
+
+    marks = tab.texts(css(".guesses .badge"))
+    expect tab.count(css(".guesses .muted", text: "No guess")) == 3
+    for seat, ending in end.endings {
+      bars = tab.texts(css(".from-step-{3 - ending.delay}"))
+      expect bars.has("{names[seat]}: {delays[ending.delay]}")
+      expect marks[seat] == mark(0, ending.delay)
+        and marks[3 + seat] == mark(seat + 1, ending.delay)
+    }
+  })
+}
+
+fn mark(guess: Int, truth: Int) -> Text {
+  if guess == truth { "{guess}, right" } else { "{guess}, wrong" }
+}
