@@ -32,6 +32,18 @@ pub fn own_lobby(db: State, user_id: Str, code: Str) -> Game {
   saved
 }
 
+pub fn finished_game(db: State, user_id: Str, code: Str) -> Game {
+  saved = game(db, user_id, code)
+  if outcome(db, user_id, code) is none { fail calls.invalid("This game isn't over yet.") }
+  saved
+}
+
+// Returns none if nobody has asked for a rematch, or it has been called off.
+pub fn rematch_code(db: State, code: Str) -> Text? {
+  next = try db.rematches.get(code)
+  if db.games.has(next) { next } else { none }
+}
+
 // The games in which the user has a seat, each with its code.
 pub fn own_games(db: State, user_id: Str) -> List<(Text, Game)> {
   db.games.all_with_key(it => it.player, user_id).to_list()

@@ -5,6 +5,7 @@ import ./account { joined, signed_in }
 import ./lobby { hosted_by }
 import ./main { play }
 import ./people { invited }
+import ./rematch
 import ./turns { play_rounds, started_by }
 
 // This fails if a user can see or change what's another's, or use what's only for staff. It finds
@@ -111,6 +112,7 @@ fn set_up_games(user: TestClient, rival: TestClient) {
   user.send(Server.turns.guess(finished, [0, 1]))
   wait(6m)
   user.send(Server.turns.go_on(finished, 8))
+  _ = user.send(Server.rematch.ask(finished))
   _ = started_by(players)
   user.send(Server.lobby.add_robot(hosted_by(user, :slow)))
 }

@@ -19,6 +19,7 @@ pub data GamePage {
   seats: List<Seat>,
   sight: Sight?,
   outcome: Outcome?,
+  has_rematch: Bool,
 }
 
 export query one(user: User, db: State, code: Text) -> GamePage {
@@ -31,6 +32,7 @@ export query one(user: User, db: State, code: Text) -> GamePage {
     seats: seats_of(db, user, saved),
     sight: access.sight(db, user.id, code),
     outcome: access.outcome(db, user.id, code),
+    has_rematch: access.rematch_code(db, code) is not none,
   }
 }
 

@@ -26,11 +26,7 @@ data NewGame { code: Text, title: Title, pace: Pace, wardrobe: Wardrobe }
 
 NewGame is backend.Change {
   fn save(self, _user: User, edit db: State, edit tx: Tx) -> Text {
-    if db.games.has(@code) {
-      fail calls.invalid("Another game drew the same code. Try again.")
-    }
-
-    db.games.insert(@code, Game {
+    open(edit db, @code, Game {
       title: @title,
       host_id: tx.user_id,
       pace: @pace,
@@ -43,9 +39,22 @@ NewGame is backend.Change {
   }
 }
 
+pub fn open(edit db: State, code: Str, take hosted: Game) {
+  if db.games.has(code) {
+    fail calls.invalid("Another game drew the same code. Try again.")
+  }
+
+  db.games.insert(code, hosted)
+}
+
 export mutation join(edit db: State, edit tx: Tx, code: Text) {
-  saved = access.lobby(db, tx.user_id, code)
-  if saved.seat_of(tx.user_id) is none { add_player(edit db, code, saved, :person(tx.user_id)) }
+  take_seat(edit db, tx.user_id, code)
+}
+
+// Does nothing if they already have one.
+pub fn take_seat(edit db: State, user_id: Str, code: Str) {
+  saved = access.game(db, user_id, code)
+  if saved.seat_of(user_id) is none { add_player(edit db, code, saved, :person(user_id)) }
 }
 
 export mutation leave(edit db: State, edit tx: Tx, code: Text) {

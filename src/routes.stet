@@ -7,6 +7,7 @@ import ./games
 import ./lobby
 import ./my_games
 import ./people
+import ./rematch
 import ./reset
 import ./state { database }
 import ./turns
@@ -25,6 +26,7 @@ pub fn add(edit router: backend.Router) {
   lobby.add_routes(edit router)
   my_games.add_routes(edit router)
   people.add_routes(edit router)
+  rematch.add_routes(edit router)
   reset.add_routes(edit router)
   turns.add_routes(edit router)
   backend.add_sign_out(edit router, database)

@@ -19,6 +19,7 @@ pub type State {
 
   // A game has a row here once it has started. Its code is both the key and the owner.
   pub contests: store.Table<Text, Private<Contest>> = store.Table(),
+  pub rematches: store.Table<Text, Text> = store.Table(),  // the next game's code, by the last's
 }
 
 pub State is store.Tables
@@ -45,7 +46,7 @@ pub State is saved_state.Stored {
   // nothing is saved. state.tests breaks each one on purpose.
   fn rules(before: State, after: State, edit tx: saved_state.Tx) {
     // A new table won't compile until it's listed here. Give it a rule, or write `name: _`.
-    State { names, games, contests } = after
+    State { names, games, contests, rematches } = after
 
     only_own_name = names.all_changes(before.names, (member_id, _, _) => member_id == tx.user_id)
     tx.guard_rule(
@@ -124,6 +125,13 @@ pub State is saved_state.Stored {
     kept_only_own_moves =
       tx.keeps_rule("only players move, and each only for themselves", only_own_moves)
     proved require kept_only_own_moves
+
+    own_rematch = rematches.all_changes(before.rematches, (code, _, _) => {
+      games.get(code)?.seat_of(tx.user_id) is not none
+    })
+
+    kept_own_rematch = tx.keeps_rule("only a game's players open its rematch", own_rematch)
+    proved require kept_own_rematch
   }
 }
 

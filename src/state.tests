@@ -101,3 +101,8 @@ test "only players move, and each only for themselves" {
   user = each("ann", "bo", "mal")
   expect may_save(user, moved(in_second_round(), 1, :show(1, :hat))) == (user == "bo")
 }
+
+test "only a game's players open its rematch" {
+  user = each("cy", "mal")
+  expect is_allowed(user, current => current.rematches.put("started", "lobby")) == (user == "cy")
+}

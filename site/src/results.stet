@@ -1,9 +1,11 @@
 // The end of a game: who won, and why.
 import fields
+import router
 import extra/data_table
 import ../../share/scoring { Score }
 import ../../share/sight { Outcome }
 import ../../src/games { GamePage }
+import ../../src/rematch
 import ./pictures { Face }
 import ./runway { Runway }
 import ./words
@@ -27,6 +29,15 @@ pub view Results(game: GamePage, outcome: Outcome, my_seat: Int) {
       <h2>{words.victory(@winners.map(it => it.name))}</h2>
       <p>{words.own_result(@mine.delay, @mine.guesses?.get(my_seat))}</p>
     </hgroup>
+    <button
+      class="primary end"
+      on.click={
+        code = await Server.rematch.ask(game.code)
+        router.push("/games/{code}")
+      }
+    >
+      if game.has_rematch { "Join the rematch" } else { "Play again" }
+    </button>
   </div>
   <section>
     <h2>"Scores"</h2>
