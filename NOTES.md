@@ -5,7 +5,7 @@ The brief is silent on these, so each is a decision that the owner may want to c
 - **How is a game won?** By points: 5 for your own delay, 2 for each rival's, and 1 for each rival who guesses yours wrong. Showing the garment that has just changed in your broadcast is a *scoop*, and your first three score 1 each. Without scoops everyone would show stale garments, and nobody would seem to foresee anything.
 - **Does the host play?** Yes. They enter the garments, and know no more about the history or the delays than anyone else.
 - **May a player lie?** No. They choose a hat, a coat or shoes, and the group sees the one in their broadcast.
-- **May players share a delay?** Yes, and now and then all of them have none.
+- **May players share a delay?** Yes, since there are four delays and up to six players. The brief's "different" is taken to mean that they're never all the same.
 
 ## Rules that always hold
 ### Who may see and do what
@@ -18,7 +18,7 @@ The brief is silent on these, so each is a decision that the owner may want to c
 
 ### The game
 - Each step of the history changes exactly one garment.
-- Each delay is zero to three steps, and at least one player has none.
+- Each delay is zero to three steps. At least one player has none, and at least one is late.
 - The history and the delays stay fixed for the whole game.
 - Every broadcast matches the history at exactly that player's delay.
 - Until the game ends, a player sees only their own broadcasts so far, with no date on them. Nobody sees a delay, even their own.

@@ -1,5 +1,5 @@
 // The two secrets that a game begins with: the history of fashions, and each seat's delay.
-import ../share/fashion { Kind, Outfit, Rail, Wardrobe }
+import ../share/fashion { Kind, Outfit, Wardrobe }
 import ../share/setup { max_players, min_players }
 import ../share/timeline { Delay, history_size, max_delay }
 import ./dice { Dice }
@@ -59,24 +59,28 @@ pub fn any_kind(edit dice: Dice) -> Kind { Kind.all[dice.below(Kind.all.size)] }
 
 fn next_outfit(wardrobe: Wardrobe, last: Outfit, edit dice: Dice) -> Outfit {
   match any_kind(edit dice) {
-    :hat => Outfit { ..last, hat: another(wardrobe.hats, last.hat, edit dice) }
-    :coat => Outfit { ..last, coat: another(wardrobe.coats, last.coat, edit dice) }
-    :shoes => Outfit { ..last, shoes: another(wardrobe.shoes, last.shoes, edit dice) }
+    :hat => Outfit { ..last, hat: another(wardrobe.hats.size, last.hat, edit dice) }
+    :coat => Outfit { ..last, coat: another(wardrobe.coats.size, last.coat, edit dice) }
+    :shoes => Outfit { ..last, shoes: another(wardrobe.shoes.size, last.shoes, edit dice) }
   }
 }
 
-fn another(rail: Rail, worn: Int, edit dice: Dice) -> Int {
-  drawn = dice.below(rail.size - 1)
-  if drawn < worn { drawn } else { drawn + 1 }
+// Draws a position below `count` that isn't `taken`.
+fn another(count: Int, taken: Int, edit dice: Dice) -> Int {
+  drawn = dice.below(count - 1)
+  if drawn < taken { drawn } else { drawn + 1 }
 }
 
+// One seat is on time and another is late, so there's always someone who gets the news first.
 fn make_delays(player_count: Int, edit dice: Dice) -> List<Delay> {
   require min_players <= player_count <= max_players
-  claim result.size == player_count and result.has(0)
+  claim result.size == player_count and result.has(0) and result.any(delay => delay > 0)
 
   var delays = List<Delay>()
   for _ in 0..player_count { delays.push(dice.below(max_delay + 1)) }
   on_time = dice.below(player_count)
+  late = another(player_count, on_time, edit dice)
   delays[on_time] = 0
+  delays[late] = 1 + dice.below(max_delay)
   delays
 }

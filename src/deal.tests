@@ -23,3 +23,8 @@ test "any seat can have any delay, and every garment gets worn" {
 
   expect seat_delays.size == 6 * 4 and worn.size == 5 + 4 + 4
 }
+
+test "of two players, one is on time and the other is late" (seed: Int) {
+  var dice = seeded(seed)
+  expect Deal(sample_wardrobe(), 2, edit dice).delays.count(delay => delay == 0) == 1
+}

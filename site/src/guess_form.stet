@@ -41,7 +41,7 @@ pub view GuessForm(game: GamePage, seen: Sight, leads: List<Lead>) {
     <hgroup>
       <h2>"How many steps late is everyone?"</h2>
       <p>
-        "At least one alien has no delay. Yours is worth {own_delay_points} points, "
+        "Someone is on time, and someone is late. Your own delay is worth {own_delay_points} points, "
         "and each rival's is worth {rival_points}."
       </p>
     </hgroup>
