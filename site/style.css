@@ -15,9 +15,9 @@
   --card: light-dark(white, #1c1738);
   --popover: light-dark(white, #1c1738);
   --muted: light-dark(white, #27214a);
-  --secondary: light-dark(white, #2c2552);
-  --accent: light-dark(white, #3a3168);
-  --input: #8d86b3;
+  --secondary: light-dark(white, #2a234e);
+  --accent: light-dark(white, #312a5c);
+  --input: light-dark(#6b6590, #8d86b3);
   --border: #352e5e;
 }
 
@@ -43,7 +43,7 @@ body {
 
 .garment { display: inline-flex; align-items: center; gap: .5rem; overflow-wrap: anywhere }
 
-.sign-in { width: 100%; max-width: 24rem; margin-inline: auto }
+.sign-in { width: 100%; max-width: 24rem }
 .signed-out { visibility: hidden }
 .sign-in-again { width: 26rem; border: 0; background: none; box-shadow: none }
 .sign-in-again[open] { display: grid; gap: 1rem }

@@ -2,26 +2,31 @@
 // import that file here.
 import calls { CallError }
 import site
-import ./layout { FormLayout }
+import ./layout { Layout }
 import ./account_screen
 import ./game_screen
 import ./home_screen
 import ./host_screen
+import ./how_to_play { Banner, HowToPlay }
 import ./people_screen
 import ./reset_screens
 import ./sign_in { SignInForm }
 
-// The page's settings, which an ordinary app leaves as they are.
 const config = site.Config {}
 
 // This takes a screen's place if there's no such address, or if a query that the screen awaits is
 // refused.
-view ErrorPage(error: CallError) at else in FormLayout {
+view ErrorPage(error: CallError) at else in Layout {
   // If a session has just ended, the layout is already offering a sign-in.
   if error.kind is :signed_out and not Server.session_ended {
-    <SignInForm/>
+    <main class="flow">
+      <Banner title="Dressed from Old Broadcasts"><SignInForm/></Banner>
+      <HowToPlay/>
+    </main>
   } else {
-    <h1>{error.message}</h1>
-    <a href="/">"Go to your games"</a>
+    <main class="flow narrow">
+      <h1>{error.message}</h1>
+      <a href="/">"Go to your games"</a>
+    </main>
   }
 }

@@ -6,6 +6,7 @@ import ../../share/timeline { round_count }
 import ../../src/games { GamePage }
 import ./crew { Crew }
 import ./guess_form { GuessForm }
+import ./how_to_play { HelpButton }
 import ./layout { Shell }
 import ./lobby_view { Lobby }
 import ./logbook { Logbook }
@@ -23,6 +24,7 @@ view GameScreen(code: Text) at "/games/{code}" in Shell {
         <h1>{@game.title}</h1>
         <span class="badge primary stage" role="status">{words.stage(@game.sight?.turn)}</span>
       </div>
+      <HelpButton/>
     </header>
     match (@game.sight, @game.outcome) {
       (none, _) => <Lobby game={@game}/>

@@ -2,6 +2,7 @@
 import router
 import extra/data_table
 import ../../src/my_games { Finished, Ongoing }
+import ./how_to_play { Banner, HowToPlay }
 import ./layout { Shell }
 import ./words
 
@@ -11,21 +12,22 @@ view HomeScreen() at "/" in Shell {
   fn find(code: Text) { router.push("/games/{code.replace(" ", "").upper_ascii()}") }
 
   <main class="flow">
-    <h1>"How far behind the times are you?"</h1>
-    <div class="row">
-      <a class="button primary" href="/host">"Host a game"</a>
-      <span class="muted">"or"</span>
-      <form class="row" on.submit={find(form)}>
-        <input
-          name="code"
-          aria-label="Game code"
-          placeholder="Game code"
-          autocomplete="off"
-          required
-        />
-        <button>"Join"</button>
-      </form>
-    </div>
+    <Banner title="How far behind the times are you?">
+      <div class="row">
+        <a class="button primary" href="/host">"Host a game"</a>
+        <span class="muted">"or"</span>
+        <form class="row" on.submit={find(form)}>
+          <input
+            name="code"
+            aria-label="Game code"
+            placeholder="Game code"
+            autocomplete="off"
+            required
+          />
+          <button>"Join"</button>
+        </form>
+      </div>
+    </Banner>
     <section>
       <h2>"On the air"</h2>
       if @mine.ongoing.is_empty() {
@@ -44,6 +46,10 @@ view HomeScreen() at "/" in Shell {
         <PastGames finished={@mine.finished}/>
       </section>
     }
+    <section>
+      <h2>"How to play"</h2>
+      <HowToPlay/>
+    </section>
   </main>
 }
 

@@ -106,3 +106,17 @@ test "a change of mind that arrives late is refused, and doesn't land in the nex
     expect seen.my_pick is none and seen.aliens[0].shown[0].kind is :hat
   })
 }
+
+test "the rules are at hand during a game" {
+  play(() => {
+    ann = joined("ann")
+    tab = ann.open_tab("/games/{started_by([ann], robots: 1)}")
+    tab.click("How to play")
+    expect tab.has_text(
+      css("dialog"),
+      "Score 5 points for your own delay, 2 for each rival's, and 1 for",
+    )
+    tab.click("Close")
+    expect tab.count(css("dialog")) == 0
+  })
+}

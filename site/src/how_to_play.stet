@@ -1,0 +1,92 @@
+// The game, explained to someone who is new to it.
+import icons { Icon }
+import widgets/dialog
+import ../../share/fashion { Outfit, Wardrobe }
+import ../../share/scoring {
+  fooling_points, max_scoops, own_delay_points, rival_points, scoop_points,
+}
+import ./pictures { DressedAlien }
+import ./words
+
+// A heading, beside four aliens who are each one step further behind.
+pub view Banner(title: Str, children: view()) {
+  <div class="banner">
+    <div class="stack">
+      <h1>{title}</h1>
+      <p class="muted">
+        "Earth's fashion news takes a while to cross the galaxy, and nobody knows how late theirs is. "
+        "Compare outfits with your fellow aliens, and work it out."
+      </p>
+      children()
+    </div>
+    <Parade/>
+  </div>
+}
+
+view Parade() {
+  live wardrobe = Wardrobe {
+    hats: ["Gold crown", "Red fez"],
+    coats: ["Purple cape", "Teal blazer"],
+    shoes: ["Pink skates", "Green wellies"],
+  }
+
+  <div class="parade">
+    for delay, outfit in parade_outfits key delay {
+      <figure>
+        <DressedAlien seat={delay} wardrobe={@wardrobe} outfit={outfit}/>
+        <figcaption>{words.delay(delay)}</figcaption>
+      </figure>
+    }
+  </div>
+}
+
+const parade_outfits = [
+  Outfit { hat: 0, coat: 0, shoes: 0 },
+  Outfit { hat: 1, coat: 0, shoes: 0 },
+  Outfit { hat: 1, coat: 1, shoes: 0 },
+  Outfit { hat: 1, coat: 1, shoes: 1 },
+]
+
+pub view HowToPlay() {
+  <ol class="tiles steps">
+    <Step title="Watch your broadcast">
+      "Earth's fashion changes one garment at a time. Your news runs 0 to 3 steps late, by the same "
+      "amount all game. Someone is always on time, and someone is late."
+    </Step>
+    <Step title="Show one garment">
+      "Each round, everyone shows their hat, coat or shoes. The one that has just changed is a scoop. "
+      "Your first {max_scoops} score {scoop_points} point each, but help rivals to date your news."
+    </Step>
+    <Step title="See who foresees you">
+      "If a rival's hat turns up in your news two rounds later, they're two steps ahead of you. "
+      "Whoever is furthest ahead is on time."
+    </Step>
+    <Step title="Guess, after eight rounds">
+      "Score {own_delay_points} points for your own delay, {rival_points} for each rival's, and "
+      "{fooling_points} for each rival who gets yours wrong."
+    </Step>
+  </ol>
+}
+
+view Step(title: Str, children: view()) {
+  <li class="card"><h3>{title}</h3><p class="muted">children()</p></li>
+}
+
+pub view HelpButton() {
+  var is_open = false
+
+  <button class="ghost" on.click={@is_open = true}>
+    <Icon name={icons.book_open}/>"How to play"
+  </button>
+  if @is_open {
+    <dialog.Dialog aria-label="The rules" class="help" on.close={@is_open = false}>
+      <div class="stack">
+        <div class="row">
+          <h2>"How to play"</h2>
+          <button class="end" on.click={@is_open = false}>"Close"</button>
+        </div>
+        <HowToPlay/>
+      </div>
+    </dialog.Dialog>
+  }
+}
