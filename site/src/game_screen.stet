@@ -29,7 +29,7 @@ view GameScreen(code: Text) at "/games/{code}" in Shell {
     match (@game.sight, @game.outcome) {
       (none, _) => <Lobby game={@game}/>
       (some(seen), none) => <Playing game={@game} seen={seen}/>
-      (some(seen), some(outcome)) => <Results game={@game} outcome={outcome} my_seat={seen.seat}/>
+      (some(seen), some(outcome)) => <Results game={@game} seen={seen} outcome={outcome}/>
     }
   </main>
 }

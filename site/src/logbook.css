@@ -26,6 +26,7 @@
 .who > div { display: grid; min-width: 0; line-height: 1.2 }
 .who strong { overflow: hidden; text-overflow: ellipsis; white-space: nowrap }
 .fit { font-size: .78rem }
+.fit span { white-space: nowrap }
 .slider { display: flex; align-items: center; gap: .2rem }
 .slider output { flex: 1; color: var(--seat); font-size: .85rem; line-height: 1.1; text-align: center }
 

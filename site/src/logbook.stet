@@ -108,7 +108,8 @@ view Slider(game: GamePage, seen: Sight, rival: Int, lead: Lead, on.slide: Lead)
       <div>
         <strong>{@seat.name}</strong>
         <small class="fit muted">
-          "{@found.matches.with_noun("match", "matches")}, {@found.clashes.with_noun("clash", "clashes")}"
+          "{@found.matches.with_noun("match", "matches")}, "
+          <span>{@found.clashes.with_noun("clash", "clashes")}</span>
         </small>
       </div>
     </div>

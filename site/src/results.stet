@@ -3,9 +3,11 @@ import fields
 import router
 import extra/data_table
 import ../../share/scoring { Score }
-import ../../share/sight { Outcome }
+import ../../share/sight { Outcome, Sight }
+import ../../share/sleuthing { Lead }
 import ../../src/games { GamePage }
 import ../../src/rematch
+import ./logbook { Logbook }
 import ./pictures { Face }
 import ./runway { Runway }
 import ./words
@@ -14,10 +16,11 @@ data Standing { seat: Int, name: Text, place: Int, delay: Int, score: Score, tot
 
 Standing is fields.Fields
 
-pub view Results(game: GamePage, outcome: Outcome, my_seat: Int) {
+pub view Results(game: GamePage, seen: Sight, outcome: Outcome) {
   live standings = standings_of(game, outcome)
   live winners = @standings.filter(it => it.place == 1)
-  live mine = outcome.endings[my_seat]
+  live mine = outcome.endings[seen.seat]
+  var leads = outcome.endings.map(ending => Lead(@mine.delay - ending.delay))
 
   <div class="card verdict">
     <div class="row">
@@ -27,7 +30,7 @@ pub view Results(game: GamePage, outcome: Outcome, my_seat: Int) {
     </div>
     <hgroup>
       <h2>{words.victory(@winners.map(it => it.name))}</h2>
-      <p>{words.own_result(@mine.delay, @mine.guesses?.get(my_seat))}</p>
+      <p>{words.own_result(@mine.delay, @mine.guesses?.get(seen.seat))}</p>
     </hgroup>
     <button
       class="primary end"
@@ -45,11 +48,15 @@ pub view Results(game: GamePage, outcome: Outcome, my_seat: Int) {
   </section>
   <section>
     <h2>"What Earth really wore"</h2>
-    <Runway game={game} outcome={outcome} my_seat={my_seat}/>
+    <Runway game={game} outcome={outcome} my_seat={seen.seat}/>
   </section>
   <section>
     <h2>"Who guessed what"</h2>
     <Guesses game={game} outcome={outcome} standings={@standings}/>
+  </section>
+  <section>
+    <h2>"Your logbook, as it truly lines up"</h2>
+    <Logbook game={game} seen={seen} leads={@leads} on.slide={@leads[value.0] = value.1}/>
   </section>
 }
 

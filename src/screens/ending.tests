@@ -100,6 +100,8 @@ test "the end shows the history, what each player received of it, and every gues
       expect history[step].has(captions[step]) and not history[step - 1].has(captions[step])
     }
 
+    expect tab.count(css(".clashes")) == 0 and tab.count(css(".matches")) >= 2 * 5
+
     marks = tab.texts(css(".guesses .badge"))
     expect tab.count(css(".guesses .muted", text: "No guess")) == 3
     for seat, ending in end.endings {
