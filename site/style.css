@@ -16,7 +16,7 @@
   --popover: light-dark(white, #1c1738);
   --muted: light-dark(white, #27214a);
   --secondary: light-dark(white, #2a234e);
-  --accent: light-dark(white, #312a5c);
+  --accent: light-dark(white, #2f2857);
   --input: light-dark(#6b6590, #8d86b3);
   --border: #352e5e;
 }

@@ -7,6 +7,9 @@ import ../../src/turns
 import ./pictures { Face, GarmentTag }
 
 pub view Crew(game: GamePage, seen: Sight) {
+  // Robots never go on without anyone.
+  live has_company = game.seats.count(seat => seat.player is :person(_)) > 1
+
   <div class="card crew">
     <div class="row">
       <h2>"Aliens"</h2>
@@ -19,7 +22,9 @@ pub view Crew(game: GamePage, seen: Sight) {
         <CrewMember game={game} number={number} alien={alien}/>
       }
     </ul>
-    if seen.has_moved() { <Waiting key={seen.due} code={game.code} seen={seen}/> }
+    if @has_company {
+      <Deadline key={seen.due} code={game.code} seen={seen}/>
+    }
   </div>
 }
 
@@ -46,7 +51,7 @@ view CrewMember(game: GamePage, number: Int, alien: Alien) {
   </li>
 }
 
-view Waiting(code: Str, seen: Sight) {
+view Deadline(code: Str, seen: Sight) {
   var is_due = Clock.now() >= seen.due
 
   task notice_when_due {
@@ -56,7 +61,13 @@ view Waiting(code: Str, seen: Sight) {
     }
   }
 
-  if @is_due {
+  if not seen.has_moved() {
+    <small class={if @is_due { "warning" } else { "muted" }}>
+      "The others may go on without you "
+      if @is_due { "now" } else { <RelativeTime at={seen.due}/> }
+      "."
+    </small>
+  } else if @is_due {
     <button on.click={await Server.turns.go_on(code, seen.turn)}>"Go on without them"</button>
     <small class="muted">
       if seen.turn < round_count {

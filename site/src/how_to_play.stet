@@ -58,8 +58,8 @@ pub view HowToPlay() {
       "Your first {max_scoops} score {scoop_points} point each, but help rivals to date your news."
     </Step>
     <Step title="See who foresees you">
-      "If a rival's hat turns up in your news two rounds later, they're two steps ahead of you. "
-      "Whoever is furthest ahead is on time."
+      "If a rival's hat only reaches your news two rounds later, they're likely two or more steps "
+      "ahead of you. Whoever is furthest ahead is on time."
     </Step>
     <Step title="Guess, after eight rounds">
       "Score {own_delay_points} points for your own delay, {rival_points} for each rival's, and "
@@ -75,7 +75,7 @@ view Step(title: Str, children: view()) {
 pub view HelpButton() {
   var is_open = false
 
-  <button class="ghost" on.click={@is_open = true}>
+  <button class="ghost end" on.click={@is_open = true}>
     <Icon name={icons.book_open}/>"How to play"
   </button>
   if @is_open {

@@ -120,3 +120,14 @@ test "the rules are at hand during a game" {
     expect tab.count(css("dialog")) == 0
   })
 }
+
+test "a player who is still thinking is told how long they have" {
+  play(() => {
+    players = [joined("ann"), joined("bo")]
+    tab = players[0].open_tab("/games/{started_by(players)}")
+    wait(50s)
+    expect tab.is_visible("The others may go on without you in 1 minute.")
+    wait(72s)
+    expect tab.is_visible("The others may go on without you now.")
+  })
+}
