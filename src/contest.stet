@@ -13,8 +13,9 @@ import ../share/sleuthing
 import ../share/timeline { Delay, game_over, guessing_turn, round_count, step_at, Turn }
 import ./deal { any_kind, Deal }
 import ./dice { Dice }
+import ./robots
 
-// Each pick starts as a random one. That's a robot's choice, and a person's is made over it.
+// A person's picks start as random ones, which stand for any round that they miss.
 data Pick { kind: Kind, is_chosen: Bool }
 
 type Picks = List<Pick> where it.size == round_count
@@ -43,8 +44,15 @@ pub fn Contest.new(
   edit dice: Dice,
 ) -> Contest {
   var picks = List<Picks>()
-  for is_chosen in is_robot {
-    picks.push(List.filled_by(round_count, _ => Pick { kind: any_kind(edit dice), is_chosen }))
+  for seat in 0..is_robot.size {
+    kinds = if is_robot[seat] {
+      first = step_at(0, dealt.delays[seat])
+      robots.plan(dealt.history[first..first + round_count], edit dice)
+    } else {
+      List.filled_by(round_count, _ => any_kind(edit dice))
+    }
+
+    picks.push(kinds.map(kind => Pick { kind, is_chosen: is_robot[seat] }))
   }
 
   guesses: List<List<Delay>?> = List.filled(is_robot.size, none)

@@ -5,7 +5,7 @@
 // Every number up to 8 divides this, so `below` is fair for each of them.
 const faces = 840
 
-// A game of six uses 80.
+// A game of six uses up to 85.
 const roll_count = 100
 
 pub type Dice { rolls: List<u16> }
