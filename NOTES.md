@@ -2,7 +2,7 @@
 
 ## Open questions
 The brief is silent on these, so each is a decision that the owner may want to change.
-- **How is a game won?** By points: 5 for your own delay, 2 for each rival's, and 1 for each rival who guesses yours wrong. Showing the garment that has just changed in your broadcast is a *scoop*, and your first three score 1 each. Without scoops everyone would show stale garments, and nobody would seem to foresee anything.
+- **How is a game won?** By points: 5 for your own delay, 2 for each rival's, and 2 for each rival who guesses yours wrong. Showing the garment that has just changed in your broadcast is a *scoop*, and your first three score 1 each. Without scoops everyone would show stale garments, and nobody would seem to foresee anything.
 - **Does the host play?** Yes. They enter the garments, and know no more about the history or the delays than anyone else.
 - **May a player lie?** No. They choose a hat, a coat or shoes, and the group sees the one in their broadcast.
 - **May players share a delay?** Yes, since there are four delays and up to six players. The brief's "different" is taken to mean that they're never all the same.

@@ -3,7 +3,7 @@ import ./timeline { Delay }
 
 pub const own_delay_points = 5
 pub const rival_points = 2
-pub const fooling_points = 1
+pub const fooling_points = 2
 pub const scoop_points = 1
 pub const max_scoops = 3
 

@@ -4,9 +4,9 @@ test "points come from right guesses, rivals' wrong ones, and three scoops at mo
     Ending { delay: 0, guesses: some([1, 1, 3]), scoops: 7 },
     Ending { delay: 3, guesses: none, scoops: 0 },
   ]
-  expect score(endings, 0) == Score { own_delay: 5, rivals: 4, fooling: 1, scoops: 2 }
+  expect score(endings, 0) == Score { own_delay: 5, rivals: 4, fooling: 2, scoops: 2 }
   expect score(endings, 1) == Score { own_delay: 0, rivals: 2, fooling: 0, scoops: 3 }
-  expect score(endings, 0).total() == 12 and score(endings, 2).total() == 0
+  expect score(endings, 0).total() == 13 and score(endings, 2).total() == 0
 }
 
 test "equal totals share a place" {

@@ -21,9 +21,8 @@ const fancy_dress = Preset {
   ],
 }
 
-// With so few garments, fashions keep coming back, and more than one delay may fit.
-const capsule = Preset {
-  name: "Capsule (harder)",
+const essentials = Preset {
+  name: "Bare essentials",
   rails: [
     ["Black bowler", "Red beret"],
     ["Tan trench", "Denim jacket"],
@@ -31,4 +30,4 @@ const capsule = Preset {
   ],
 }
 
-pub const all: List<Preset> = [classics, fancy_dress, capsule]
+pub const all: List<Preset> = [classics, fancy_dress, essentials]

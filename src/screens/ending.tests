@@ -62,9 +62,9 @@ fn points_in(end: Outcome) -> List<List<Int>> {
   bo = List.filled_by(3, seat => if end.endings[seat].delay == seat + 1 { 1 } else { 0 })
   scoops = end.endings.map(it => min(Int(it.scoops), 3))
   [
-    [5 * ann[0], 2 * (ann[1] + ann[2]), 1 - bo[0], scoops[0]],
-    [5 * bo[1], 2 * (bo[0] + bo[2]), 1 - ann[1], scoops[1]],
-    [0, 0, 2 - ann[2] - bo[2], scoops[2]],
+    [5 * ann[0], 2 * (ann[1] + ann[2]), 2 * (1 - bo[0]), scoops[0]],
+    [5 * bo[1], 2 * (bo[0] + bo[2]), 2 * (1 - ann[1]), scoops[1]],
+    [0, 0, 2 * (2 - ann[2] - bo[2]), scoops[2]],
   ]
 }
 

@@ -15,7 +15,7 @@ test "a host enters garments of their own, and is told of a mistake" with scenar
     tab = ann.open_tab("/host")
     tab.type("Name of the game", "Mars Gala")
     tab.type("Pace", "slow")
-    tab.click("Capsule (harder)")
+    tab.click("Bare essentials")
     tab.click("Remove: Red beret")
     tab.click("Open the lobby")
     expect tab.is_visible("Enter at least 2, so that fashions can change.")

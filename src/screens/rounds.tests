@@ -114,7 +114,7 @@ test "the rules are at hand during a game" {
     tab.click("How to play")
     expect tab.has_text(
       css("dialog"),
-      "Score 5 points for your own delay, 2 for each rival's, and 1 for",
+      "Score 5 points for your own delay, 2 for each rival's, and 2 for",
     )
     tab.click("Close")
     expect tab.count(css("dialog")) == 0
