@@ -143,3 +143,20 @@ test "even a player who was away has the full time to guess" {
   expect moved(contest, 0, :go_on(8), at: 8m).outcome() is some(end)
     and end.endings[1].guesses is none
 }
+
+test "a robot chooses by its own broadcasts" {
+  contest = after_rounds(8, sample_contest([true, false, false]))
+  (seen, planned) = (contest.sight(0), contest.picks[0].map(pick => pick.kind))
+  var same_dice = seeded(1)
+  expect planned == robots.plan(seen.broadcasts, edit same_dice)
+}
+
+test "each seat is credited with its own scoops" {
+  var contest = sample_contest()
+  for round in 0..8 {
+    for seat in 0..3 { contest = moved(contest, seat, :show(round, :coat)) }
+  }
+
+  for seat in 0..3 { contest = moved(contest, seat, :guess([0, 0, 0])) }
+  expect contest.outcome() is some(end) and end.endings.map(it => it.scoops) is [3, 2, 2]
+}

@@ -20,6 +20,8 @@ fn is_one_change(a: Outfit, b: Outfit) -> Bool {
 pub fn Deal.new(wardrobe: Wardrobe, player_count: Int, edit dice: Dice) -> Deal {
   require min_players <= player_count <= max_players
   claim result.delays.size == player_count
+  claim result.delays.has(0) and result.delays.any(delay => delay > 0)
+  claim every outfit in result.history { is_from(wardrobe, outfit) }
 
   history = make_history(wardrobe, edit dice)
 

@@ -81,6 +81,9 @@ test "the scores add up, and the first screen remembers a player's own" {
       expect "{tab.texts(css(".scores tbody tr > *")).join("|")}|".contains(row)
       expect tab.has_text(css(".verdict h2"), names[seat]) == (place == "1st")
       expect tab.has_text(css(".verdict p"), delays[end.endings[seat].delay])
+      expect tab.has_text(css(".verdict p"), "you guessed") == (names[seat] != "cy")
+      expect tab.has_text(css(".verdict p"), "but you guessed 2.")
+        == (names[seat] == "bo" and end.endings[seat].delay != 2)
 
       tab.visit("/")
       expect tab.texts(css("tbody tr > *"))[3..].join("|") == "{place}|{totals[seat]}"
@@ -98,6 +101,10 @@ test "the end shows the history, what each player received of it, and every gues
     (history, captions) = (end.history.map(names_of), tab.texts(css("figcaption")))
     for step in 1..11 {
       expect history[step].has(captions[step]) and not history[step - 1].has(captions[step])
+      for i, kind in ["hat", "coat", "shoes"] {
+        is_redrawn = color_on_runway(tab, step, kind) != color_on_runway(tab, step - 1, kind)
+        expect is_redrawn == (history[step][i] == captions[step])
+      }
     }
 
     expect tab.count(css(".clashes")) == 0 and tab.count(css(".matches")) >= 2 * 5
@@ -115,4 +122,8 @@ test "the end shows the history, what each player received of it, and every gues
 
 fn mark(guess: Int, truth: Int) -> Text {
   if guess == truth { "{guess}, right" } else { "{guess}, wrong" }
+}
+
+fn color_on_runway(tab: BrowserTab, step: Int, kind: Str) -> Text? {
+  tab.attribute(css("figure:nth-child({step + 1}) .worn-{kind} path:first-child"), "fill")
 }

@@ -60,6 +60,11 @@ test "the garment that has changed is offered as a scoop, three times" {
 
     tab.click(css(".choice .badge", text: "New"))
     expect tab.is_visible("Scoops scored: 3 of 3.")
+
+    // The list of aliens has the latest garment, and not the hat from the first round.
+    coat = tab.texts(css(".choice-coat .garment"))
+    tab.click(css(".choice-coat"))
+    expect tab.texts(css(".crew .garment"))[0] == coat[0]
   })
 }
 
