@@ -68,6 +68,18 @@ fn points_in(end: Outcome) -> List<List<Int>> {
   ]
 }
 
+// What each seat is told of its own delay after `finish`.
+fn verdict_for(seat: Int, truth: Int) -> Text {
+  remark = match (seat, truth) {
+    (0, 0) | (1, 2) => ", just as you guessed"
+    (0, _) => ", but you guessed 0"
+    (1, _) => ", but you guessed 2"
+    else => ""
+  }
+
+  "Your news was {delays[truth]}{remark}."
+}
+
 test "the scores add up, and the first screen remembers a player's own" {
   play(() => {
     (players, code) = ready_to_guess()
@@ -80,10 +92,7 @@ test "the scores add up, and the first screen remembers a player's own" {
       row = "{names[seat]}|{place}|{delays[end.endings[seat].delay]}|{parts}|{totals[seat]}|"
       expect "{tab.texts(css(".scores tbody tr > *")).join("|")}|".contains(row)
       expect tab.has_text(css(".verdict h2"), names[seat]) == (place == "1st")
-      expect tab.has_text(css(".verdict p"), delays[end.endings[seat].delay])
-      expect tab.has_text(css(".verdict p"), "you guessed") == (names[seat] != "cy")
-      expect tab.has_text(css(".verdict p"), "but you guessed 2.")
-        == (names[seat] == "bo" and end.endings[seat].delay != 2)
+      expect tab.texts(css(".verdict p")) == [verdict_for(seat, end.endings[seat].delay)]
 
       tab.visit("/")
       expect tab.texts(css("tbody tr > *"))[3..].join("|") == "{place}|{totals[seat]}"
