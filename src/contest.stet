@@ -3,6 +3,7 @@
 part fair_play
 part moves
 part promises
+part rulebook
 
 import server/store
 import ../share/fashion { Garment, Kind, Outfit }

@@ -15,13 +15,22 @@ pub table Refusal   | message: Str {
 }
 
 pub fn Contest.make_move(edit self, seat: Int, move: Move, now: Moment) {
+  require 0 <= seat < @seat_count()
   claim if succeeds { @keeps_deal_of(old self) }
   claim if succeeds { @keeps_past_of(old self) }
   claim if succeeds { @keeps_others_of(old self, seat) }
 
-  // Refusing every move would keep those too, so this says when a garment is accepted.
-  claim if move is :show(round, kind) and round == old @turn and round < 8 {
-    succeeds and @picks[seat][round].kind == kind
+  // Refusing every move would keep those too, so these say which are accepted, and what's saved.
+  claim succeeds == is_valid(old self, seat, move, now)
+  claim if fails { identical(self, old self) } else { is_saved(old self, self, seat, move) }
+
+  // One turn closes if the player went on, or was the last to move, and otherwise none does.
+  claim if succeeds {
+    if move is :go_on(_) or have_all_moved_in(self, old @turn) {
+      @turn == old @turn + 1 and @turn_began == now
+    } else {
+      @turn == old @turn and @turn_began == old @turn_began
+    }
   }
 
   if @turn == game_over { fail Refusal.is_over }
