@@ -119,6 +119,11 @@ test "a player who has moved may go on without the rest, once their time is up" 
   expect moved(next, 0, :go_on(0), at: 1h) fails Refusal.already_gone_on
 }
 
+test "going on from a turn that isn't open is refused in the same way at every delay" {
+  contest = after_rounds(2, sample_contest())
+  expect moved(contest, each(0..3), :go_on(each(-1, 1, 3, 99))) fails Refusal.already_gone_on
+}
+
 test "a late move counts if nobody has gone on" {
   expect moved(sample_contest(), 0, :show(0, :hat), at: 9000h).sight(0).my_pick == :hat
 }

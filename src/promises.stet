@@ -46,6 +46,27 @@ spec fn acted_alike(a: Contest, b: Contest, seat: Int) -> Bool {
     and (a.guesses[seat] is none) == (b.guesses[seat] is none)
 }
 
+// Whether a move is refused, and in what words, depends only on what its player can already see. So
+// nobody learns a secret by trying moves that fail.
+pub fn refusals_keep_secrets(
+  edit a: Contest,
+  edit b: Contest,
+  seat: Int,
+  move: Move,
+  now: Moment,
+) -> Bool fails nothing {
+  require 0 <= seat < a.seat_count() and seat < b.seat_count()
+  require a.sight(seat) == b.sight(seat)
+  claim result
+
+  refusal_of(edit a, seat, move, now) == refusal_of(edit b, seat, move, now)
+}
+
+fn refusal_of(edit contest: Contest, seat: Int, move: Move, now: Moment) -> Refusal? {
+  contest.make_move(seat, move, now) catch refusal { return refusal }
+  none
+}
+
 // The logbook never crosses out a garment when a rival's row is slid to where it truly belongs.
 pub proof fn truth_never_clashes(contest: Contest, seat: Int, rival: Int, round: Int) {
   require 0 <= seat < contest.seat_count() and 0 <= rival < contest.seat_count()
