@@ -97,6 +97,8 @@ fn remove_player(edit db: State, code: Str, saved: Game, player: Player) {
 
 // Deals the history and the delays, for whoever has a seat by then.
 export mutation start(_user: User, code: Text) -> After<Start, ()> {
+  claim succeeds and any dice.roll returned rolled { result.value == Start { code, rolled } }
+
   After(Start { code, rolled: dice.roll() })
 }
 

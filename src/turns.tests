@@ -1,5 +1,6 @@
 import tasks
 import server/scenarios { TestClient, kill, start, wait }
+import ../share/fashion { Outfit }
 import ../share/setup { Pace }
 import ../share/sight { Outcome, Sight }
 import ./account { joined, signed_in }
@@ -53,6 +54,27 @@ test "what's revealed at the end explains every broadcast, even after a restart"
       expect first_broadcasts[seat] == [end.history[first]]
       expect sight_of(player, code).broadcasts == end.history[first..first + 8]
     }
+  })
+}
+
+test "games with the same setup get their own history and delays, even after a restart"
+    with scenarios {
+  play(() => {
+    players = [joined("ann")]
+    var histories = Set<List<Outfit>>(), delays = Set<List<Delay>>()
+    for _ in 0..4 {
+      code = started_by(players, robots: 5)
+      play_rounds(players, code, 8)
+      players[0].send(Server.turns.guess(code, [0, 0, 0, 0, 0, 0]))
+      end = outcome_of(players[0], code)
+      histories.add(end.history)
+      delays.add(end.endings.map(it => it.delay))
+      kill()
+      start([])
+    }
+
+    // There are only a few thousand ways to deal the delays, so two games may well share one.
+    expect histories.size == 4 and delays.size > 1
   })
 }
 
