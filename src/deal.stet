@@ -1,4 +1,6 @@
 // The two secrets that a game begins with: the history of fashions, and each seat's delay.
+part draws
+
 import ../share/fashion { Kind, Outfit, Wardrobe }
 import ../share/setup { max_players, min_players }
 import ../share/timeline { Delay, history_size, max_delay }
@@ -22,6 +24,7 @@ pub fn Deal.new(wardrobe: Wardrobe, player_count: Int, edit dice: Dice) -> Deal 
   claim result.delays.size == player_count
   claim result.delays.has(0) and result.delays.any(delay => delay > 0)
   claim every outfit in result.history { is_from(wardrobe, outfit) }
+  claim result.is_drawn(wardrobe, old dice) and dice.is_after(old dice, rolls_for(player_count))
 
   history = make_history(wardrobe, edit dice)
 
@@ -34,9 +37,13 @@ pub fn Deal.new(wardrobe: Wardrobe, player_count: Int, edit dice: Dice) -> Deal 
 fn make_history(wardrobe: Wardrobe, edit dice: Dice) -> List<Outfit> {
   claim result.size == history_size and is_gradual(result)
   claim every outfit in result { is_from(wardrobe, outfit) }
+  claim is_history_drawn(result, wardrobe, old dice) and dice.is_after(old dice, history_rolls)
 
   var history: List<Outfit> = [any_outfit(wardrobe, edit dice)]
   for step in 1..history_size {
+    invariant history.size == step and dice.is_after(old dice, 1 + 2 * step)
+    invariant is_history_drawn(history, wardrobe, old dice)
+
     history.push(next_outfit(wardrobe, history[step - 1], edit dice))
   }
 
@@ -77,6 +84,7 @@ fn another(count: Int, taken: Int, edit dice: Dice) -> Int {
 fn make_delays(player_count: Int, edit dice: Dice) -> List<Delay> {
   require min_players <= player_count <= max_players
   claim result.size == player_count and result.has(0) and result.any(delay => delay > 0)
+  claim are_delays_drawn(result, old dice, 0) and dice.is_after(old dice, player_count + 3)
 
   var delays = List<Delay>()
   for _ in 0..player_count { delays.push(dice.below(max_delay + 1)) }

@@ -1,5 +1,5 @@
 import ../share/fashion { sample_wardrobe }
-import ./dice { seeded }
+import ./dice { is_even, seeded }
 
 test "even the smallest wardrobe changes one garment at a time" (seed: Int) {
   wardrobe = Wardrobe { hats: ["a", "b"], coats: ["a", "b"], shoes: ["a", "b"] }
@@ -27,4 +27,41 @@ test "any seat can have any delay, and every garment gets worn" {
 test "of two players, one is on time and the other is late" (seed: Int) {
   var dice = seeded(seed)
   expect Deal(sample_wardrobe(), 2, edit dice).delays.count(delay => delay == 0) == 1
+}
+
+// Deals for three players, from 2 hats, 3 coats and 2 pairs of shoes.
+fn many_deals(count: Int) -> List<Deal> {
+  wardrobe = Wardrobe { hats: ["a", "b"], coats: ["a", "b", "c"], shoes: ["a", "b"] }
+  List.filled_by(count, seed => {
+    var dice = seeded(seed)
+    Deal(wardrobe, 3, edit dice)
+  })
+}
+
+test "no broadcast dates a player's news, by its outfit or by what has just changed" {
+  deals = many_deals(8000)
+  for delay in 0..=3 {
+    histories = deals.filter(dealt => dealt.delays[0] == delay).map(dealt => dealt.history)
+    for round in 0..8 {
+      at = 3 + round - delay
+      expect is_even(histories.map(it => it[at].hat * 6 + it[at].coat * 2 + it[at].shoes), 12)
+      if round > 0 { expect is_even(histories.map(it => changed_kind(it, at)), 3) }
+    }
+  }
+}
+
+fn changed_kind(history: [Outfit], step: Int) -> Int {
+  Kind.all.find_where(kind => fashion.is_new(history, step, kind)) else panic("one kind changes")
+}
+
+test "a seat says nothing of its delay, and a late one is as likely to be 1, 2 or 3 steps late" {
+  var seats_by_delay = List.filled(4, List<Int>()), extra_steps = List<Int>()
+  for dealt in many_deals(4000) {
+    for seat, delay in dealt.delays {
+      seats_by_delay[delay].push(seat)
+      if delay > 0 { extra_steps.push(delay - 1) }
+    }
+  }
+
+  expect seats_by_delay.all(seats => is_even(seats, 3)) and is_even(extra_steps, 3)
 }
