@@ -2,11 +2,12 @@
 // player's Sight or its final Outcome, and change it only by a Move.
 part fair_play
 part moves
+part opening
 part promises
 part rulebook
 
 import server/store
-import ../share/fashion { Garment, Kind, Outfit }
+import ../share/fashion { Garment, Kind, Outfit, Wardrobe }
 import ../share/scoring { Ending }
 import ../share/setup { Pace }
 import ../share/sight { Alien, Outcome, Sight }
@@ -44,8 +45,14 @@ pub fn Contest.new(
   now: Moment,
   edit dice: Dice,
 ) -> Contest {
+  require is_robot.size == dealt.delays.size
+  claim result.dealt == dealt and result.are_picks_drawn(old dice, 0)
+
   var picks = List<Picks>()
   for seat in 0..is_robot.size {
+    invariant picks.size == seat and dice.is_after(old dice, rolls_for(is_robot[..seat]))
+    invariant every done in 0..seat { are_drawn(picks[done], done, dealt, is_robot, old dice, 0) }
+
     kinds = if is_robot[seat] {
       first = step_at(0, dealt.delays[seat])
       robots.plan(dealt.history[first..first + round_count], edit dice)

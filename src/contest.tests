@@ -1,4 +1,4 @@
-import ./dice { seeded }
+import ./dice { is_even, seeded }
 
 // An outfit is written as three digits, for its hat, its coat and its shoes, each counting from 1.
 const sample_history = [111, 211, 221, 222, 322, 323, 333, 433, 443, 444, 544]
@@ -6,10 +6,10 @@ const sample_history = [111, 211, 221, 222, 322, 323, 333, 433, 443, 444, 544]
 fn digits(outfit: Outfit) -> Int { outfit.hat * 100 + outfit.coat * 10 + outfit.shoes + 111 }
 
 // The three seats run two, zero and three steps late.
-pub fn sample_contest(take is_robot: List<Bool> = [false, false, false]) -> Contest {
+pub fn sample_contest(take is_robot: List<Bool> = [false, false, false], seed: Int = 1) -> Contest {
   history =
     sample_history.map(n => Outfit { hat: n / 100 - 1, coat: n / 10 % 10 - 1, shoes: n % 10 - 1 })
-  var dice = seeded(1)
+  var dice = seeded(seed)
   Contest(Deal { history, delays: [2, 0, 3] }, is_robot, :live, Moment.epoch(), edit dice)
 }
 
@@ -164,4 +164,17 @@ test "each seat is credited with its own scoops" {
 
   for seat in 0..3 { contest = moved(contest, seat, :guess([0, 0, 0])) }
   expect contest.outcome() is some(end) and end.endings.map(it => it.scoops) is [3, 2, 2]
+}
+
+test "a missed round shows any garment as often as another, whatever the player's delay" {
+  contests = List.filled_by(900, seed => sample_contest(seed: seed))
+  for seat in 0..3 {
+    for round in 1..8 {
+      pairs = contests.map(it => {
+        Int(it.shown(seat, round - 1).kind) * 3 + Int(it.shown(seat, round).kind)
+      })
+
+      expect is_even(pairs, 9)
+    }
+  }
 }

@@ -106,6 +106,13 @@ data Start { code: Text, rolled: Dice }
 
 Start is backend.Change {
   fn save(self, _user: User, edit db: State, edit tx: Tx) {
+    // The deal takes the first rolls, and the picks take those that it leaves.
+    claim if succeeds {
+      db.games.row(@code) is some(started)
+        and db.contest(@code) is some(begun)
+        and begun.is_drawn(started.wardrobe, @rolled)
+    }
+
     saved = access.own_lobby(db, tx.user_id, @code)
     if saved.players.size < min_players {
       fail calls.invalid("You need a rival. Invite someone, or add a robot.")

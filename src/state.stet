@@ -24,6 +24,11 @@ pub type State {
 
 pub State is store.Tables
 
+// How a claim looks inside a game. Code can't call this.
+pub spec fn State.contest(self, code: Str) -> Contest? {
+  (try @contests.row(code)).read(private_rows.read_as(code))
+}
+
 pub const database = saved_state.Database<State>.new()
 
 // Users sign in with an email address that they've shown is theirs. Their session is in a cookie.
