@@ -15,6 +15,7 @@ import ../share/sleuthing
 import ../share/timeline { Delay, game_over, guessing_turn, round_count, step_at, Turn }
 import ./deal { any_kind, Deal }
 import ./dice { Dice }
+import ./game { Game }
 import ./robots
 
 // A person's picks start as random ones, which stand for any round that they miss.
@@ -47,6 +48,8 @@ pub fn Contest.new(
 ) -> Contest {
   require is_robot.size == dealt.delays.size
   claim result.dealt == dealt and result.are_picks_drawn(old dice, 0)
+  claim result.is_robot == is_robot and result.guesses.all(it => it is none)
+  claim result.turn == 0 and result.turn_began == now and result.pace == pace
 
   var picks = List<Picks>()
   for seat in 0..is_robot.size {

@@ -18,6 +18,26 @@ pub fn redealt(take contest: Contest) -> Contest {
   contest
 }
 
+// Edits that no move makes.
+pub type Tampering =
+  | guess_for(seat: Int)
+  | skip_turns(Int)
+  | begin_at(Duration)
+  | slow_down
+  | drop_delays
+
+pub fn tampered(take contest: Contest, tampering: Tampering) -> Contest {
+  match tampering {
+    :guess_for(seat) => contest.guesses[seat] = some([0, 0, 0])
+    :skip_turns(count) => contest.turn += count
+    :begin_at(time) => contest.turn_began = Moment.epoch() + time
+    :slow_down => contest.pace = :slow
+    :drop_delays => contest.dealt.delays = [0, 0, 0]
+  }
+
+  contest
+}
+
 pub fn moved(take contest: Contest, seat: Int, move: Move, at: Duration = 0s) -> Contest {
   contest.make_move(seat, move, Moment.epoch() + at)
   contest

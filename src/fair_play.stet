@@ -1,5 +1,19 @@
-// How a contest may differ after a change. `State.rules` asks these about every save.
+// How a contest begins, and how it may differ after a change. `State.rules` asks these about every
+// save.
 part of contest
+
+// It has the game's seats and pace, its first round opens now, and no person has a move in it yet.
+pub fn Contest.is_start_of(self, game: Game, now: Moment) -> Bool {
+  if @turn != 0 or @turn_began != now or @pace != game.pace { return false }
+  if @seat_count() != game.players.size { return false }
+  every seat, player in game.players {
+    @is_robot[seat] == (player is :robot(_))
+      and @guesses[seat] is none
+      and @picks[seat].all(pick => pick.is_chosen == @is_robot[seat])
+  }
+}
+
+pub fn Contest.has_late_player(self) -> Bool { @dealt.delays.any(delay => delay > 0) }
 
 pub fn Contest.keeps_deal_of(self, was: Contest) -> Bool { @dealt == was.dealt }
 

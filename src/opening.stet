@@ -24,9 +24,10 @@ spec fn are_drawn(
   first_step = 3 - dealt.delays[seat]
   every round, pick in picks {
     if is_robot[seat] {
-      robots.is_planned(pick.kind, dealt.history[first_step..=first_step + round], dice, first_roll)
+      so_far = dealt.history[first_step..=first_step + round]
+      pick.is_chosen and robots.is_planned(pick.kind, so_far, dice, first_roll)
     } else {
-      Int(pick.kind) == dice.draw(first_roll + round, 3)
+      not pick.is_chosen and Int(pick.kind) == dice.draw(first_roll + round, 3)
     }
   }
 }

@@ -104,6 +104,16 @@ pub State is saved_state.Stored {
     kept_host_starts = tx.keeps_rule("only its host starts a game", host_starts)
     proved require kept_host_starts
 
+    fair_start = contests.all_changes(before.contests, (code, old_row, new_row) => {
+      (none, some(row)) = (old_row, new_row) else return true
+      started = games.get(code) else return false
+      opened(row).is_start_of(started, tx.now) and opened(row).has_late_player()
+    })
+
+    kept_fair_start =
+      tx.keeps_rule("a game starts with its own seats, no moves made, and someone late", fair_start)
+    proved require kept_fair_start
+
     deal_is_fixed = contests.all_changes(before.contests, (_, old_row, new_row) => {
       is_fair(old_row, new_row, (was, now) => now.keeps_deal_of(was))
     })

@@ -1,7 +1,7 @@
 // These tests break each rule in `State.rules` on purpose. The mutations never do, so nothing else
 // would notice if a rule were weakened or removed.
 import ../share/fashion { Kind, sample_wardrobe, Wardrobe }
-import ./contest { after_rounds, moved, redealt, sample_contest }
+import ./contest { after_rounds, moved, redealt, sample_contest, tampered }
 
 fn anns_game(take players: List<Player>) -> Game {
   Game {
@@ -17,10 +17,12 @@ fn anns_game(take players: List<Player>) -> Game {
 fn in_second_round() -> Contest { after_rounds(1, sample_contest()) }
 
 // Returns whether the rules let `user_id` make this edit, starting from a State in which Ann has
-// a lobby with Bo in it, and a game with Bo and Cy that's in its second round.
+// a lobby with Bo in it, another with Bo and Cy, and a game with Bo and Cy that's in its second
+// round.
 fn is_allowed(user_id: Str, role: Int = 0, make_edit: fn(edit State)) -> Bool {
   var before = State {}
   before.games.insert("lobby", anns_game([:person("ann"), :person("bo")]))
+  before.games.insert("ready", anns_game([:person("ann"), :person("bo"), :person("cy")]))
   before.games.insert("started", anns_game([:person("ann"), :person("bo"), :person("cy")]))
   before.contests.insert("started", Private("started", in_second_round()))
   var after = copy before, tx = saved_state.fake_tx(user_id, Moment.epoch(), role)
@@ -78,9 +80,23 @@ fn may_save(user_id: Str, saved: Contest, code: Str = "started") -> Bool {
 }
 
 test "only its host starts a game" {
-  expect may_save("ann", sample_contest(), code: "lobby")
-  expect not may_save("bo", sample_contest(), code: "lobby")
+  expect may_save("ann", sample_contest(), code: "ready")
+  expect not may_save("bo", sample_contest(), code: "ready")
   expect not may_save("ann", sample_contest(), code: "missing")
+}
+
+test "a game starts with its own seats, no moves made, and someone late" {
+  expect not may_save("ann", sample_contest(), code: "lobby")
+  unfair = each(
+    sample_contest([false, true, false]),
+    moved(sample_contest(), 1, :show(0, :hat)),
+    tampered(sample_contest(), :guess_for(1)),
+    tampered(sample_contest(), :skip_turns(1)),
+    tampered(sample_contest(), :begin_at(-1h)),
+    tampered(sample_contest(), :slow_down),
+    tampered(sample_contest(), :drop_delays),
+  )
+  expect not may_save("ann", unfair, code: "ready")
 }
 
 test "the history and the delays never change" {
