@@ -35,3 +35,13 @@ pub fn Contest.keeps_others_of(self, was: Contest, mover: Int) -> Bool {
         and (@is_robot[seat] or @guesses[seat] == was.guesses[seat]))
   }
 }
+
+// At most one turn has closed, and only if everyone had moved or `mover` was free to go on. The
+// next turn gets all of its time.
+pub fn Contest.keeps_time_of(self, was: Contest, mover: Int, now: Moment) -> Bool {
+  if @pace != was.pace { return false }
+  if @turn == was.turn { return @turn_began == was.turn_began }
+  @turn == was.turn + 1
+    and @turn_began == now
+    and (have_all_moved_in(self, was.turn) or may_go_on(was, mover, now))
+}

@@ -19,6 +19,7 @@ pub fn Contest.make_move(edit self, seat: Int, move: Move, now: Moment) {
   claim if succeeds { @keeps_deal_of(old self) }
   claim if succeeds { @keeps_past_of(old self) }
   claim if succeeds { @keeps_others_of(old self, seat) }
+  claim if succeeds { @keeps_time_of(old self, seat, now) }
 
   // Refusing every move would keep those too, so these say which are accepted, and what's saved.
   claim succeeds == is_valid(old self, seat, move, now)

@@ -1,5 +1,5 @@
-// The rules for moves as NOTES.md gives them, which `Contest.make_move` is proved to follow. None
-// of this runs. It shares no helper or constant with the code, or one slip would change both.
+// The rules for moves as NOTES.md gives them, for the claims and `State.rules` to judge by. They
+// share no helper or constant with the code that makes moves, or one slip would change both.
 part of contest
 
 spec fn is_valid(contest: Contest, seat: Int, move: Move, now: Moment) -> Bool {
@@ -8,10 +8,7 @@ spec fn is_valid(contest: Contest, seat: Int, move: Move, now: Moment) -> Bool {
   match move {
     :show(round, _) => round == contest.turn and round < 8
     :guess(delays) => contest.turn == 8 and delays.size == contest.picks.size
-    :go_on(turn) => turn == contest.turn
-      and turn <= 8
-      and has_moved_in(contest, seat, turn)
-      and (is_time_up(contest, now) or (are_the_rest_away(contest) and now >= contest.turn_began))
+    :go_on(turn) => turn == contest.turn and turn <= 8 and may_go_on(contest, seat, now)
   }
 }
 
@@ -31,17 +28,20 @@ spec fn is_saved(was: Contest, now: Contest, seat: Int, move: Move) -> Bool {
   picks_agree and (was.is_robot[seat] or now.guesses[seat] == guessed)
 }
 
-spec fn has_moved_in(contest: Contest, seat: Int, turn: Int) -> Bool {
-  require 0 <= seat < contest.picks.size and turn >= 0
+fn may_go_on(contest: Contest, seat: Int, now: Moment) -> Bool {
+  has_moved_in(contest, seat, contest.turn)
+    and (is_time_up(contest, now) or (are_the_rest_away(contest) and now >= contest.turn_began))
+}
 
+fn has_moved_in(contest: Contest, seat: Int, turn: Int) -> Bool {
   if turn < 8 { contest.picks[seat][turn].is_chosen } else { contest.guesses[seat] is not none }
 }
 
-spec fn have_all_moved_in(contest: Contest, turn: Turn) -> Bool {
+fn have_all_moved_in(contest: Contest, turn: Turn) -> Bool {
   every seat in 0..contest.picks.size { has_moved_in(contest, seat, turn) }
 }
 
-spec fn is_time_up(contest: Contest, now: Moment) -> Bool {
+fn is_time_up(contest: Contest, now: Moment) -> Bool {
   allowed = match contest.pace {
     :live => if contest.turn < 8 { 2m } else { 6m }
     :slow => if contest.turn < 8 { 24h } else { 72h }
@@ -51,7 +51,7 @@ spec fn is_time_up(contest: Contest, now: Moment) -> Bool {
 }
 
 // Whoever hasn't chosen in this round missed the last one too.
-spec fn are_the_rest_away(contest: Contest) -> Bool {
+fn are_the_rest_away(contest: Contest) -> Bool {
   round = contest.turn
   round < 8 and every seat in 0..contest.picks.size {
     has_moved_in(contest, seat, round) or (round > 0 and not has_moved_in(contest, seat, round - 1))

@@ -141,6 +141,19 @@ pub State is saved_state.Stored {
       tx.keeps_rule("only players move, and each only for themselves", only_own_moves)
     proved require kept_only_own_moves
 
+    turns_in_time = contests.all_changes(before.contests, (code, old_row, new_row) => {
+      seat = games.get(code)?.seat_of(tx.user_id)
+      is_fair(
+        old_row,
+        new_row,
+        (was, now) => seat is some(mover) and now.keeps_time_of(was, mover, tx.now),
+      )
+    })
+
+    kept_turns_in_time =
+      tx.keeps_rule("turns close one at a time, once all have moved or time is up", turns_in_time)
+    proved require kept_turns_in_time
+
     own_rematch = rematches.all_changes(before.rematches, (code, _, _) => {
       games.get(code)?.seat_of(tx.user_id) is not none
     })

@@ -17,15 +17,20 @@ fn anns_game(take players: List<Player>) -> Game {
 fn in_second_round() -> Contest { after_rounds(1, sample_contest()) }
 
 // Returns whether the rules let `user_id` make this edit, starting from a State in which Ann has
-// a lobby with Bo in it, another with Bo and Cy, and a game with Bo and Cy that's in its second
-// round.
-fn is_allowed(user_id: Str, role: Int = 0, make_edit: fn(edit State)) -> Bool {
+// a lobby with Bo in it, another with Bo and Cy, and a game with Bo and Cy whose contest is `was`.
+fn is_allowed(
+  user_id: Str,
+  role: Int = 0,
+  was: Contest = in_second_round(),
+  at: Duration = 0s,
+  make_edit: fn(edit State),
+) -> Bool {
   var before = State {}
   before.games.insert("lobby", anns_game([:person("ann"), :person("bo")]))
   before.games.insert("ready", anns_game([:person("ann"), :person("bo"), :person("cy")]))
   before.games.insert("started", anns_game([:person("ann"), :person("bo"), :person("cy")]))
-  before.contests.insert("started", Private("started", in_second_round()))
-  var after = copy before, tx = saved_state.fake_tx(user_id, Moment.epoch(), role)
+  before.contests.insert("started", Private("started", was))
+  var after = copy before, tx = saved_state.fake_tx(user_id, Moment.epoch() + at, role)
   make_edit(edit after)
   saved_state.run_rules(before, after, edit tx)
   tx.broken_rule is none  // It's an Error, whose text() is the rule's message, or else its name.
@@ -75,8 +80,14 @@ test "a game that has started keeps its seats, and isn't called off" {
   expect not is_allowed("ann", current => current.games.remove("started"))
 }
 
-fn may_save(user_id: Str, saved: Contest, code: Str = "started") -> Bool {
-  is_allowed(user_id, current => current.contests.put(code, Private(code, saved)))
+fn may_save(
+  user_id: Str,
+  saved: Contest,
+  code: Str = "started",
+  was: Contest = in_second_round(),
+  at: Duration = 0s,
+) -> Bool {
+  is_allowed(user_id, was: was, at: at, current => current.contests.put(code, Private(code, saved)))
 }
 
 test "only its host starts a game" {
@@ -116,6 +127,27 @@ test "a turn that has closed never changes" {
 test "only players move, and each only for themselves" {
   user = each("ann", "bo", "mal")
   expect may_save(user, moved(in_second_round(), 1, :show(1, :hat))) == (user == "bo")
+}
+
+test "nobody guesses for another person" {
+  user = each("ann", "bo")
+  expect may_save(user, tampered(in_second_round(), :guess_for(1))) == (user == "bo")
+}
+
+test "turns close one at a time, once all have moved or time is up" {
+  waiting = moved(in_second_round(), 0, :show(1, :hat))
+  (user, turns, at) = (each("ann", "bo"), each(1, 2), each(119s, 2m))
+  skipped = tampered(tampered(waiting, :skip_turns(turns)), :begin_at(at))
+  expect may_save(user, skipped, was: waiting, at: at)
+    == (user == "ann" and turns == 1 and at == 2m)
+}
+
+test "nobody can shorten or stretch a turn" {
+  waiting = moved(in_second_round(), 0, :show(1, :hat))
+  next = each(waiting, moved(waiting, 0, :go_on(1), at: 2m))
+  expect may_save("ann", next, was: waiting, at: 2m)
+  retimed = tampered(next, each(:begin_at(-1m), :begin_at(1h), :slow_down))
+  expect not may_save("ann", retimed, was: waiting, at: 2m)
 }
 
 test "only a game's players open its rematch" {
