@@ -23,6 +23,21 @@ pub data GamePage {
 }
 
 export query one(user: User, db: State, code: Text) -> GamePage {
+  // Anyone can see a lobby, but only its players can see a game that has started.
+  claim succeeds
+    == (db.games.row(code) is some(found)
+      and (db.contests.row(code) is none or found.players.has(:person(user.id))))
+
+  // They see it from their own seat.
+  claim if succeeds and db.contest(code) is some(contest) {
+    result.sight is some(seen)
+      and db.is_in_seat(user.id, code, seen.seat)
+      and seen == contest.sight(seen.seat)
+      and result.outcome == contest.outcome()
+  }
+
+  claim if succeeds and db.contest(code) is none { result.sight is none and result.outcome is none }
+
   saved = access.game(db, user.id, code)
   GamePage {
     code,

@@ -2,9 +2,8 @@
 // share no helper or constant with the code that makes moves, or one slip would change both.
 part of contest
 
-spec fn is_valid(contest: Contest, seat: Int, move: Move, now: Moment) -> Bool {
-  require 0 <= seat < contest.picks.size
-
+pub spec fn is_valid(contest: Contest, seat: Int, move: Move, now: Moment) -> Bool {
+  if not (0 <= seat < contest.picks.size) { return false }
   match move {
     :show(round, _) => round == contest.turn and round < 8
     :guess(delays) => contest.turn == 8 and delays.size == contest.picks.size
@@ -14,9 +13,8 @@ spec fn is_valid(contest: Contest, seat: Int, move: Move, now: Moment) -> Bool {
 
 // The player's picks and guesses have this move in them, and are otherwise as they were. A robot
 // makes its own guesses.
-spec fn is_saved(was: Contest, now: Contest, seat: Int, move: Move) -> Bool {
-  require 0 <= seat < was.picks.size and now.picks.size == was.picks.size
-
+pub spec fn is_saved(was: Contest, now: Contest, seat: Int, move: Move) -> Bool {
+  if not (0 <= seat < min(was.picks.size, now.picks.size)) { return false }
   picks_agree = every round in 0..8 {
     now.picks[seat][round] == match move {
       :show(chosen_round, kind) if chosen_round == round => Pick { kind, is_chosen: true }

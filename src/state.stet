@@ -29,6 +29,10 @@ pub spec fn State.contest(self, code: Str) -> Contest? {
   (try @contests.row(code)).read(private_rows.read_as(code))
 }
 
+pub spec fn State.is_in_seat(self, user_id: Str, code: Str, seat: Int) -> Bool {
+  @games.row(code)?.players.get(seat) is some(:person(id)) and id == user_id
+}
+
 pub const database = saved_state.Database<State>.new()
 
 // Users sign in with an email address that they've shown is theirs. Their session is in a cookie.
