@@ -44,15 +44,14 @@ export query one(user: User, db: State, code: Text) -> GamePage {
     title: saved.title,
     pace: saved.pace,
     wardrobe: saved.wardrobe,
-    seats: seats_of(db, user, saved),
+    seats: seats_of(user, saved, names_in(db, saved)),
     sight: access.sight(db, user.id, code),
     outcome: access.outcome(db, user.id, code),
     has_rematch: access.rematch_code(db, code) is not none,
   }
 }
 
-fn seats_of(db: State, user: User, saved: Game) -> List<Seat> {
-  names = names_in(db, saved)
+fn seats_of(user: User, saved: Game, names: [Text]) -> List<Seat> {
   List.filled_by(names.size, seat => {
     player = saved.players[seat]
     Seat {
@@ -64,9 +63,12 @@ fn seats_of(db: State, user: User, saved: Game) -> List<Seat> {
   })
 }
 
-// Players who have the same name get their seats' numbers too, so that rivals can tell them apart.
 pub fn names_in(db: State, saved: Game) -> List<Text> {
-  names = saved.players.map(player => name_of(db, player))
+  numbered(saved.players.map(player => name_of(db, player)))
+}
+
+// Players who have the same name get their seats' numbers too, so that rivals can tell them apart.
+fn numbered(names: [Text]) -> List<Text> {
   List.filled_by(names.size, seat => {
     name = names[seat]
     if names.count(other => other == name) > 1 { "{name} ({seat + 1})" } else { name }

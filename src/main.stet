@@ -13,15 +13,31 @@ import server/http
 import server/private_rows
 import server/saved_state
 import ./access
+import ./games
+import ./my_games
 import ./people
+import ./privacy
 import ./routes
 import ./state { database }
+import ./turns
 
 // Nothing else can look inside a contest, where the history, the delays and the sealed moves are.
 claim never uses private_rows.read_as except [
   access.sight,
   access.outcome,
   access.make_move,
+  state.State.rules,
+]
+
+// And these are the only ways to those. privacy.stet proves that each keeps the secrets, so give a
+// new one a proof there.
+claim never uses private_rows.read_as except [
+  games.one,
+  my_games.list,
+  turns.show,
+  turns.guess,
+  turns.go_on,
+  access.finished_game,
   state.State.rules,
 ]
 

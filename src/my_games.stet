@@ -2,7 +2,9 @@
 import fields
 import server/backend { User }
 import ../share/scoring
+import ../share/sight { Outcome, Sight }
 import ./access
+import ./game { Game }
 import ./games
 import ./state { State }
 
@@ -22,13 +24,27 @@ pub Finished is fields.Fields
 
 pub data MyGames { ongoing: List<Ongoing> = [], finished: List<Finished> = [] }
 
-// Each list has the newest first.
+// All that the user may know of one game.
+data Known { code: Text, saved: Game, names: List<Text>, seen: Sight?, ended: Outcome? }
+
 export query list(user: User, db: State) -> MyGames {
+  summarize(access.own_games(db, user.id).map(((code, saved)) => Known {
+    code,
+    saved,
+    names: games.names_in(db, saved),
+    seen: access.sight(db, user.id, code),
+    ended: access.outcome(db, user.id, code),
+  }))
+}
+
+// Each list has the newest first.
+fn summarize(known: [Known]) -> MyGames {
   var mine = MyGames {}
-  for (code, saved) in access.own_games(db, user.id).sorted_by(it => it.1.created).reversed() {
-    (title, players) = (saved.title, games.names_in(db, saved).join(", "))
-    seen = access.sight(db, user.id, code)
-    if access.outcome(db, user.id, code) is some(outcome) and seen?.seat is some(seat) {
+  for Known { code, saved, names, seen, ended } in known
+      .sorted_by(it => it.saved.created)
+      .reversed() {
+    (title, players) = (saved.title, names.join(", "))
+    if ended is some(outcome) and seen?.seat is some(seat) {
       scores = scoring.score_all(outcome.endings)
       (place, points) = (scoring.place(scores, seat), scores[seat].total())
       mine.finished.push(Finished { code, title, players, created: saved.created, place, points })

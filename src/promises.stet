@@ -48,21 +48,13 @@ spec fn acted_alike(a: Contest, b: Contest, seat: Int) -> Bool {
 
 // Whether a move is refused, and in what words, depends only on what its player can already see. So
 // nobody learns a secret by trying moves that fail.
-pub fn refusals_keep_secrets(
-  edit a: Contest,
-  edit b: Contest,
-  seat: Int,
-  move: Move,
-  now: Moment,
-) -> Bool fails nothing {
+pub proof fn refusals_keep_secrets(a: Contest, b: Contest, seat: Int, move: Move, now: Moment) {
   require 0 <= seat < a.seat_count() and seat < b.seat_count()
   require a.sight(seat) == b.sight(seat)
-  claim result
-
-  refusal_of(edit a, seat, move, now) == refusal_of(edit b, seat, move, now)
+  claim refusal_of(a, seat, move, now) == refusal_of(b, seat, move, now)
 }
 
-fn refusal_of(edit contest: Contest, seat: Int, move: Move, now: Moment) -> Refusal? {
+pub fn refusal_of(take contest: Contest, seat: Int, move: Move, now: Moment) -> Refusal? {
   contest.make_move(seat, move, now) catch refusal { return refusal }
   none
 }
