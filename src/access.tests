@@ -1,12 +1,15 @@
 import server/access_test { Customer }
-import server/scenarios { TestClient, anonymous, wait }
+import server/scenarios { Reply, TestClient, anonymous, wait }
 import server/two_worlds
 import ./account { joined, signed_in }
+import ./contest { deal_of }
+import ./deal { Deal, rolls_giving }
+import ./dice
 import ./lobby { hosted_by }
 import ./main { play }
 import ./people { invited }
 import ./rematch
-import ./turns { play_rounds, started_by }
+import ./turns { play_rounds, sight_of, started_by }
 
 // This fails if a user can see or change what's another's, or use what's only for staff. It finds
 // each export by itself.
@@ -27,6 +30,7 @@ test "only staff can tell what a member's email address is" with scenarios {
   set_time_limit(5m)
   two_worlds.run(play, worlds => {
     (admin, (bo, _)) = (signed_in("admin"), invited("bo"))
+    make_examples(bo, admin)
     _ = worlds.secretly_either(
       owner: admin,
       outsiders: [bo, anonymous()],
@@ -39,7 +43,7 @@ test "only staff can tell what a member's email address is" with scenarios {
 test "a rival can't tell which garment a player has chosen, until the round closes" with scenarios {
   set_time_limit(5m)
   two_worlds.run(play, worlds => {
-    players = ["ann", "bo", "cy"].map(name => joined(name))
+    players = three_players()
     code = started_by(players)
     play_rounds(players, code, 1)
     _ = worlds.secretly_either(
@@ -56,7 +60,7 @@ test "a rival can't tell which garment a player has chosen, until the round clos
 test "a rival can't tell what a player has guessed, until the game ends" with scenarios {
   set_time_limit(5m)
   two_worlds.run(play, worlds => {
-    players = ["ann", "bo", "cy"].map(name => joined(name))
+    players = three_players()
     code = started_by(players)
     play_rounds(players, code, 8)
     _ = worlds.secretly_either(
@@ -70,12 +74,71 @@ test "a rival can't tell what a player has guessed, until the game ends" with sc
   })
 }
 
-// A refusal could give a secret away too, and two_worlds can't make these calls up.
+// The second seat gets the same eight broadcasts from each, though it's on time in one and three
+// steps late in the other. The shoes never change, so showing them gives nothing away.
+fn on_time_deal() -> Deal {
+  deal_of([541, 531, 131, 111, 211, 221, 321, 331, 431, 441, 141], [2, 0, 1])
+}
+
+fn late_deal() -> Deal {
+  deal_of([111, 211, 221, 321, 331, 431, 441, 141, 121, 521, 511], [0, 3, 2])
+}
+
+test "a player can't tell the delays or the rest of the history, until the game ends"
+    with scenarios {
+  set_time_limit(5m)
+  two_worlds.run(play, worlds => {
+    players = three_players()
+    (ann, bo) = (players[0], players[1])
+    code = hosted_by(ann)
+    for player in players[1..] { player.send(Server.lobby.join(code)) }
+    _ = worlds.secretly_either(
+      owner: ann,
+      outsiders: [bo, signed_in("admin"), anonymous()],
+      () => start_with(on_time_deal(), ann, code),
+      () => start_with(late_deal(), ann, code),
+    )
+    for round in 0..8 {
+      expect sight_of(bo, code).broadcasts == late_deal().history[..=round]
+      try_refused_calls(bo, code, round)
+      for player in players { player.send(Server.turns.show(code, round, :shoes)) }
+    }
+
+    bo.send(Server.turns.guess(code, on_time_deal().delays))
+    try_refused_calls(bo, code, 8)
+  })
+}
+
+fn start_with(wanted: Deal, host: TestClient, code: Str) -> Reply {
+  dice.load(rolls_giving(wanted))
+  host.post_call(Server.lobby.start(code))
+}
+
+// Cy is invited, so that two_worlds has seen a password being set.
+fn three_players() -> List<TestClient> {
+  (ann, bo) = (joined("ann"), joined("bo"))
+  make_examples(ann, bo)
+  [ann, bo, invited("cy").0]
+}
+
+// two_worlds can't make up arguments for these writes until it has seen each of them work.
+fn make_examples(user: TestClient, rival: TestClient) {
+  left = hosted_by(rival)
+  user.send(Server.lobby.join(left))
+  user.send(Server.lobby.leave(left))
+  finish_and_ask_again(user, rival)
+}
+
+// A refusal could give a secret away too, so this tries the open turn and those beside it.
 fn try_refused_calls(player: TestClient, code: Str, turn: Int) {
   for call in [
     Server.lobby.leave(code),
     Server.turns.guess(code, [0]),
+    Server.turns.show(code, turn - 1, :hat),
+    Server.turns.show(code, turn + 1, :hat),
+    Server.turns.go_on(code, turn - 1),
     Server.turns.go_on(code, turn),
+    Server.turns.go_on(code, turn + 1),
   ] {
     expect player.send(call) fails e and e.kind is :invalid
   }
@@ -106,6 +169,12 @@ fn set_up_users(name: Str) -> Customer {
 
 // Makes a game at each stage, so that every route has one to work on.
 fn set_up_games(user: TestClient, rival: TestClient) {
+  finish_and_ask_again(user, rival)
+  _ = started_by([copy user, copy rival])
+  user.send(Server.lobby.add_robot(hosted_by(user, :slow)))
+}
+
+fn finish_and_ask_again(user: TestClient, rival: TestClient) {
   players = [copy user, copy rival]
   finished = started_by(players)
   play_rounds(players, finished, 8)
@@ -113,6 +182,4 @@ fn set_up_games(user: TestClient, rival: TestClient) {
   wait(6m)
   user.send(Server.turns.go_on(finished, 8))
   _ = user.send(Server.rematch.ask(finished))
-  _ = started_by(players)
-  user.send(Server.lobby.add_robot(hosted_by(user, :slow)))
 }

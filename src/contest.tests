@@ -5,12 +5,15 @@ const sample_history = [111, 211, 221, 222, 322, 323, 333, 433, 443, 444, 544]
 
 fn digits(outfit: Outfit) -> Int { outfit.hat * 100 + outfit.coat * 10 + outfit.shoes + 111 }
 
+pub fn deal_of(outfits: [Int], take delays: List<Delay>) -> Deal {
+  history = outfits.map(n => Outfit { hat: n / 100 - 1, coat: n / 10 % 10 - 1, shoes: n % 10 - 1 })
+  Deal { history, delays }
+}
+
 // The three seats run two, zero and three steps late.
 pub fn sample_contest(take is_robot: List<Bool> = [false, false, false], seed: Int = 1) -> Contest {
-  history =
-    sample_history.map(n => Outfit { hat: n / 100 - 1, coat: n / 10 % 10 - 1, shoes: n % 10 - 1 })
   var dice = seeded(seed)
-  Contest(Deal { history, delays: [2, 0, 3] }, is_robot, :live, Moment.epoch(), edit dice)
+  Contest(deal_of(sample_history, [2, 0, 3]), is_robot, :live, Moment.epoch(), edit dice)
 }
 
 pub fn redealt(take contest: Contest) -> Contest {

@@ -65,3 +65,23 @@ test "a seat says nothing of its delay, and a late one is as likely to be 1, 2 o
 
   expect seats_by_delay.all(seats => is_even(seats, 3)) and is_even(extra_steps, 3)
 }
+
+// The rolls that give this deal, in the order that they're used.
+pub fn rolls_giving(wanted: Deal) -> List<Int> {
+  Deal { history, delays } = wanted
+  var rolls: List<Int> = [history[0].hat, history[0].coat, history[0].shoes]
+  for step in 1..history.size {
+    kind = Kind.all[changed_kind(history, step)]
+    (was, now) = (history[step - 1].garment(kind).index, history[step].garment(kind).index)
+    rolls.extend([Int(kind), position_without(was, now)])
+  }
+
+  on_time = delays.find(0) else panic("someone is on time")
+  late = delays.find_where(delay => delay > 0) else panic("someone is late")
+  for delay in delays { rolls.push(delay) }
+  rolls + [on_time, position_without(on_time, late), delays[late] - 1]
+}
+
+fn position_without(taken: Int, position: Int) -> Int {
+  if position > taken { position - 1 } else { position }
+}
