@@ -16,12 +16,20 @@ pub fn Score.total(self) -> Int { @own_delay + @rivals + @fooling + @scoops }
 pub data Ending { delay: Delay, guesses: List<Delay>?, scoops: Size }
 
 pub fn score_all(endings: [Ending]) -> List<Score> {
+  claim result.size == endings.size
+  claim every seat, points in result { is_earned(points, endings, seat) }
+
   List.filled_by(endings.size, seat => score(endings, seat))
 }
 
 fn score(endings: [Ending], seat: Int) -> Score {
+  claim is_earned(result, endings, seat)
+
   var rivals = 0, fooling = 0
   for other in 0..endings.size {
+    invariant rivals == 2 * rivals_read(endings, seat, other)
+    invariant fooling == 2 * rivals_fooled(endings, seat, other)
+
     if other == seat { continue }
     if is_right(endings, seat, about: other) == true { rivals += rival_points }
     if is_right(endings, other, about: seat) == false { fooling += fooling_points }
@@ -46,4 +54,30 @@ pub fn place(scores: [Score], seat: Int) -> Int {
   claim (result == 1) == every other in scores { other.total() <= scores[seat].total() }
 
   1 + scores.count(other => other.total() > scores[seat].total())
+}
+
+// The scoring as NOTES.md gives it. It shares no helper or constant with the code.
+spec fn is_earned(points: Score, endings: [Ending], seat: Int) -> Bool {
+  mine = endings.get(seat) else return false
+  points.own_delay == (if guessed_right(endings, seat, seat) { 5 } else { 0 })
+    and points.rivals == 2 * rivals_read(endings, seat, endings.size)
+    and points.fooling == 2 * rivals_fooled(endings, seat, endings.size)
+    and points.scoops == min(mine.scoops, 3)
+}
+
+// These two count among the seats before `end`.
+spec fn rivals_read(endings: [Ending], seat: Int, end: Int) -> Int {
+  range_list(0, end).count(other => other != seat and guessed_right(endings, seat, other))
+}
+
+spec fn rivals_fooled(endings: [Ending], seat: Int, end: Int) -> Int {
+  range_list(0, end).count(other => {
+    other != seat
+      and endings.get(other)?.guesses is not none
+      and not guessed_right(endings, other, seat)
+  })
+}
+
+spec fn guessed_right(endings: [Ending], guesser: Int, about: Int) -> Bool {
+  endings.get(guesser)?.guesses?.get(about) is some(guess) and endings.get(about)?.delay == guess
 }

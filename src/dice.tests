@@ -5,7 +5,8 @@ pub fn seeded(seed: Int) -> Dice {
   Dice { rolls: List.filled_by(roll_count, _ => u16(rng.below(faces))) }
 }
 
-// Chooses what the next `roll` gives. These are in the order that they'll be used, and the rest are 0.
+// Chooses what the next `roll` gives. These are in the order that they'll be used, and the rest
+// are 0.
 pub fn load(rolls: [Int]) {
   for at in reverse 0..roll_count { Random.below.answer_next(rolls.get(at) else 0) }
 }

@@ -21,6 +21,36 @@ pub proof fn shows_are_honest(contest: Contest, seat: Int, rival: Int) {
   spec shown = contest.sight(seat).aliens[rival].shown
   claim shown.size == min(contest.turn, 8)
   claim every round in 0..shown.size { contest.sight(rival).broadcasts[round].has(shown[round]) }
+  claim every round, garment in shown {
+    garment.kind == contest.picks[rival][round].kind
+      and garment.index
+        == worn(contest.dealt.history[3 + round - contest.dealt.delays[rival]], garment.kind)
+  }
+}
+
+spec fn worn(outfit: Outfit, kind: Kind) -> Int {
+  match kind {
+    :hat => outfit.hat
+    :coat => outfit.coat
+    :shoes => outfit.shoes
+  }
+}
+
+// A game is scored on the delays that it was played with, and on what each player really did.
+pub proof fn outcome_is_true(contest: Contest, seat: Int) {
+  require 0 <= seat < contest.seat_count() and contest.turn == 9
+  claim contest.outcome() is some(end)
+    and end.history == contest.dealt.history
+    and end.endings.size == contest.seat_count()
+    and end.endings[seat].delay == contest.dealt.delays[seat]
+    and end.endings[seat].guesses == contest.guesses[seat]
+    and end.endings[seat].scoops == range_list(0, 8).count(round => is_scoop(contest, seat, round))
+}
+
+spec fn is_scoop(contest: Contest, seat: Int, round: Int) -> Bool {
+  if not (0 <= seat < contest.picks.size and 0 < round < 8) { return false }
+  (kind, step) = (contest.picks[seat][round].kind, 3 + round - contest.dealt.delays[seat])
+  worn(contest.dealt.history[step], kind) != worn(contest.dealt.history[step - 1], kind)
 }
 
 // Two contests look the same from a seat if they agree on what it may know. So a Sight gives away
