@@ -45,6 +45,13 @@ pub fn robot_guesses(seen: Sight) -> List<Delay> {
   leads.map(lead => Delay(min(furthest - lead, max_delay)))
 }
 
+// Who has moved or guessed makes no difference to a robot.
+pub proof fn guesses_go_by_garments(a: Sight, b: Sight) {
+  require a.broadcasts == b.broadcasts and a.aliens.size == b.aliens.size
+  require every seat, alien in a.aliens { alien.shown == b.aliens[seat].shown }
+  claim robot_guesses(a) == robot_guesses(b)
+}
+
 fn likeliest_lead(broadcasts: [Outfit], shown: [Garment]) -> Lead {
   best = all_leads.min_by(lead => {
     found = fit(broadcasts, shown, lead)

@@ -34,6 +34,8 @@ pub fn Contest.make_move(edit self, seat: Int, move: Move, now: Moment) {
     }
   }
 
+  claim if succeeds { robots_guessed_fairly(old self, self, seat) }
+
   if @turn == game_over { fail Refusal.is_over }
   match move {
     :show(round, kind) => @show(seat, round, kind)
@@ -72,7 +74,19 @@ fn Contest.close_turn(edit self, now: Moment) {
 }
 
 fn Contest.let_robots_guess(edit self) {
+  claim every seat, is_robot in @is_robot {
+    if is_robot {
+      @guesses[seat] == some(sleuthing.robot_guesses(@sight(seat)))
+    }
+  }
+
   @guesses = List.filled_by(@seat_count(), seat => {
     if @is_robot[seat] { some(sleuthing.robot_guesses(@sight(seat))) } else { @guesses[seat] }
   })
+
+  prove every seat in 0..@seat_count() {
+    sleuthing.robot_guesses(@sight(seat)) == sleuthing.robot_guesses((old self).sight(seat))
+  } by {
+    sleuthing.guesses_go_by_garments(@sight(seat), (old self).sight(seat))
+  }
 }

@@ -26,6 +26,21 @@ pub spec fn is_saved(was: Contest, now: Contest, seat: Int, move: Move) -> Bool 
   picks_agree and (was.is_robot[seat] or now.guesses[seat] == guessed)
 }
 
+// A robot guesses once, as the last round closes, from the Sight that a person in its seat would
+// have.
+spec fn robots_guessed_fairly(was: Contest, now: Contest, mover: Int) -> Bool {
+  now.picks.size == was.picks.size and every seat, is_robot in was.is_robot {
+    if is_robot and seat != mover {
+      now.guesses[seat]
+        == if was.turn == 7 and now.turn == 8 {
+          some(sleuthing.robot_guesses(now.sight(seat)))
+        } else {
+          was.guesses[seat]
+        }
+    }
+  }
+}
+
 fn may_go_on(contest: Contest, seat: Int, now: Moment) -> Bool {
   has_moved_in(contest, seat, contest.turn)
     and (is_time_up(contest, now) or (are_the_rest_away(contest) and now >= contest.turn_began))
