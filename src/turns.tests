@@ -1,5 +1,5 @@
 import tasks
-import server/scenarios { TestClient, kill, start, wait }
+import server/scenarios { TestClient, kill, move_clock, start, wait }
 import ../share/fashion { Outfit }
 import ../share/setup { Pace }
 import ../share/sight { Outcome, Sight }
@@ -127,6 +127,39 @@ test "two players go on at once after a day, and skip only one round" with scena
     expect players[2].send(Server.turns.show(code, 0, :hat)) fails e
       and e.message.contains("isn't open any more")
     expect sight_of(players[2], code).turn == 1
+  })
+}
+
+test "a late choice races with going on, and just one of them closes the round" with scenarios {
+  play(() => {
+    players = [joined("ann"), joined("bo")]
+    code = started_by(players)
+    play_rounds(players[..1], code, 1)
+    move_clock(2m)
+    moves = [Server.turns.go_on(code, 0), Server.turns.show(code, 0, :coat)]
+    simulate(only: [], () => {
+      are_saved = tasks.map_index(2, i => players[i].post_call(moves[i]).status() == 200)
+      seen = sight_of(players[0], code)
+      expect are_saved[0] != are_saved[1] and seen.turn == 1
+      expect seen.aliens[1].is_away == are_saved[0]
+      expect are_saved[0] or seen.aliens[1].shown[0].kind is :coat
+    })
+  })
+}
+
+test "someone who joins as the game starts is dealt in, or else turned away" with scenarios {
+  play(() => {
+    players = [joined("ann"), joined("bo")]
+    code = hosted_by(players[0])
+    players[0].send(Server.lobby.add_robot(code))
+    steps = [Server.lobby.start(code), Server.lobby.join(code)]
+    simulate(only: [], () => {
+      replies = tasks.map_index(2, i => players[i].post_call(steps[i]))
+      is_in = replies[1].status() == 200
+      expect is_in or replies[1].contains("That game has started without you.")
+      expect sight_of(players[0], code).aliens.size == if is_in { 3 } else { 2 }
+      expect players[1].post_call(Server.games.one(code)).status() == if is_in { 200 } else { 403 }
+    })
   })
 }
 
