@@ -11,20 +11,38 @@ The first two need Node 22.15 or later. To play, create an account with the code
 
 ## How sure is it?
 **Proved for every mutation,** and checked again on each save (src/state.stet):
+- A game starts in its first round, with its own seats and pace, with someone late, and with no move made for any person.
 - The history and the delays never change, and nor does a round that has closed or a game that's over.
+- Turns close one at a time, and only when everyone has moved, or a player who has moved goes on because the time is up or the rest are away. Nobody can shorten or stretch a turn's time.
 - Only a game's players can move in it or open its rematch, and nobody changes another person's choices or guesses.
 - People seat themselves. Only the host changes other seats, starts a game or calls it off. A game's setup never changes, and once it has started nor do its seats.
 
-**Proved of the game itself** (src/deal.stet, src/promises.stet and src/moves.stet):
+**Proved of the server's replies** (src/games.stet, src/turns.stet and src/privacy.stet):
+- A player who opens a game that has started gets their own seat's view, and anyone else is refused.
+- A garment, a guess or going on is accepted just when the rules in src/rulebook.stet allow it, which includes the time limits. A garment or a guess is saved as it was sent, in the caller's own seat.
+- Until a game ends, its page, the list of games, and whether and how a move is refused depend on none of its secrets beyond the caller's own view. Nor does a rematch's test of whether it's over. For a stranger they depend on none at all, even afterward.
+
+The compiler checks that no other route opens a game's secrets. These proofs trust sign-in to say who is calling, and don't cover a panic or how long a reply takes.
+
+**Proved of the game itself** (src/deal.stet, src/promises.stet, src/moves.stet and share/scoring.stet):
 - Each step of the history changes one garment, to another from the wardrobe. Someone is on time, someone is late, and nobody is more than three steps late.
-- Every broadcast for a seat is the history at exactly that seat's delay, and every garment that's shown is from its player's broadcast.
+- Every broadcast for a seat is the history at exactly that seat's delay, and every garment that's shown is the one of the picked kind in its player's broadcast.
 - What a seat sees during play depends only on its own broadcasts so far, its own moves, the garments that have been shown, the turn and its timing, and who has moved in each turn.
-- A seat can always choose any of its three garments in the round that's open.
+- A turn closes as soon as its last player moves, or someone goes on.
+- The history, delays, guesses and scoops are revealed only at the end, and are the true ones. Each kind of points is as NOTES.md says. Adding them up, and places after first, are only tested.
+- A robot guesses only from what a person in its seat would see.
 - The comparison behind the logbook finds no clash at a rival's true lead.
 
-The compiler checks that only src/access.stet and the rules open a game's secrets. That a game has at most six different players, including its host, is checked on every save.
+**Proved of the dice** (src/dice.stet, src/draws.stet, src/opening.stet and src/lobby.stet):
+- Starting a game takes fresh rolls from the system's secure source, and no roll is used twice.
+- The first outfit, each later step and the delays each come from rolls of their own.
+- Which garment is shown for someone who misses a round depends on one roll alone. A robot's choice depends only on rolls and its own broadcasts so far.
 
-**Only tested:** that each caller is given their own seat's view, and strangers none; the scores; the time limits; how robots play; accounts; races, lost replies and restarts; and everything on the page.
+A proof can't speak of odds. So it's only tested, on many seeded deals, that those draws come out even, and so that neither a broadcast, a seat nor a missed round hints at a delay.
+
+**Checked on every save:** that a game has at most six different players, including its host, and that only staff can set someone else's name.
+
+**Only tested:** that the lobby and rematches accept what they should; which games are in a player's list, and their figures there; that codes are hard to guess; that the rolls never run out; how well robots play; accounts; races, lost replies and restarts; and everything on the page. src/access.tests also runs the whole server in pairs of worlds that differ in the delays and the history, a sealed choice or a sealed guess, and compares what a player is sent.
 
 Nothing stops players from comparing screens, or one person from taking two seats with two accounts. Whoever runs the server can read its disk. No mail tells a player that it's their move.
 
