@@ -136,3 +136,19 @@ test "a player who is still thinking is told how long they have" {
     expect tab.is_visible("The others may go on without you now.")
   })
 }
+
+test "a player who missed the last round isn't promised time that they don't have" {
+  play(() => {
+    players = [joined("ann"), joined("bo")]
+    code = started_by(players, pace: :slow)
+    players[0].send(Server.turns.show(code, 0, :hat))
+    wait(24h)
+    players[0].send(Server.turns.go_on(code, 0))
+    tab = players[1].open_tab("/games/{code}")
+    warning = tab.texts(css(".crew > small"))
+
+    players[0].send(Server.turns.show(code, 1, :hat))
+    players[0].send(Server.turns.go_on(code, 1))
+    expect warning == ["The others may go on without you now."]
+  })
+}
