@@ -53,6 +53,30 @@ spec fn is_scoop(contest: Contest, seat: Int, round: Int) -> Bool {
   worn(contest.dealt.history[step], kind) != worn(contest.dealt.history[step - 1], kind)
 }
 
+// Whatever the others do later in a turn, none of them may go on without a player before the time
+// that the player was given.
+pub proof fn nobody_is_left_early(
+  contest: Contest,
+  seat: Int,
+  later: Contest,
+  rival: Int,
+  now: Moment,
+) {
+  require 0 <= seat < contest.seat_count() and 0 <= rival < contest.seat_count()
+  require later.seat_count() == contest.seat_count() and later.pace == contest.pace
+  require later.turn == contest.turn and later.turn_began == contest.turn_began
+  require identical(later.picks[seat], contest.picks[seat])
+  require not has_moved_in(contest, seat, contest.turn)
+  claim if is_valid(later, rival, :go_on(later.turn), now) { now >= contest.sight(seat).due }
+}
+
+// A player who has moved is given just the time from which they may go on.
+pub proof fn nobody_waits_too_long(contest: Contest, seat: Int, now: Moment) {
+  require 0 <= seat < contest.seat_count() and contest.turn <= 8
+  require has_moved_in(contest, seat, contest.turn)
+  claim is_valid(contest, seat, :go_on(contest.turn), now) == (now >= contest.sight(seat).due)
+}
+
 // Two contests look the same from a seat if they agree on what it may know. So a Sight gives away
 // nothing else about the delays, the history, or the others' broadcasts, sealed picks and guesses.
 pub proof fn sight_keeps_secrets(a: Contest, b: Contest, seat: Int) {
