@@ -24,6 +24,7 @@ The brief is silent on these, so each is a decision that the owner may want to c
 - Until the game ends, a player sees only their own broadcasts so far, with no date on them. Nobody sees a delay, even their own.
 - Each game is dealt afresh, at random. Neither a player's own broadcasts alone, a refusal, nor the kind of garment that's shown for a missed round hints at a delay.
 - Turns close one at a time, and only when everyone has moved or someone may go on without the rest.
+- Nobody is left behind before the time that their page gives them.
 - Each player shows one garment a round, from their own broadcast. Nobody else sees it until the round closes, and then it can't be changed.
 - Guesses come after eight rounds. Nobody else sees them until the game ends, and then nothing changes.
 - Nobody chooses a garment or guesses for another person.

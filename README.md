@@ -28,7 +28,7 @@ The compiler checks that no other route opens a game's secrets. These proofs tru
 - Each step of the history changes one garment, to another from the wardrobe. Someone is on time, someone is late, and nobody is more than three steps late.
 - Every broadcast for a seat is the history at exactly that seat's delay, and every garment that's shown is the one of the picked kind in its player's broadcast.
 - What a seat sees during play depends only on its own broadcasts so far, its own moves, the garments that have been shown, the turn and its timing, and who has moved in each turn.
-- A turn closes as soon as its last player moves, or someone goes on.
+- A turn closes as soon as its last player moves, or someone goes on. Nobody can be left behind before the time that they're sent.
 - The history, delays, guesses and scoops are revealed only at the end, and are the true ones. Each kind of points is as NOTES.md says. Adding them up, and places after first, are only tested.
 - A robot guesses only from what a person in its seat would see.
 - The comparison behind the logbook finds no clash at a rival's true lead.

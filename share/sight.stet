@@ -4,8 +4,8 @@ import ./fashion { Garment, is_new, Kind, Outfit }
 import ./scoring { Ending }
 import ./timeline { Delay, Turn }
 
-// `broadcasts` has one for each round so far, and `aliens` one for each seat. From `due`, those who
-// have moved may go on without the rest.
+// `broadcasts` has one for each round so far, and `aliens` one for each seat. From `due`, the
+// player may go on without the rest, or be left behind if they haven't moved.
 pub data Sight {
   seat: Int,
   turn: Turn,

@@ -82,7 +82,7 @@ pub fn Contest.sight(self, seat: Int) -> Sight {
   Sight {
     seat,
     turn: @turn,
-    due: @due(),
+    due: @due(seat),
     broadcasts: List.filled_by(min(@turn + 1, round_count), round => @broadcast(seat, round)),
     aliens: List.filled_by(@seat_count(), other => @alien(other)),
     my_pick: if is_choosing and @has_moved(seat) { @picks[seat][@turn].kind } else { none },
@@ -116,10 +116,11 @@ fn Contest.is_away(self, seat: Int) -> Bool {
   0 < @turn < round_count and not @has_moved(seat) and not @picks[seat][@turn - 1].is_chosen
 }
 
-// From this moment, those who have moved may go on without the rest.
-fn Contest.due(self) -> Moment {
+// From this moment the player may go on without the rest, or be left behind if they haven't moved.
+fn Contest.due(self, seat: Int) -> Moment {
   if @turn >= guessing_turn { return @turn_began + @pace.guessing_time }
-  is_worth_waiting = any seat in 0..@seat_count() { not @has_moved(seat) and not @is_away(seat) }
+  if @is_away(seat) { return @turn_began }  // They only have as long as the others take.
+  is_worth_waiting = any other in 0..@seat_count() { not @has_moved(other) and not @is_away(other) }
   if is_worth_waiting { @turn_began + @pace.round_time } else { @turn_began }
 }
 

@@ -60,7 +60,7 @@ fn Contest.guess(edit self, seat: Int, take delays: List<Delay>) {
 fn Contest.check_may_go_on(self, seat: Int, turn: Int, now: Moment) {
   if turn != @turn { fail Refusal.already_gone_on }
   if not @has_moved(seat) { fail Refusal.move_first }
-  if now < @due() { fail Refusal.still_has_time }
+  if now < @due(seat) { fail Refusal.still_has_time }
 }
 
 fn Contest.has_everyone_moved(self) -> Bool {
