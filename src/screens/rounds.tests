@@ -1,5 +1,6 @@
-import test_tabs { css }
-import server/scenarios { becomes_true, wait }
+import clock { FakeClock }
+import test_tabs { BrowserTab, css }
+import server/scenarios { TestClient, becomes_true, wait }
 import ../../share/fashion { Outfit, sample_wardrobe }
 import ../account { joined }
 import ../main { play }
@@ -150,5 +151,30 @@ test "a player who missed the last round isn't promised time that they don't hav
     players[0].send(Server.turns.show(code, 1, :hat))
     players[0].send(Server.turns.go_on(code, 1))
     expect warning == ["The others may go on without you now."]
+  })
+}
+
+// Opens a game on a device whose clock is this far ahead of the server's.
+fn open_with_clock(player: TestClient, code: Str, ahead: Duration) -> BrowserTab {
+  with Clock = FakeClock { ms: (Clock.now() + ahead).ms() } { player.open_tab("/games/{code}") }
+}
+
+test "a device whose clock is slow doesn't promise a player more time" {
+  play(() => {
+    players = [joined("ann"), joined("bo")]
+    code = started_by(players)
+    wait(10s)
+    tab = open_with_clock(players[0], code, -10m)
+    expect tab.is_visible("The others may go on without you in 1 minute.")
+  })
+}
+
+test "a turn's last minute isn't taken for its end" {
+  play(() => {
+    players = [joined("ann"), joined("bo")]
+    tab = players[0].open_tab("/games/{started_by(players)}")
+    tab.click(css(".choice-hat"))
+    wait(70s)
+    expect tab.has_text(css(".crew"), "Their time is up in under a minute.")
   })
 }
