@@ -1,7 +1,8 @@
 import clock { FakeClock }
 import test_tabs { BrowserTab, css }
-import server/scenarios { TestClient, becomes_true, wait }
+import server/scenarios { TestClient, becomes_true, move_clock, wait }
 import ../../share/fashion { Outfit, sample_wardrobe }
+import ../../share/setup { Pace }
 import ../account { joined }
 import ../main { play }
 import ../turns { sight_of, started_by }
@@ -176,5 +177,26 @@ test "a turn's last minute isn't taken for its end" {
     tab.click(css(".choice-hat"))
     wait(70s)
     expect tab.has_text(css(".crew"), "Their time is up in under a minute.")
+  })
+}
+
+test "the page says that time is up just when the server does, whatever the device's clock" {
+  set_time_limit(2m)
+  play(() => {
+    players = [joined("ann"), joined("bo")]
+    (pace, ahead, left) = (each(Pace.live, Pace.slow), each(-3h, 0s, 3h), each(90s, 20s, -20s))
+    code = started_by(players, pace: pace)
+    players[0].send(Server.turns.show(code, 0, :hat))
+    move_clock(pace.round_time - left)
+    (waiting, thinking) =
+      (open_with_clock(players[0], code, ahead), open_with_clock(players[1], code, ahead))
+    says_up = [
+      waiting.is_visible("Go on without them"),
+      not waiting.has_text(css(".crew"), "Their time is up in "),
+      thinking.is_visible("The others may go on without you now."),
+    ]
+
+    is_up = players[0].post_call(Server.turns.go_on(code, 0)).status() == 200
+    expect is_up == (left < 0s) and says_up == [is_up, is_up, is_up]
   })
 }
