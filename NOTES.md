@@ -37,7 +37,7 @@ The brief is silent on these, so each is a decision that the owner may want to c
 - Players who have the same name are shown with their seats' numbers.
 - Someone whom the host removes can come back, if they still have the code.
 - A round closes as soon as everyone has chosen, and until then a player can change their mind. The same goes for guesses.
-- A turn has 2 minutes in a live game, and a day in a slow one. The guesses get three times as long. Nothing happens when that runs out, except that any player who has moved may then go on without the rest.
+- A turn has 2 minutes in a live game, and a day in a slow one. The guesses get three times as long. Only the server's clock counts. Nothing happens when that runs out, except that any player who has moved may then go on without the rest.
 - A player who is left behind shows a random garment from their broadcast, or makes no guesses. That garment can still be a scoop. Someone who makes no guesses isn't fooled by anyone.
 - Nobody has to wait for a player who missed the last round too, except at the guesses.
 - Guesses needn't include a delay of zero, so a player can hedge.

@@ -49,7 +49,7 @@ Nothing stops players from comparing screens, or one person from taking two seat
 ## The code
 - share/ has what both sides use: garments, scoring, and how to work out delays.
 - src/ is the server. Start at contest.stet, which is a game in play, and access.stet, which says who may see and do what. src/screens/ tests the page against the server.
-- site/ is the page, which starts in site/src/app.stet. It uses Stet's look, data table, MultiSelect, dialogs, toasts, relative times and icons. It leaves out `avatar`, since each player is drawn as an alien in their seat's color, and `tabs`, since a player needs their broadcast and their logbook together.
+- site/ is the page, which starts in site/src/app.stet. It uses Stet's look, data table, MultiSelect, dialogs, toasts and icons. It leaves out `avatar`, since each player is drawn as an alien in their seat's color, `relative_time`, which goes by the device's clock and not the server's, and `tabs`, since a player needs their broadcast and their logbook together.
 - package.stet limits what the server and the page can access.
 
 ## Accounts

@@ -1,5 +1,5 @@
 // A player's moves. moves.stet says when each is allowed.
-import server/backend { Tx }
+import server/backend { Now, Tx }
 import ../share/fashion { Kind }
 import ../share/timeline { Delay }
 import ./access
@@ -25,6 +25,9 @@ export mutation go_on(edit db: State, edit tx: Tx, code: Text, turn: Int) {
 
   access.make_move(edit db, tx.user_id, code, :go_on(turn), tx.now)
 }
+
+// The page counts down by this, since a device's own clock may be wrong.
+export query server_time(now: Now) -> Moment { now }
 
 // A move is accepted just when it's valid for the caller's own seat, and is then saved there.
 spec fn is_played(

@@ -1,5 +1,5 @@
 // Who has moved in this turn, and what to do about those who haven't.
-import widgets/relative_time { RelativeTime }
+import locale
 import ../../share/sight { Alien, Sight }
 import ../../share/timeline { round_count }
 import ../../src/games { GamePage }
@@ -23,7 +23,7 @@ pub view Crew(game: GamePage, seen: Sight) {
       }
     </ul>
     if @has_company {
-      <Deadline key={seen.due} code={game.code} seen={seen}/>
+      <Deadline code={game.code} seen={seen}/>
     }
   </div>
 }
@@ -52,22 +52,15 @@ view CrewMember(game: GamePage, number: Int, alien: Alien) {
 }
 
 view Deadline(code: Str, seen: Sight) {
-  var is_due = Clock.now() >= seen.due
+  // The layout follows changes, so this is asked again every two seconds.
+  live server_time = Server.turns.server_time()
 
-  task notice_when_due {
-    while not @is_due {
-      await sleep(1s)
-      @is_due = Clock.now() >= seen.due
-    }
-  }
-
+  now = @server_time else return
   if not seen.has_moved() {
-    <small class={if @is_due { "warning" } else { "muted" }}>
-      "The others may go on without you "
-      if @is_due { "now" } else { <RelativeTime at={seen.due}/> }
-      "."
+    <small class={if now >= seen.due { "warning" } else { "muted" }}>
+      "The others may go on without you {time_until(seen.due, now)}."
     </small>
-  } else if @is_due {
+  } else if now >= seen.due {
     <button on.click={await Server.turns.go_on(code, seen.turn)}>"Go on without them"</button>
     <small class="muted">
       if seen.turn < round_count {
@@ -78,8 +71,14 @@ view Deadline(code: Str, seen: Sight) {
     </small>
   } else {
     <small class="muted">
-      "You can change your mind until everyone is ready. Their time is up "
-      <RelativeTime at={seen.due}/> "."
+      "You can change your mind until everyone is ready. "
+      "Their time is up {time_until(seen.due, now)}."
     </small>
   }
+}
+
+// `relative_time` calls the whole last minute "now", and that's half of a live round.
+fn time_until(due: Moment, now: Moment) -> Text {
+  if now >= due { return "now" }
+  if due - now <= 1m { "in under a minute" } else { locale.relative_time(due, now) }
 }
