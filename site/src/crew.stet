@@ -56,6 +56,7 @@ view Deadline(code: Str, seen: Sight) {
   live server_time = Server.turns.server_time()
 
   now = @server_time else return
+
   if not seen.has_moved() {
     <small class={if now >= seen.due { "warning" } else { "muted" }}>
       "The others may go on without you {time_until(seen.due, now)}."
