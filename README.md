@@ -33,8 +33,9 @@ The compiler checks that no other route opens a game's secrets. These proofs tru
 - A robot guesses only from what a person in its seat would see.
 - The comparison behind the logbook finds no clash at a rival's true lead.
 
-**Proved of the dice** (src/dice.stet, src/draws.stet, src/opening.stet and src/lobby.stet):
-- Starting a game takes fresh rolls from the system's secure source, and no roll is used twice.
+**Proved of the dice** (src/codes.stet, src/dice.stet, src/draws.stet, src/opening.stet and src/lobby.stet):
+- A new code has twelve letters, each drawn from the system's secure source.
+- Starting a game takes fresh rolls from that source, and no roll is used twice.
 - The first outfit, each later step and the delays each come from rolls of their own.
 - Which garment is shown for someone who misses a round depends on one roll alone. A robot's choice depends only on rolls and its own broadcasts so far.
 
@@ -42,7 +43,7 @@ A proof can't speak of odds. So it's only tested, on many seeded deals, that tho
 
 **Checked on every save:** that a game has at most six different players, including its host, and that only staff can set someone else's name.
 
-**Only tested:** that the lobby and rematches accept what they should; which games are in a player's list, and their figures there; that codes are hard to guess; that the rolls never run out; how well robots play; accounts; races, lost replies and restarts; and everything on the page. src/access.tests also runs the whole server in pairs of worlds that differ in the delays and the history, a sealed choice or a sealed guess, and compares what a player is sent.
+**Only tested:** that the lobby and rematches accept what they should; which games are in a player's list, and their figures there; that each game is given a new code, which is hard to guess; that the rolls never run out; how well robots play; accounts; races, lost replies and restarts; and everything on the page. src/access.tests also runs the whole server in pairs of worlds that differ in the delays and the history, a sealed choice or a sealed guess, and compares what a player is sent.
 
 Nothing stops players from comparing screens, or one person from taking two seats with two accounts. Whoever runs the server can read its disk. No mail tells a player that it's their move.
 

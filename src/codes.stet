@@ -1,8 +1,9 @@
-// A game's code is both its key and its invitation, so it's random, and easy to read aloud.
+// A game's code is both its key and its invitation, so it's random, too long to find by trying, and
+// easy to read aloud.
 
 // There are no vowels, which might spell something, and nothing to mistake for 0 or 1.
 const letters = "BCDFGHJKMNPQRSTVWXZ23456789"
-const code_length = 6
+const code_length = 12
 
 pub fn draw() -> Text {
   // There are at least 27^12 codes, and the secure source could have given any of them.

@@ -1,12 +1,12 @@
 import ./dice { is_even }
 
-test "a code is hard to guess, since any of 27 letters is as likely in each of its six places" {
+test "a code is hard to guess, since any of 27 letters is as likely in each of its places" {
   drawn = List.filled_by(3000, _ => draw())
-  for place in 0..6 {
+  for place in 0..12 {
     expect is_even(drawn.map(code => letters.find(code[place]) else panic("it's a letter")), 27)
   }
 
-  expect Set.of(drawn).size >= 2995
+  expect Set.of(drawn).size == 3000
 }
 
 // The server answers about 70,000 wrong codes a second, and a lobby may stay open for good.

@@ -14,7 +14,7 @@ test "anyone who is signed in can host, and each game has its own code" with sce
   play(() => {
     ann = joined("ann")
     (first, second) = (hosted_by(ann), hosted_by(ann))
-    expect first.size == 6 and first != second
+    expect first.size == 12 and first != second
     expect hosted_by(anonymous()) fails e and e.kind is :signed_out
   })
 }

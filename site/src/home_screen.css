@@ -1,3 +1,3 @@
-input { width: 8.5rem; flex: none }
+input { width: 11rem; flex: none }
 .ongoing { display: grid; gap: .4rem; height: 100%; color: inherit; text-decoration: none; overflow-wrap: anywhere }
 .ongoing:hover { border-color: var(--primary) }

@@ -9,6 +9,7 @@ import ../../share/setup { max_players, min_players }
 import ../../src/games { GamePage, Seat }
 import ../../src/lobby
 import ./pictures { Face, GarmentTag }
+import ./words
 
 pub view Lobby(game: GamePage) {
   live is_hosting = game.seats.any(seat => seat.is_mine and seat.is_host)
@@ -16,7 +17,7 @@ pub view Lobby(game: GamePage) {
   <div class="card invitation">
     <div>
       <p class="muted">"Rivals join with this code"</p>
-      <p class="code">{game.code}</p>
+      <p class="code">{words.code(game.code)}</p>
     </div>
     <button on.click={copy_link()}><Icon name={icons.link}/>"Copy link"</button>
     <div class="row end">

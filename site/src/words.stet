@@ -10,6 +10,11 @@ pub fn stage(turn: Int?) -> Text {
   }
 }
 
+// In groups of four, for reading aloud.
+pub fn code(letters: Str) -> Text {
+  letters.bytes.chunks(4).map(group => group.utf8_lossy()).join(" ")
+}
+
 pub fn place(number: Int) -> Text {
   match number {
     1 => "1st"

@@ -11,13 +11,14 @@ test "a guest finds a lobby by its code, and the host sees them come and go" {
     ann = joined("ann")
     code = hosted_by(ann)
     (host, guest) = (ann.open_tab("/games/{code}"), joined("bo").open_tab("/"))
-    expect host.is_visible(code) and host.is_disabled("Start the broadcasts")
+    shown = "{code[..4]} {code[4..8]} {code[8..]}"
+    expect host.is_visible(shown) and host.is_disabled("Start the broadcasts")
     host.click("Copy link")
     expect host.copied() is some(link)
       and link.starts_with("http")
       and link.ends_with("/games/{code}")
 
-    guest.type("Game code", " {code.lower_ascii()}")
+    guest.type("Game code", " {shown.lower_ascii()}")
     guest.click("Join")
     expect guest.texts(css("[aria-label=Coats] li")) == ["Parka", "Cape", "Blazer", "Poncho"]
     guest.click("Take a seat")
