@@ -1,5 +1,5 @@
 import tasks
-import server/scenarios { TestClient, anonymous }
+import server/scenarios { TestClient, anonymous, move_clock }
 import ../share/fashion { sample_wardrobe }
 import ./account { joined }
 import ./games
@@ -117,5 +117,18 @@ test "the host starts a game once they have a rival, and then its seats are fixe
     ] {
       expect ann.send(call) fails e and e.message == "The game has already started."
     }
+  })
+}
+
+test "one account can't fill the server with games, and it holds up nobody else" with scenarios {
+  set_time_limit(2m)
+  play(() => {
+    (mal, ann) = (joined("mal"), joined("ann"))
+    for _ in 0..200 { _ = hosted_by(mal) }
+    move_clock(23h)
+    expect hosted_by(mal) fails e and e.message.contains("200 games")
+    expect hosted_by(ann) succeeds
+    move_clock(1h)
+    expect hosted_by(mal) succeeds
   })
 }
