@@ -30,10 +30,12 @@ pub fn Game.has_setup_of(self, other: Game) -> Bool {
     and @wardrobe == other.wardrobe
 }
 
-pub data GameIndexes { player: store.Index<Text> }
+// `hosted` has each game's host, and when they opened it.
+pub data GameIndexes { player: store.Index<Text>, hosted: store.Index<(Text, Moment)> }
 
 pub GameIndexes is store.Indexes<Text, Game> {
   fn add_keys(edit self, _code: Text, game: Game) {
+    @hosted.add((game.host_id, game.created))
     for player in game.players {
       if player is :person(id) { @player.add(id) }
     }

@@ -24,6 +24,13 @@ pub type State {
 
 pub State is store.Tables
 
+// Games are kept for good, so without a limit one account could fill the server.
+pub const max_games_a_day = 200
+
+pub fn State.hosted_in_last_day(self, user_id: Str, now: Moment) -> Int {
+  @games.all_by(it => it.hosted).after((user_id, now - 24h)).through((user_id, now)).count()
+}
+
 // How a claim looks inside a game. Code can't call this.
 pub spec fn State.contest(self, code: Str) -> Contest? {
   (try @contests.row(code)).read(private_rows.read_as(code))
@@ -81,6 +88,13 @@ pub State is saved_state.Stored {
     )
     kept_only_host = tx.keeps_rule("only its host opens a game or calls it off", only_host)
     proved require kept_only_host
+
+    within_limit = games.all_changes(before.games, (_, old_game, new_game) => {
+      (none, some(game)) = (old_game, new_game) else return true
+      game.created == tx.now and after.hosted_in_last_day(game.host_id, tx.now) <= max_games_a_day
+    })
+
+    tx.guard_rule("nobody hosts more than a day's share of games", within_limit)
 
     fair_seating = games.all_changes(before.games, (_, old_game, new_game) => {
       now = new_game else return true

@@ -61,6 +61,19 @@ test "only its host opens a game or calls it off" {
   expect not is_allowed("bo", current => current.games.remove("lobby"))
 }
 
+test "nobody hosts more than a day's share of games" {
+  hosted = anns_game([:person("ann")])
+  more = each(197, 198)  // Ann has three already.
+  is_saved = is_allowed("ann", current => {
+    for number in 0..more { current.games.put("new-{number}", hosted) }
+  })
+
+  expect is_saved == (more == 197)
+
+  // Nor can a game be given an earlier date, so that it doesn't count.
+  expect not is_allowed("ann", at: 25h, current => current.games.put("new", hosted))
+}
+
 // Whether `user_id` may leave these players in the seats after Ann's.
 fn may_seat(user_id: Str, others: [Player], code: Str = "lobby") -> Bool {
   reseated = anns_game([Player.person("ann")] + others)
