@@ -10,7 +10,8 @@ The brief is silent on these, so each is a decision that the owner may want to c
 ## Rules that always hold
 ### Who may see and do what
 - A visitor can only sign in or join.
-- Anyone who is signed in can host a game. Whoever has its code can see its lobby and take a seat, until it starts.
+- Anyone who is signed in can host up to 200 games in any 24 hours. Rematches count, and games that were called off don't.
+- Whoever has a game's code can see its lobby and take a seat, until it starts.
 - Nobody is seated by someone else, or seated twice. A game has at most six seats, and one is its host's.
 - Only the host can add a robot, remove someone else, start the game or call it off.
 - A game's name, host, pace and wardrobe never change. Once it has started its seats don't either, and it can't be called off.

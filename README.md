@@ -41,7 +41,7 @@ The compiler checks that no other route opens a game's secrets. These proofs tru
 
 A proof can't speak of odds. So it's only tested, on many seeded deals, that those draws come out even, and so that neither a broadcast, a seat nor a missed round hints at a delay.
 
-**Checked on every save:** that a game has at most six different players, including its host, and that only staff can set someone else's name.
+**Checked on every save:** that a game has at most six different players, including its host, that nobody hosts over 200 games a day, and that only staff can set someone else's name.
 
 **Only tested:** that the lobby and rematches accept what they should; which games are in a player's list, and their figures there; that each game is given a new code, which is hard to guess; that the rolls never run out; how well robots play; accounts; races, lost replies and restarts; and everything on the page. src/access.tests also runs the whole server in pairs of worlds that differ in the delays and the history, a sealed choice or a sealed guess, and compares what a player is sent.
 

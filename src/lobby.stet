@@ -10,7 +10,7 @@ import ./contest { Contest }
 import ./deal { Deal }
 import ./dice { Dice }
 import ./game { Game, Player }
-import ./state { State }
+import ./state { max_games_a_day, State }
 
 // Opens a lobby with the caller in its first seat, and returns its code.
 export mutation host(
@@ -42,6 +42,10 @@ NewGame is backend.Change {
 pub fn open(edit db: State, code: Str, take hosted: Game) {
   if db.games.has(code) {
     fail calls.invalid("Another game drew the same code. Try again.")
+  }
+
+  if db.hosted_in_last_day(hosted.host_id, hosted.created) >= max_games_a_day {
+    fail calls.invalid("You've hosted {max_games_a_day} games in a day. Try again tomorrow.")
   }
 
   db.games.insert(code, hosted)

@@ -3,6 +3,7 @@ import test_tabs { css }
 import server/scenarios { TestClient, becomes_true, wait }
 import ./account { joined }
 import ./games
+import ./lobby { hosted_by }
 import ./main { play }
 import ./turns { play_rounds, started_by }
 
@@ -53,5 +54,18 @@ test "a rematch is only for players, once their game is over" with scenarios {
     expect bo.send(Server.rematch.ask(code)) fails e
       and e.message == "That game has started without you."
     expect ann.send(Server.rematch.ask(next)) fails e and e.message == "This game isn't over yet."
+  })
+}
+
+test "a player who has hosted all that they may can't open a rematch, but can join one"
+    with scenarios {
+  set_time_limit(2m)
+  play(() => {
+    (ann, bo) = (joined("ann"), joined("bo"))
+    code = finished_by([copy ann, copy bo])
+    for _ in 1..200 { _ = hosted_by(ann) }
+    expect ann.send(Server.rematch.ask(code)) fails e and e.message.contains("200 games")
+    opened = bo.send(Server.rematch.ask(code))
+    expect ann.send(Server.rematch.ask(code)) == opened
   })
 }
