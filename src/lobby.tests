@@ -79,6 +79,34 @@ test "players with the same name can be told apart" with scenarios {
   })
 }
 
+test "a stray space doesn't make a name different" with scenarios {
+  play(() => {
+    (sam, other) = (joined("Sam"), joined("other", shown_as: "Sam "))
+    code = hosted_by(sam)
+    other.send(Server.lobby.join(code))
+    expect names_in(sam, code) == ["Sam (1)", "Sam  (2)"]
+  })
+}
+
+test "nobody can take the name that a numbered player is given" with scenarios {
+  play(() => {
+    (zorp, mal) = (joined("Zorp"), joined("mal", shown_as: "Zorp (1)"))
+    code = hosted_by(zorp)
+    zorp.send(Server.lobby.add_robot(code))
+    mal.send(Server.lobby.join(code))
+    expect names_in(zorp, code) == ["Zorp (1)", "Zorp (2)", "Zorp (1) (3)"]
+  })
+}
+
+test "a wardrobe can't have two names that look the same, or one that can't be seen"
+    with scenarios {
+  play(() => {
+    wardrobe = Wardrobe { ..sample_wardrobe(), hats: ["Red fez", each("Red  fez", "\u{200b}")] }
+    expect joined("ann").send(Server.lobby.host("Friday night", :live, wardrobe)) fails e
+      and e.kind is :invalid
+  })
+}
+
 test "three people race for the last seat, and one gets it" with scenarios {
   play(() => {
     ann = joined("ann")
