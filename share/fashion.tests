@@ -18,3 +18,31 @@ expect rail_problem(["Fez", "é".repeat(31)]) == "Give each a name of 1 to 30 ch
 test "the form accepts just the rails that the server does" (names: List<Text>) {
   expect (rail_problem(names) is none) == (Rail.of(names) is not none)
 }
+
+// Ways to type a name that leave it the same to a reader.
+pub type Disguise = plain | padded | two_spaces | hard_space | hidden_mark | capitals | loose_accent
+
+pub fn disguised(name: Str, disguise: Disguise) -> Text {
+  match disguise {
+    :plain => name
+    :padded => " {name} "
+    :two_spaces => name.replace(" ", "  ")
+    :hard_space => name.replace(" ", "\u{a0}")
+    :hidden_mark => "\u{200e}{name.replace("r", "r\u{ad}")}\u{200b}"
+    :capitals => unicode.upper(name)
+    :loose_accent => name.replace("é", "e\u{301}")
+  }
+}
+
+test "two garments are the same just if they read the same, however they're typed" (
+  first: Disguise,
+  second: Disguise,
+) {
+  other = each("Red béret", "Red beret", "Redbéret", "")
+  problem = rail_problem([disguised("Red béret", first), disguised(other, second)])
+  expect problem == match other {
+    "Red béret" => some("Two of these have the same name.")
+    "" => some("Give each a name of 1 to 30 characters.")
+    else => none
+  }
+}
