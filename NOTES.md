@@ -35,7 +35,8 @@ The brief is silent on these, so each is a decision that the owner may want to c
 - A wardrobe has 2 to 8 each of hats, coats and shoes. Each name has up to 30 characters, and differs from the others of its kind.
 - A game needs two players, and robots count.
 - A robot shows the garment that has been in its broadcast longest, except when it risks a scoop. Some never do.
-- Players who have the same name are shown with their seats' numbers.
+- Players who have the same name are shown with their seats' numbers. If that still leaves two alike, everyone is.
+- Names of players or of garments are the same if they differ only in case, in spacing or in marks that can't be seen.
 - Someone whom the host removes can come back, if they still have the code.
 - A round closes as soon as everyone has chosen, and until then a player can change their mind. The same goes for guesses.
 - A turn has 2 minutes in a live game, and a day in a slow one. The guesses get three times as long. Only the server's clock counts. Nothing happens when that runs out, except that any player who has moved may then go on without the rest.

@@ -1,5 +1,6 @@
 // What there is to wear.
 import unicode
+import ./names { key_of, read_differently }
 
 pub table Kind | label: Str | plural: Str {
   hat          | "Hat"      | "Hats"
@@ -11,7 +12,8 @@ pub const min_rail_size = 2
 pub const max_rail_size = 8
 const max_name_length = 30
 
-// The names of the garments of one kind.
+// The names of the garments of one kind. Saved games have to fit this, so a stricter rule for new
+// ones goes in `rail_problem`.
 pub type Rail = List<Text>
   where min_rail_size <= it.size <= max_rail_size
       and it.all(name => is_name(name))
@@ -35,18 +37,18 @@ pub fn Wardrobe.rail(self, kind: Kind) -> Rail {
   }
 }
 
-// Returns why these names don't make a Rail, or none if they do.
+// Returns why a host can't use these names, or none if they can.
 pub fn rail_problem(names: [Text]) -> Text? {
   if names.size < min_rail_size {
     return "Enter at least {min_rail_size}, so that fashions can change."
   }
 
   if names.size > max_rail_size { return "There's only room for {max_rail_size}." }
-  if not names.all(name => is_name(name)) {
+  if not names.all(name => is_name(name) and not key_of(name).is_empty()) {
     return "Give each a name of 1 to {max_name_length} characters."
   }
 
-  if not are_different(names) { return "Two of these have the same name." }
+  if not read_differently(names) { return "Two of these have the same name." }
   none
 }
 

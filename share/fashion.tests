@@ -15,8 +15,9 @@ expect rail_problem(["Fez", " "]) == "Give each a name of 1 to 30 characters."
 expect rail_problem(["Fez", "é".repeat(30)]) is none
 expect rail_problem(["Fez", "é".repeat(31)]) == "Give each a name of 1 to 30 characters."
 
-test "the form accepts just the rails that the server does" (names: List<Text>) {
-  expect (rail_problem(names) is none) == (Rail.of(names) is not none)
+test "a host can use any Rail whose names can be told apart, and nothing else" (names: List<Text>) {
+  is_readable = read_differently(names) and not names.any(name => key_of(name).is_empty())
+  expect (rail_problem(names) is none) == (Rail.of(names) is not none and is_readable)
 }
 
 // Ways to type a name that leave it the same to a reader.

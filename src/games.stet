@@ -1,6 +1,7 @@
 // What the page shows of a game.
 import server/backend { User }
 import ../share/fashion { Wardrobe }
+import ../share/names { key_of, read_differently }
 import ../share/setup { Pace }
 import ../share/sight { Outcome, Sight }
 import ./access
@@ -69,10 +70,14 @@ pub fn names_in(db: State, saved: Game) -> List<Text> {
 
 // Players who have the same name get their seats' numbers too, so that rivals can tell them apart.
 fn numbered(names: [Text]) -> List<Text> {
-  List.filled_by(names.size, seat => {
-    name = names[seat]
-    if names.count(other => other == name) > 1 { "{name} ({seat + 1})" } else { name }
+  keys = names.map(name => key_of(name))
+  with_numbers = List.filled_by(names.size, seat => "{names[seat]} ({seat + 1})")
+  shown = List.filled_by(names.size, seat => {
+    if keys.count(other => other == keys[seat]) > 1 { with_numbers[seat] } else { names[seat] }
   })
+
+  // A third player's own name may be "Sam (1)".
+  if read_differently(shown) { shown } else { with_numbers }
 }
 
 fn name_of(db: State, player: Player) -> Text {

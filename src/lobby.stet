@@ -2,7 +2,7 @@
 import calls
 import server/backend { After, Tx, User }
 import server/private_rows { Private }
-import ../share/fashion { Wardrobe }
+import ../share/fashion { Kind, rail_problem, Wardrobe }
 import ../share/setup { max_players, min_players, Pace, Title }
 import ./access
 import ./codes
@@ -19,6 +19,10 @@ export mutation host(
   pace: Pace,
   wardrobe: Wardrobe,
 ) -> After<NewGame, Text> {
+  for kind in Kind.all {
+    if rail_problem(wardrobe.rail(kind)) is some(problem) { fail calls.invalid(problem) }
+  }
+
   After(NewGame { code: codes.draw(), title, pace, wardrobe })
 }
 
