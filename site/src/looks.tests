@@ -8,3 +8,8 @@ test "garments that name no color get ones that the rail doesn't have" {
   expect List.filled_by(4, index => look_of(:hat, rail, index).dye)
     is [:blue, :red, :green, :yellow]
 }
+
+test "two garments of one color and style have different pictures" {
+  rail: List<Text> = ["Black jacket", "Black tuxedo"]
+  expect look_of(:coat, rail, 0) != look_of(:coat, rail, 1)
+}
