@@ -44,6 +44,6 @@ The brief is silent on these, so each is a decision that the owner may want to c
 - Nobody has to wait for a player who missed the last round too, except at the guesses.
 - Guesses needn't include a delay of zero, so a player can hedge.
 - Players with equal points share a place.
-- A garment is drawn by the color and the style in its name, if it has any that the page knows.
+- A garment is drawn by the color and the style in its name, if it has any that the page knows. Two that would look alike are numbered.
 - The first player to ask for a rematch hosts it, with the same wardrobe, pace and robots. The others choose whether to join.
 - How a player has slid the logbook's rows is kept on their device only.

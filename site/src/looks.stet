@@ -3,7 +3,8 @@ import unicode
 import ../../share/fashion { Kind }
 import ./cuts { Cut, cuts_of }
 
-pub data Look { cut: Cut, dye: Dye }
+// Garments that have the same cut and dye are numbered, since a phone's logbook has no names.
+pub data Look { cut: Cut, dye: Dye, number: Int? }
 
 pub table Dye | fill: Literal | words: Str {
   red         | "#f2545b"     | "red crimson scarlet ruby cherry"
@@ -20,19 +21,24 @@ pub table Dye | fill: Literal | words: Str {
   black       | "#67657f"     | "black midnight"
 }
 
-// A name that doesn't say what it looks like gets a color that no other on the rail has.
 pub fn look_of(kind: Kind, rail: [Text], index: Int) -> Look {
-  choices = cuts_of(kind)
-  cut = choices.first_where(it => mentions(rail[index], it.words))
-    else choices[index % choices.size]
-  Look { cut, dye: named_dye(rail[index]) else spare_dye(rail, index) }
+  named = rail.map(name => Dye.all.first_where(dye => mentions(name, dye.words)))
+  drawings = List.filled_by(rail.size, at => (cut_of(kind, rail[at], at), dye_of(named, at)))
+  (cut, dye) = drawings[index]
+  number = drawings[..=index].count(other => other == (cut, dye))
+  has_twin = drawings.count(other => other == (cut, dye)) > 1
+  Look { cut, dye, number: if has_twin { number } else { none } }
 }
 
-fn named_dye(name: Str) -> Dye? { Dye.all.first_where(dye => mentions(name, dye.words)) }
+fn cut_of(kind: Kind, name: Str, index: Int) -> Cut {
+  choices = cuts_of(kind)
+  choices.first_where(it => mentions(name, it.words)) else choices[index % choices.size]
+}
 
-// The colors only run out on a rail that's too long, while it's being typed.
-fn spare_dye(rail: [Text], index: Int) -> Dye {
-  named = rail.map(name => named_dye(name))
+// A name that doesn't say its color gets one that no other on the rail has. Those only run out on a
+// rail that's too long, while it's being typed.
+fn dye_of(named: [Dye?], index: Int) -> Dye {
+  if named[index] is some(dye) { return dye }
   spare = Dye.all.filter(dye => not named.has(some(dye)))
   spare.get(named[..index].count(dye => dye is none)) else :silver
 }

@@ -4,8 +4,11 @@ import ../../share/fashion { Garment, Kind, Outfit, Wardrobe }
 import ./looks { Look, look_of }
 
 pub view GarmentIcon(kind: Kind, look: Look) {
-  <svg class="garment-icon" viewBox={frame_of(kind)} aria-hidden="true">
-    <Clothing look={look}/>
+  <svg class="garment-icon" viewBox="0 0 100 100" aria-hidden="true">
+    <svg viewBox={frame_of(kind)}><Clothing look={look}/></svg>
+    if look.number is some(number) {
+      <text class="twin-number" x="96" y="94">"{number}"</text>
+    }
   </svg>
 }
 

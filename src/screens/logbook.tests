@@ -1,7 +1,8 @@
 import test_tabs { BrowserTab, css }
 import server/scenarios { TestClient }
-import ../../share/fashion { Kind }
+import ../../share/fashion { Kind, sample_wardrobe, Wardrobe }
 import ../account { joined }
+import ../lobby
 import ../main { play }
 import ../turns { play_rounds, sight_of, started_by }
 import ./rounds { names_of }
@@ -51,5 +52,20 @@ test "the logbook has a player's broadcasts, and marks a rival's row wherever it
     expect tab.is_visible("3 ahead of you") and tab.is_disabled("Slide bo right")
     tab.visit("/games/{started_by(players)}")
     expect tab.is_visible("level with you")
+  })
+}
+
+test "the logbook numbers the pictures of garments that look alike, and no others" {
+  play(() => {
+    ann = joined("ann")
+    wardrobe = Wardrobe { ..sample_wardrobe(), coats: ["Black jacket", "Black tuxedo"] }
+    code = ann.send(Server.lobby.host("Black tie", :live, wardrobe))
+    ann.send(Server.lobby.add_robot(code))
+    ann.send(Server.lobby.start(code))
+    play_rounds([copy ann], code, 8)
+    tab = ann.open_tab("/games/{code}")
+    expect tab.texts(css(".my-coat .twin-number"))
+      == sight_of(ann, code).broadcasts.map(outfit => "{outfit.coat + 1}")
+    expect tab.count(css(".my-hat .twin-number")) == 0
   })
 }
