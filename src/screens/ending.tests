@@ -47,6 +47,22 @@ test "a player copies their guesses from the logbook, changes one, and sends the
   })
 }
 
+test "guesses that haven't been sent outlast a reload, and stay with their game" {
+  play(() => {
+    (players, code) = ready_to_guess()
+    tab = players[1].open_tab("/games/{code}")
+    tab.click("ann is 0 late")
+    tab.click("cy is 3 late")
+    tab.reload()
+    expect chosen_in(tab) == ["0", "3"]
+
+    another = started_by(players)
+    play_rounds(players, another, 8)
+    tab.visit("/games/{another}")
+    expect tab.is_visible("Guessing") and chosen_in(tab).is_empty()
+  })
+}
+
 // Ann says that nobody is late, Bo says that the delays are 1, 2 and 3, and Cy runs out of time.
 fn finish(players: [TestClient], code: Str) -> Outcome {
   players[0].send(Server.turns.guess(code, [0, 0, 0]))

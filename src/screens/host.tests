@@ -1,5 +1,5 @@
-import test_tabs { BrowserTab }
-import server/scenarios
+import test_tabs { BrowserTab, css }
+import server/scenarios { TestClient }
 import ../../share/fashion { Wardrobe }
 import ../account { joined }
 import ../games
@@ -31,5 +31,49 @@ test "a host enters garments of their own, and is told of a mistake" with scenar
       coats: ["Tan trench", "Denim jacket"],
       shoes: ["White sneakers", "Yellow boots"],
     }
+  })
+}
+
+// Ann has named a slow game, and added a hat of her own.
+fn half_entered(ann: TestClient) -> BrowserTab {
+  tab = ann.open_tab("/host")
+  tab.type("Name of the game", "Mars Gala")
+  tab.type("Pace", "slow")
+  tab.click("Bare essentials")
+  tab.type("Hats", "Colander")
+  tab.press("enter")
+  tab
+}
+
+test "what a host has entered outlasts a reload or a visit elsewhere, until the lobby opens"
+    with scenarios, test_tabs {
+  play(() => {
+    ann = joined("ann")
+    tab = half_entered(ann)
+    if each(true, false) {
+      tab.reload()
+    } else {
+      tab.click("Your account")
+      tab.back()
+    }
+
+    tab.click("Open the lobby")
+    page = ann.send(Server.games.one(code_in(tab)))
+    expect page.wardrobe.hats == ["Black bowler", "Red beret", "Colander"]
+    expect page.title == "Mars Gala" and page.pace is :slow
+
+    tab.visit("/host")
+    expect tab.value("Name of the game") == "Earth Fashion Week" and tab.is_visible("Red fez")
+  })
+}
+
+test "a host is asked before a ready-made wardrobe replaces their own" with scenarios, test_tabs {
+  play(() => {
+    tab = half_entered(joined("ann"))
+    tab.click("Fancy dress")
+    expect tab.count(css("dialog")) == 1
+    is_sure = each(false, true)
+    tab.click(if is_sure { "Replace them" } else { "Cancel" })
+    expect tab.is_visible("Colander") != is_sure and tab.is_visible("Pink tiara") == is_sure
   })
 }
