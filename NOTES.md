@@ -46,4 +46,4 @@ The brief is silent on these, so each is a decision that the owner may want to c
 - Players with equal points share a place.
 - A garment is drawn by the color and the style in its name, if it has any that the page knows. Two that would look alike are numbered.
 - The first player to ask for a rematch hosts it, with the same wardrobe, pace and robots. The others choose whether to join.
-- How a player has slid the logbook's rows is kept on their device only.
+- How a player has slid the logbook's rows, guesses that they haven't sent, and a game that they haven't finished setting up are kept on their device only.

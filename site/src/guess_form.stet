@@ -1,4 +1,5 @@
 // The last turn, in which a player guesses everyone's delay.
+import storage
 import widgets/toasts
 import ../../share/scoring { own_delay_points, rival_points }
 import ../../share/sight { Sight }
@@ -11,17 +12,19 @@ import ./pictures { Face }
 // `leads` is how the player has slid the logbook's rows.
 pub view GuessForm(game: GamePage, seen: Sight, leads: List<Lead>) {
   // These are the changes that haven't been sent, by seat. The rest show what the server has.
-  var changes = Map<Int, Delay>()
+  live unsent = storage.slot("guesses-{game.code}", Map<Int, Delay>())
   live chosen = List.filled_by(game.seats.size, seat => {
-    if @changes.has(seat) { @changes.get(seat) } else { seen.my_guesses?.get(seat) }
+    if @unsent.value.has(seat) { @unsent.value.get(seat) } else { seen.my_guesses?.get(seat) }
   })
 
   live guesses = @chosen.filter_map(delay => delay)
   live is_sent = seen.my_guesses == @guesses
 
+  fn pick(seat: Int, delay: Delay) { @unsent.change(it => { it[seat] = delay }) }
+
   fn copy_from_logbook() {
     if sleuthing.delays_from(leads) is some(delays) {
-      for seat, delay in delays { @changes[seat] = delay }
+      for seat, delay in delays { pick(seat, delay) }
     } else {
       toasts.show(
         "Your logbook has two aliens more than {max_delay} steps apart, which can't be.",
@@ -35,7 +38,7 @@ pub view GuessForm(game: GamePage, seen: Sight, leads: List<Lead>) {
     on.submit={
       sent = copy @guesses
       await Server.turns.guess(game.code, sent)
-      @changes.retain((seat, delay) => delay != sent[seat])
+      @unsent.change(it => it.retain((seat, delay) => delay != sent[seat]))
     }
   >
     <hgroup>
@@ -46,7 +49,7 @@ pub view GuessForm(game: GamePage, seen: Sight, leads: List<Lead>) {
       </p>
     </hgroup>
     for seat, delay in @chosen key seat {
-      <DelayPicker game={game} number={seat} chosen={delay} on.pick={@changes[seat] = value}/>
+      <DelayPicker game={game} number={seat} chosen={delay} on.pick={pick(seat, value)}/>
     }
     <footer>
       <button type="button" on.click={copy_from_logbook()}>"Copy from my logbook"</button>

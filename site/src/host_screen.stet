@@ -1,35 +1,51 @@
 // Where a host names a game and enters its garments.
 import calls
+import drafts
+import editing { Draft }
 import router
 import widgets/combobox { MultiSelect, Option }
+import widgets/dialog
 import ../../share/fashion { Kind, max_rail_size, min_rail_size, Rail, rail_problem, Wardrobe }
 import ../../share/setup { Pace, Title }
 import ../../src/lobby
 import ./layout { Field, Shell }
 import ./looks { look_of }
 import ./pictures { GarmentIcon }
-import ./presets
+import ./presets { Preset }
+
+// `rails` has the names of the hats, the coats and the shoes.
+data Setup { title: Title, pace: Pace, rails: List<List<Text>> }
+
+const usual = Setup { title: "Earth Fashion Week", pace: :live, rails: presets.classics.rails }
 
 view HostScreen() at "/host" in Shell {
-  var rails = presets.classics.rails
+  var draft = Draft.of(usual)
+  live rails = @draft.rails.value() else panic("any names fit")
 
-  action open_lobby(title: Title, pace: Pace) {
-    skip if running
-
-    wardrobe = wardrobe_of(@rails) else fail calls.invalid("Mend the wardrobe first.")
-    code = await Server.lobby.host(title, pace, wardrobe)
-    router.push("/games/{code}")
+  fn start_from(preset: Preset) {
+    is_ready_made = presets.all.any(it => it.rails == @rails)
+    if is_ready_made or await dialog.confirm("Replace your garments?", accept: "Replace them") {
+      @draft.rails.set(preset.rails)
+    }
   }
 
   <title>"Host a game"</title>
   <main class="flow">
     <h1>"Host a game"</h1>
-    <form on.submit={open_lobby(form)}>
+    <form
+      edits={edit @draft}
+      key={1}
+      on.submit={
+        code = await open_lobby(form)
+        form.reset()
+        router.push("/games/{code}")
+      }
+    >
       <div class="columns">
-        <Field label="Name of the game" name="title" value="Earth Fashion Week" required/>
+        <Field label="Name of the game" value={edit @draft.title} required/>
         <label>
           "Pace"
-          <select name="pace" value="live">
+          <select value={edit @draft.pace}>
             for pace in Pace.all {
               <option value={pace.name}>"{pace.label}: {pace.detail}"</option>
             }
@@ -46,21 +62,27 @@ view HostScreen() at "/host" in Shell {
       <div class="row">
         <span class="muted">"Start from"</span>
         for preset in presets.all {
-          <button type="button" class="small" on.click={@rails = preset.rails}>
+          <button type="button" class="small" on.click={await start_from(preset)}>
             {preset.name}
           </button>
         }
       </div>
       for kind in Kind.all {
         // allow(old-index): the three rails never change places.
-        <RailField kind={kind} names={edit @rails[Int(kind)]}/>
+        <RailField kind={kind} names={@rails[Int(kind)]} on.change={@draft.rails[Int(kind)].set(value)}/>
       }
+      <drafts.Autosave name="setup"/>
       <footer><button class="primary">"Open the lobby"</button></footer>
     </form>
   </main>
 }
 
-view RailField(kind: Kind, edit names: List<Text>) {
+fn open_lobby(setup: Setup) -> Text {
+  wardrobe = wardrobe_of(setup.rails) else fail calls.invalid("Mend the wardrobe first.")
+  await Server.lobby.host(setup.title, setup.pace, wardrobe)
+}
+
+view RailField(kind: Kind, names: List<Text>, on.change: List<Text>) {
   <div class="rail">
     <label for="rail-{kind.name}">{kind.plural}</label>
     <MultiSelect
@@ -69,17 +91,17 @@ view RailField(kind: Kind, edit names: List<Text>) {
       allows_custom={true}
       options={[]}
       no_options=""
-      chosen={@names.map(name => Option { value: name, label: name })}
-      on.change={@names = value.map(option => option.value)}
+      chosen={names.map(name => Option { value: name, label: name })}
+      on.change={on.change(value.map(option => option.value))}
     >
       view chip(option) {
-        if @names.find(option.value) is some(index) {
-          <GarmentIcon kind={kind} look={look_of(kind, @names, index)}/>
+        if names.find(option.value) is some(index) {
+          <GarmentIcon kind={kind} look={look_of(kind, names, index)}/>
         }
         {option.label}
       }
     </MultiSelect>
-    if rail_problem(@names) is some(problem) {
+    if rail_problem(names) is some(problem) {
       <small class="danger" role="alert">{problem}</small>
     }
   </div>

@@ -74,6 +74,7 @@ test "a host is asked before a ready-made wardrobe replaces their own" with scen
     expect tab.count(css("dialog")) == 1
     is_sure = each(false, true)
     tab.click(if is_sure { "Replace them" } else { "Cancel" })
-    expect tab.is_visible("Colander") != is_sure and tab.is_visible("Pink tiara") == is_sure
+    expect tab.is_visible("Remove: Colander") != is_sure
+    expect tab.is_visible("Remove: Pink tiara") == is_sure
   })
 }
