@@ -6,6 +6,11 @@ The brief is silent on these, so each is a decision that the owner may want to c
 - **Does the host play?** Yes. They enter the garments, and know no more about the history or the delays than anyone else.
 - **May a player lie?** No. They choose a hat, a coat or shoes, and the group sees the one in their broadcast.
 - **May players share a delay?** Yes, since there are four delays and up to six players. The brief's "different" is taken to mean that they're never all the same.
+- **Should one missed round cost a player the rest?** It can. Nobody has to wait for them until they choose again, so a quick rival can play rounds 2 to 8 of a slow game in seconds. They could be given a short time in each round instead.
+- **Should someone whom the host removes stay out?** They can come back with the code, even just before the host presses Start, and are then dealt in for good. The host's only remedy is to call the lobby off and open another.
+- **May one person have two accounts?** Nothing stops it. With two seats they see two broadcasts, and with hundreds of accounts they could still fill the server, since games are kept for good and staff can't remove one. Joining could be by invitation, and old games could expire.
+- **Is 200 games a day enough for one host?** It's meant to be more than anyone plays, and holds an account to about 1 MB a day.
+- **May those who miss a rematch open another?** No. Once it has started without them, "Join the rematch" is refused, and they have to host afresh.
 
 ## Rules that always hold
 ### Who may see and do what
@@ -37,7 +42,6 @@ The brief is silent on these, so each is a decision that the owner may want to c
 - A robot shows the garment that has been in its broadcast longest, except when it risks a scoop. Some never do.
 - Players who have the same name are shown with their seats' numbers. If that still leaves two alike, everyone is.
 - Names of players or of garments are the same if they differ only in case, in spacing or in marks that can't be seen.
-- Someone whom the host removes can come back, if they still have the code.
 - A round closes as soon as everyone has chosen, and until then a player can change their mind. The same goes for guesses.
 - A turn has 2 minutes in a live game, and a day in a slow one. The guesses get three times as long. Only the server's clock counts. Nothing happens when that runs out, except that any player who has moved may then go on without the rest.
 - A player who is left behind shows a random garment from their broadcast, or makes no guesses. That garment can still be a scoop. Someone who makes no guesses isn't fooled by anyone.

@@ -31,7 +31,7 @@ The compiler checks that no other route opens a game's secrets. These proofs tru
 - A turn closes as soon as its last player moves, or someone goes on. Nobody can be left behind before the time that they're sent.
 - The history, delays, guesses and scoops are revealed only at the end, and are the true ones. Each kind of points is as NOTES.md says. Adding them up, and places after first, are only tested.
 - A robot guesses only from what a person in its seat would see.
-- The comparison behind the logbook finds no clash at a rival's true lead.
+- The comparison behind the logbook finds no clash at a rival's true lead. That it finds the clashes at other leads is only tested.
 
 **Proved of the dice** (src/codes.stet, src/dice.stet, src/draws.stet, src/opening.stet and src/lobby.stet):
 - A new code has twelve letters, each drawn from the system's secure source.
@@ -43,9 +43,9 @@ A proof can't speak of odds. So it's only tested, on many seeded deals, that tho
 
 **Checked on every save:** that a game has at most six different players, including its host, that nobody hosts over 200 games a day, and that only staff can set someone else's name.
 
-**Only tested:** that the lobby and rematches accept what they should; which games are in a player's list, and their figures there; that each game is given a new code, which is hard to guess; that the rolls never run out; how well robots play; accounts; races, lost replies and restarts; and everything on the page. src/access.tests also runs the whole server in pairs of worlds that differ in the delays and the history, a sealed choice or a sealed guess, and compares what a player is sent.
+**Only tested:** that the lobby and rematches accept what they should; which games are in a player's list, and their figures there; that a player is sent the right names, who is ready and their own latest choice; that players and garments can be told apart; that each game is given a new code, which is hard to guess; that the rolls never run out; how well robots play; accounts; races, lost replies and restarts; and everything on the page, including the countdown. src/access.tests also runs the whole server in pairs of worlds that differ in the delays and the history, a sealed choice or a sealed guess, and compares what a player is sent.
 
-Nothing stops players from comparing screens, or one person from taking two seats with two accounts. Whoever runs the server can read its disk. No mail tells a player that it's their move.
+Nothing stops players from comparing screens, or one person from taking two seats with two accounts. Games are kept for good, in memory, so many accounts together could fill the server. Whoever runs the server can read its disk. No mail tells a player that it's their move.
 
 ## The code
 - share/ has what both sides use: garments, scoring, and how to work out delays.
