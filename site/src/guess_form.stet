@@ -20,7 +20,9 @@ pub view GuessForm(game: GamePage, seen: Sight, leads: List<Lead>) {
   live guesses = @chosen.filter_map(delay => delay)
   live is_sent = seen.my_guesses == @guesses
 
-  fn pick(seat: Int, delay: Delay) { @unsent.change(it => { it[seat] = delay }) }
+  fn pick(seat: Int, delay: Delay) {
+    @unsent.change(it => { it[seat] = delay })
+  }
 
   fn copy_from_logbook() {
     if sleuthing.delays_from(leads) is some(delays) {

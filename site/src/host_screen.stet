@@ -69,7 +69,11 @@ view HostScreen() at "/host" in Shell {
       </div>
       for kind in Kind.all {
         // allow(old-index): the three rails never change places.
-        <RailField kind={kind} names={@rails[Int(kind)]} on.change={@draft.rails[Int(kind)].set(value)}/>
+        <RailField
+          kind={kind}
+          names={@rails[Int(kind)]}
+          on.change={@draft.rails[Int(kind)].set(value)}
+        />
       }
       <drafts.Autosave name="setup"/>
       <footer><button class="primary">"Open the lobby"</button></footer>
