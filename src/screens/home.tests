@@ -23,3 +23,12 @@ test "the first screen lists a player's own games, newest first, and says where 
     expect joined("cy").open_tab("/").has_text(css("main"), "You aren't in a game.")
   })
 }
+
+test "a code that's only a space is asked for again" {
+  play(() => {
+    tab = joined("ann").open_tab("/")
+    tab.type("Game code", " ")
+    tab.click("Join")
+    expect tab.is_visible("Enter a game's code.") and tab.address() == "/"
+  })
+}
