@@ -32,3 +32,14 @@ test "a code that's only a space is asked for again" {
     expect tab.is_visible("Enter a game's code.") and tab.address() == "/"
   })
 }
+
+test "whatever is typed for a code, the page says what's wrong with it" {
+  play(() => {
+    tab = joined("ann").open_tab("/")
+    pieces: List<Text> = ["", " ", ".", "/", "?#%", "é", "b"]
+    tab.type("Game code", "{pieces[each(1..7)]}{pieces[each(0..3)]}")
+    tab.click("Join")
+    expect tab.is_visible("Enter a game's code.")
+      or tab.is_visible("There's no game with that code. It may have been called off.")
+  })
+}
