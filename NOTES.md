@@ -38,6 +38,7 @@ The brief is silent on these, so each is a decision that the owner may want to c
 
 ## Other rules
 - A wardrobe has 2 to 8 each of hats, coats and shoes. Each name has up to 30 characters, and differs from the others of its kind.
+- In a code that's typed, only the letters and digits count, in either case.
 - A game needs two players, and robots count.
 - A robot shows the garment that has been in its broadcast longest, except when it risks a scoop. Some never do.
 - Players who have the same name are shown with their seats' numbers. If that still leaves two alike, everyone is.

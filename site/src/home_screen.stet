@@ -1,4 +1,5 @@
 // The first screen: ways into a game, and the games that the user has a seat in.
+import calls
 import router
 import extra/data_table
 import ../../src/my_games { Finished, Ongoing }
@@ -9,7 +10,11 @@ import ./words
 view HomeScreen() at "/" in Shell {
   live mine = await Server.my_games.list()
 
-  fn find(code: Text) { router.push("/games/{code.replace(" ", "").upper_ascii()}") }
+  fn find(code: Text) {
+    letters = code.upper_ascii().bytes.filter(it => it is 'A'..='Z' | '0'..='9').utf8_lossy()
+    if letters.is_empty() { fail calls.invalid("Enter a game's code.", field: "code") }
+    router.push("/games/{letters}")
+  }
 
   <main class="flow">
     <Banner title="How far behind the times are you?">
