@@ -2,14 +2,8 @@
 
 ## Open questions
 The brief is silent on these, so each is a decision that the owner may want to change.
-- **How is a game won?** By points: 5 for your own delay, 2 for each rival's, and 2 for each rival who guesses yours wrong. Showing the garment that has just changed in your broadcast is a *scoop*, and your first three score 1 each. Without scoops everyone would show stale garments, and nobody would seem to foresee anything.
-- **Does the host play?** Yes. They enter the garments, and know no more about the history or the delays than anyone else.
-- **May a player lie?** No. They choose a hat, a coat or shoes, and the group sees the one in their broadcast.
-- **May players share a delay?** Yes, since there are four delays and up to six players. The brief's "different" is taken to mean that they're never all the same.
 - **Should one missed round cost a player the rest?** It can. Nobody has to wait for them until they choose again, so a quick rival can play rounds 2 to 8 of a slow game in seconds. They could be given a short time in each round instead.
 - **Should someone whom the host removes stay out?** They can come back with the code, even just before the host presses Start, and are then dealt in for good. The host's only remedy is to call the lobby off and open another.
-- **May one person have two accounts?** Nothing stops it. With two seats they see two broadcasts, and with hundreds of accounts they could still fill the server, since games are kept for good and staff can't remove one. Joining could be by invitation, and old games could expire.
-- **Is 200 games a day enough for one host?** It's meant to be more than anyone plays, and holds an account to about 1 MB a day.
 - **May those who miss a rematch open another?** No. Once it has started without them, "Join the rematch" is refused, and they have to host afresh.
 
 ## Rules that always hold
@@ -18,25 +12,28 @@ The brief is silent on these, so each is a decision that the owner may want to c
 - Anyone who is signed in can host up to 200 games in any 24 hours. Rematches count, and games that were called off don't.
 - Whoever has a game's code can see its lobby and take a seat, until it starts.
 - Nobody is seated by someone else, or seated twice. A game has at most six seats, and one is its host's.
+- The host plays. They enter the garments, and know no more about the history or the delays than anyone else.
 - Only the host can add a robot, remove someone else, start the game or call it off.
 - A game's name, host, pace and wardrobe never change. Once it has started its seats don't either, and it can't be called off.
 - Only its players can see a game that has started. Staff and admins look after accounts, and see no more of a game than anyone else.
 
 ### The game
 - Each step of the history changes exactly one garment.
-- Each delay is zero to three steps. At least one player has none, and at least one is late.
+- Each delay is zero to three steps. At least one player has none, and at least one is late. So players may share a delay, but the delays are never all the same.
 - The history and the delays stay fixed for the whole game.
 - Every broadcast matches the history at exactly that player's delay.
 - Until the game ends, a player sees only their own broadcasts so far, with no date on them. Nobody sees a delay, even their own.
 - Each game is dealt afresh, at random. Neither a player's own broadcasts alone, a refusal, nor the kind of garment that's shown for a missed round hints at a delay.
 - Turns close one at a time, and only when everyone has moved or someone may go on without the rest.
 - Nobody is left behind before the time that their page gives them.
-- Each player shows one garment a round, from their own broadcast. Nobody else sees it until the round closes, and then it can't be changed.
+- Nobody can lie. Each round a player chooses a hat, a coat or shoes, and shows the one in their own broadcast. Nobody else sees it until the round closes, and then it can't be changed.
 - Guesses come after eight rounds. Nobody else sees them until the game ends, and then nothing changes.
 - Nobody chooses a garment or guesses for another person.
 - A robot knows only what a person in its seat would.
 
 ## Other rules
+- A game is won on points: 5 for your own delay, 2 for each rival's, and 2 for each rival who guesses yours wrong. Showing the garment that has just changed in your broadcast is a *scoop*, and your first three score 1 each.
+- Nothing stops one person from having a second account, which counts as another person.
 - A wardrobe has 2 to 8 each of hats, coats and shoes. Each name has up to 30 characters, and differs from the others of its kind.
 - In a code that's typed, only the letters and digits count, in either case.
 - A game needs two players, and robots count.
