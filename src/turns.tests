@@ -26,6 +26,12 @@ pub fn play_rounds(players: [TestClient], code: Str, count: Int) {
   }
 }
 
+pub fn go_on_alone(player: TestClient, code: Str, round: Int, after: Duration) {
+  player.send(Server.turns.show(code, round, :hat))
+  move_clock(after)
+  player.send(Server.turns.go_on(code, round))
+}
+
 pub fn sight_of(player: TestClient, code: Str) -> Sight {
   player.send(Server.games.one(code)).sight else panic("it hasn't started")
 }
@@ -127,6 +133,21 @@ test "two players go on at once after a day, and skip only one round" with scena
     expect players[2].send(Server.turns.show(code, 0, :hat)) fails e
       and e.message.contains("isn't open any more")
     expect sight_of(players[2], code).turn == 1
+  })
+}
+
+test "one missed round doesn't cost a player the next" with scenarios {
+  play(() => {
+    players = [joined("ann"), joined("bo")]
+    (ann, code) = (players[0], started_by(players))
+    go_on_alone(ann, code, 0, after: 2m)
+    ann.send(Server.turns.show(code, 1, :hat))
+    move_clock(119s)
+    expect ann.send(Server.turns.go_on(code, 1)) fails e
+      and e.message == "The others still have time to move."
+    expect not sight_of(ann, code).aliens[1].is_away
+    move_clock(1s)
+    expect ann.send(Server.turns.go_on(code, 1)) succeeds
   })
 }
 
