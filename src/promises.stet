@@ -53,6 +53,29 @@ spec fn is_scoop(contest: Contest, seat: Int, round: Int) -> Bool {
   worn(contest.dealt.history[step], kind) != worn(contest.dealt.history[step - 1], kind)
 }
 
+// A player who hasn't moved is given just their own time, and everyone sees whether they're away.
+pub proof fn each_is_given_their_time(contest: Contest, seat: Int, viewer: Int) {
+  require 0 <= seat < contest.seat_count() and 0 <= viewer < contest.seat_count()
+  claim contest.sight(viewer).aliens[seat].is_away == counts_as_away(contest, seat)
+  claim if not has_moved_in(contest, seat, contest.turn) {
+    contest.sight(seat).due == contest.turn_began + time_allowed(contest, seat)
+  }
+}
+
+// However much a player has missed, nobody can rush a turn past them. If they chose in either of
+// the last two rounds, they have as long as anyone.
+pub proof fn nobody_is_rushed(contest: Contest, seat: Int, rival: Int, now: Moment) {
+  require 0 <= seat < contest.seat_count() and not has_moved_in(contest, seat, contest.turn)
+  require is_valid(contest, rival, :go_on(contest.turn), now)
+
+  spec full_time = if contest.pace is :live { 2m } else { 24h }
+  spec recent = contest.picks[seat][max(contest.turn - 2, 0)..min(contest.turn, 8)]
+  claim now >= contest.turn_began + if contest.pace is :live { 30s } else { 6h }
+  claim if recent.size < 2 or recent.any(pick => pick.is_chosen) {
+    now >= contest.turn_began + full_time
+  }
+}
+
 // Whatever the others do later in a turn, none of them may go on without a player before the time
 // that the player was given.
 pub proof fn nobody_is_left_early(

@@ -43,7 +43,11 @@ spec fn robots_guessed_fairly(was: Contest, now: Contest, mover: Int) -> Bool {
 
 fn may_go_on(contest: Contest, seat: Int, now: Moment) -> Bool {
   has_moved_in(contest, seat, contest.turn)
-    and (is_time_up(contest, now) or (are_the_rest_away(contest) and now >= contest.turn_began))
+    and now >= contest.turn_began
+    and every other in 0..contest.picks.size {
+      has_moved_in(contest, other, contest.turn)
+        or now >= contest.turn_began + time_allowed(contest, other)
+    }
 }
 
 fn has_moved_in(contest: Contest, seat: Int, turn: Int) -> Bool {
@@ -54,19 +58,19 @@ fn have_all_moved_in(contest: Contest, turn: Turn) -> Bool {
   every seat in 0..contest.picks.size { has_moved_in(contest, seat, turn) }
 }
 
-fn is_time_up(contest: Contest, now: Moment) -> Bool {
-  allowed = match contest.pace {
-    :live => if contest.turn < 8 { 2m } else { 6m }
-    :slow => if contest.turn < 8 { 24h } else { 72h }
+// How long a player who hasn't moved has, from the start of the turn.
+fn time_allowed(contest: Contest, seat: Int) -> Duration {
+  (away, round, guesses) = match contest.pace {
+    :live => (30s, 2m, 6m)
+    :slow => (6h, 24h, 72h)
   }
 
-  now >= contest.turn_began + allowed
+  if contest.turn >= 8 { return guesses }
+  if counts_as_away(contest, seat) { away } else { round }
 }
 
-// Whoever hasn't chosen in this round missed the last one too.
-fn are_the_rest_away(contest: Contest) -> Bool {
+// They missed both of the last two rounds, and haven't chosen in this one.
+fn counts_as_away(contest: Contest, seat: Int) -> Bool {
   round = contest.turn
-  round < 8 and every seat in 0..contest.picks.size {
-    has_moved_in(contest, seat, round) or (round > 0 and not has_moved_in(contest, seat, round - 1))
-  }
+  2 <= round < 8 and every recent in round - 2..=round { not has_moved_in(contest, seat, recent) }
 }
