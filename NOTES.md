@@ -2,7 +2,6 @@
 
 ## Open questions
 The brief is silent on these, so each is a decision that the owner may want to change.
-- **Should one missed round cost a player the rest?** It can. Nobody has to wait for them until they choose again, so a quick rival can play rounds 2 to 8 of a slow game in seconds. They could be given a short time in each round instead.
 - **Should someone whom the host removes stay out?** They can come back with the code, even just before the host presses Start, and are then dealt in for good. The host's only remedy is to call the lobby off and open another.
 - **May those who miss a rematch open another?** No. Once it has started without them, "Join the rematch" is refused, and they have to host afresh.
 
@@ -25,7 +24,7 @@ The brief is silent on these, so each is a decision that the owner may want to c
 - Until the game ends, a player sees only their own broadcasts so far, with no date on them. Nobody sees a delay, even their own.
 - Each game is dealt afresh, at random. Neither a player's own broadcasts alone, a refusal, nor the kind of garment that's shown for a missed round hints at a delay.
 - Turns close one at a time, and only when everyone has moved or someone may go on without the rest.
-- Nobody is left behind before the time that their page gives them.
+- Nobody is left behind before their own time is up, or before the time that their page gives them.
 - Nobody can lie. Each round a player chooses a hat, a coat or shoes, and shows the one in their own broadcast. Nobody else sees it until the round closes, and then it can't be changed.
 - Guesses come after eight rounds. Nobody else sees them until the game ends, and then nothing changes.
 - Nobody chooses a garment or guesses for another person.
@@ -41,9 +40,9 @@ The brief is silent on these, so each is a decision that the owner may want to c
 - Players who have the same name are shown with their seats' numbers. If that still leaves two alike, everyone is.
 - Names of players or of garments are the same if they differ only in case, in spacing or in marks that can't be seen.
 - A round closes as soon as everyone has chosen, and until then a player can change their mind. The same goes for guesses.
-- A turn has 2 minutes in a live game, and a day in a slow one. The guesses get three times as long. Only the server's clock counts. Nothing happens when that runs out, except that any player who has moved may then go on without the rest.
+- A turn has 2 minutes in a live game, and a day in a slow one. The guesses get three times as long. Only the server's clock counts. Nothing happens when time runs out, except that a player who has moved may go on once it's up for everyone who hasn't.
 - A player who is left behind shows a random garment from their broadcast, or makes no guesses. That garment can still be a scoop. Someone who makes no guesses isn't fooled by anyone.
-- Nobody has to wait for a player who missed the last round too, except at the guesses.
+- A player who missed both of the last two rounds is *away*, until they choose a garment. They have a quarter of the time, from the round's start: 30 seconds in a live game, and 6 hours in a slow one. Their page says so. Everyone has the full time for the guesses.
 - Guesses needn't include a delay of zero, so a player can hedge.
 - Players with equal points share a place.
 - A garment is drawn by the color and the style in its name, if it has any that the page knows. Two that would look alike are numbered.

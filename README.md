@@ -13,7 +13,7 @@ The first two need Node 22.15 or later. To play, create an account with the code
 **Proved for every mutation,** and checked again on each save (src/state.stet):
 - A game starts in its first round, with its own seats and pace, with someone late, and with no move made for any person.
 - The history and the delays never change, and nor does a round that has closed or a game that's over.
-- Turns close one at a time, and only when everyone has moved, or a player who has moved goes on because the time is up or the rest are away. Nobody can shorten or stretch a turn's time.
+- Turns close one at a time, and only when everyone has moved, or a player who has moved goes on once time is up for each player who hasn't. Nobody can shorten or stretch a turn's time.
 - Only a game's players can move in it or open its rematch, and nobody changes another person's choices or guesses.
 - People seat themselves. Only the host changes other seats, starts a game or calls it off. A game's setup never changes, and once it has started nor do its seats.
 
@@ -28,7 +28,7 @@ The compiler checks that no other route opens a game's secrets. These proofs tru
 - Each step of the history changes one garment, to another from the wardrobe. Someone is on time, someone is late, and nobody is more than three steps late.
 - Every broadcast for a seat is the history at exactly that seat's delay, and every garment that's shown is the one of the picked kind in its player's broadcast.
 - What a seat sees during play depends only on its own broadcasts so far, its own moves, the garments that have been shown, the turn and its timing, and who has moved in each turn.
-- A turn closes as soon as its last player moves, or someone goes on. Nobody can be left behind before the time that they're sent.
+- A turn closes as soon as its last player moves, or someone goes on. A player who hasn't moved is sent their own time, which is only cut to a quarter if they missed both of the last two rounds, and never for the guesses. Nobody can be left behind before the time that they're sent.
 - The history, delays, guesses and scoops are revealed only at the end, and are the true ones. Each kind of points is as NOTES.md says. Adding them up, and places after first, are only tested.
 - A robot guesses only from what a person in its seat would see.
 - The comparison behind the logbook finds no clash at a rival's true lead. That it finds the clashes at other leads is only tested.

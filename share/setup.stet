@@ -11,3 +11,6 @@ pub table Pace | label: Str | detail: Str         | round_time: Duration | guess
   live         | "Live"     | "2 minutes a round" | 2m                   | 6m
   slow         | "Slow"     | "a day a round"     | 24h                  | 72h
 }
+
+// How long a player who is away has for a round.
+pub fn Pace.away_time(self) -> Duration { @round_time / 4 }

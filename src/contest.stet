@@ -111,17 +111,23 @@ fn Contest.has_moved(self, seat: Int) -> Bool {
   if @turn < round_count { @picks[seat][@turn].is_chosen } else { @guesses[seat] is not none }
 }
 
-// Someone who missed the last round is away until they choose again, or the guesses begin.
+// Someone who missed the last two rounds is away until they choose again, or the guesses begin.
 fn Contest.is_away(self, seat: Int) -> Bool {
-  0 < @turn < round_count and not @has_moved(seat) and not @picks[seat][@turn - 1].is_chosen
+  2 <= @turn < round_count and @picks[seat][@turn - 2..=@turn].all(pick => not pick.is_chosen)
 }
 
 // From this moment the player may go on without the rest, or be left behind if they haven't moved.
 fn Contest.due(self, seat: Int) -> Moment {
   if @turn >= guessing_turn { return @turn_began + @pace.guessing_time }
-  if @is_away(seat) { return @turn_began }  // They only have as long as the others take.
-  is_worth_waiting = any other in 0..@seat_count() { not @has_moved(other) and not @is_away(other) }
-  if is_worth_waiting { @turn_began + @pace.round_time } else { @turn_began }
+  if not @has_moved(seat) { return @turn_began + @time_owed(seat) }
+  owed = List.filled_by(@seat_count(), other => @time_owed(other))
+  @turn_began + (owed.max() else panic("a game has players"))
+}
+
+// How long the others have to wait for this player, from the start of the round.
+fn Contest.time_owed(self, seat: Int) -> Duration {
+  if @has_moved(seat) { return 0s }
+  if @is_away(seat) { @pace.away_time() } else { @pace.round_time }
 }
 
 // Returns none until the game is over.

@@ -151,16 +151,47 @@ test "a late move counts if nobody has gone on" {
   expect moved(sample_contest(), 0, :show(0, :hat), at: 9000h).sight(0).my_pick == :hat
 }
 
-test "nobody waits for a player who is away, until they're back" {
-  var contest = moved(sample_contest([false, false, true]), 0, :show(0, :hat))
-  contest = moved(contest, 0, :go_on(0), at: 2m)
-  contest = moved(contest, 0, :show(1, :hat), at: 2m)
-  expect contest.sight(0).aliens.map(it => it.is_away) == [false, true, false]
-  expect moved(contest, 0, :go_on(1), at: 2m).turn == 2
+// The first seat chooses, and can go on after just this long, and not a moment sooner.
+fn gone_on_after(time: Duration, take contest: Contest) -> Contest {
+  (round, began) = (contest.turn, contest.turn_began - Moment.epoch())
+  waiting = moved(contest, 0, :show(round, :hat), at: began)
+  expect moved(waiting, 0, :go_on(round), at: began + time - 1ms) fails Refusal.still_has_time
+  moved(waiting, 0, :go_on(round), at: began + time)
+}
 
-  contest = moved(contest, 1, :show(1, :hat), at: 2m)
-  contest = moved(contest, 0, :show(2, :hat), at: 2m)
-  expect moved(contest, 0, :go_on(2), at: 3m) fails Refusal.still_has_time
+test "a player who has missed two rounds has a quarter of the time, but all of it to guess" {
+  (pace, full, short, to_guess) = each((Pace.live, 2m, 30s, 6m), (Pace.slow, 24h, 6h, 72h))
+  var contest = Contest { ..sample_contest([false, false, true]), pace }
+  for round in 0..8 {
+    expect contest.sight(0).aliens.map(it => it.is_away) == [false, round >= 2, false]
+    contest = gone_on_after(if round < 2 { full } else { short }, contest)
+  }
+
+  began = contest.turn_began - Moment.epoch()
+  contest = moved(contest, 0, :guess([2, 0, 3]), at: began)
+  expect moved(contest, 0, :go_on(8), at: began + to_guess - 1ms) fails Refusal.still_has_time
+  expect moved(contest, 0, :go_on(8), at: began + to_guess).turn == game_over
+}
+
+test "choosing a garment ends being away, until two more rounds are missed" {
+  var contest = gone_on_after(2m, gone_on_after(2m, sample_contest([false, false, true])))
+  contest = moved(contest, 1, :show(2, :hat), at: 4m + 10s)
+  expect not contest.sight(0).aliens[1].is_away
+  contest = moved(contest, 0, :show(2, :hat), at: 4m + 10s)
+  for time in [2m, 2m, 30s] { contest = gone_on_after(time, contest) }
+  expect contest.turn == 6
+}
+
+test "a player who is away doesn't shorten anyone else's time" {
+  var contest = sample_contest()
+  for round in 0..2 {
+    contest = gone_on_after(2m, moved(contest, 2, :show(round, :hat)))
+  }
+
+  contest = moved(contest, 0, :show(2, :hat), at: 4m)
+  expect moved(contest, 0, :go_on(2), at: 4m + 40s) fails Refusal.still_has_time
+  contest = moved(contest, 2, :show(2, :hat), at: 4m + 50s)
+  expect moved(contest, each(0, 2), :go_on(2), at: 4m + 50s).turn == 3
 }
 
 test "even a player who was away has the full time to guess" {

@@ -41,11 +41,12 @@ spec fn robots_guessed_fairly(was: Contest, now: Contest, mover: Int) -> Bool {
   }
 }
 
+// A round waits for each player who hasn't chosen, and the guesses always get their full time.
 fn may_go_on(contest: Contest, seat: Int, now: Moment) -> Bool {
   has_moved_in(contest, seat, contest.turn)
     and now >= contest.turn_began
     and every other in 0..contest.picks.size {
-      has_moved_in(contest, other, contest.turn)
+      (contest.turn < 8 and has_moved_in(contest, other, contest.turn))
         or now >= contest.turn_began + time_allowed(contest, other)
     }
 }

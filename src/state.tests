@@ -155,6 +155,20 @@ test "turns close one at a time, once all have moved or time is up" {
     == (user == "ann" and turns == 1 and at == 2m)
 }
 
+test "a turn can't close before the time of a player who has missed rounds is up" {
+  (missed, time) = each((1, 2m), (2, 30s))
+  var waiting = moved(sample_contest(), 0, :show(0, :hat))
+  for round in 0..missed {
+    waiting = moved(waiting, 0, :go_on(round), at: 2m * (round + 1))
+    waiting = moved(waiting, 0, :show(round + 1, :hat))
+  }
+
+  early = each(0s, 1s)
+  at = 2m * missed + time - early
+  skipped = tampered(tampered(waiting, :skip_turns(1)), :begin_at(at))
+  expect may_save("ann", skipped, was: waiting, at: at) == (early == 0s)
+}
+
 test "nobody can shorten or stretch a turn" {
   waiting = moved(in_second_round(), 0, :show(1, :hat))
   next = each(waiting, moved(waiting, 0, :go_on(1), at: 2m))

@@ -162,8 +162,11 @@ test "a late choice races with going on, and just one of them closes the round" 
       are_saved = tasks.map_index(2, i => players[i].post_call(moves[i]).status() == 200)
       seen = sight_of(players[0], code)
       expect are_saved[0] != are_saved[1] and seen.turn == 1
-      expect seen.aliens[1].is_away == are_saved[0]
       expect are_saved[0] or seen.aliens[1].shown[0].kind is :coat
+
+      // If that choice was too late, then missing one more round makes two.
+      go_on_alone(players[0], code, 1, after: 2m)
+      expect sight_of(players[0], code).aliens[1].is_away == are_saved[0]
     })
   })
 }

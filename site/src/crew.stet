@@ -1,10 +1,12 @@
 // Who has moved in this turn, and what to do about those who haven't.
 import locale
+import ../../share/setup { Pace }
 import ../../share/sight { Alien, Sight }
 import ../../share/timeline { round_count }
 import ../../src/games { GamePage }
 import ../../src/turns
 import ./pictures { Face, GarmentTag }
+import ./words
 
 pub view Crew(game: GamePage, seen: Sight) {
   // Robots never go on without anyone.
@@ -23,7 +25,7 @@ pub view Crew(game: GamePage, seen: Sight) {
       }
     </ul>
     if @has_company {
-      <Deadline code={game.code} seen={seen}/>
+      <Deadline code={game.code} pace={game.pace} seen={seen}/>
     }
   </div>
 }
@@ -51,13 +53,18 @@ view CrewMember(game: GamePage, number: Int, alien: Alien) {
   </li>
 }
 
-view Deadline(code: Str, seen: Sight) {
+view Deadline(code: Str, pace: Pace, seen: Sight) {
   // The layout follows changes, so this is asked again every two seconds.
   live server_time = Server.turns.server_time()
 
   now = @server_time else return
 
-  if not seen.has_moved() {
+  if seen.aliens[seen.seat].is_away {
+    <small class="warning">
+      "You missed the last two rounds, so you have {words.duration(pace.away_time())} from the start of "
+      "this one. The others may go on without you {time_until(seen.due, now, in_seconds: true)}."
+    </small>
+  } else if not seen.has_moved() {
     <small class={if now >= seen.due { "warning" } else { "muted" }}>
       "The others may go on without you {time_until(seen.due, now)}."
     </small>
@@ -79,7 +86,9 @@ view Deadline(code: Str, seen: Sight) {
 }
 
 // `relative_time` calls the whole last minute "now", and that's half of a live round.
-fn time_until(due: Moment, now: Moment) -> Text {
+fn time_until(due: Moment, now: Moment, in_seconds: Bool = false) -> Text {
   if now >= due { return "now" }
-  if due - now <= 1m { "in under a minute" } else { locale.relative_time(due, now) }
+  if due - now > 1m { return locale.relative_time(due, now) }
+  seconds = (due - now).ms().ceil_div(1000)
+  if in_seconds { "in under {seconds.with_noun("second", "seconds")}" } else { "in under a minute" }
 }

@@ -5,6 +5,7 @@ import ../../share/fashion { Outfit, Wardrobe }
 import ../../share/scoring {
   fooling_points, max_scoops, own_delay_points, rival_points, scoop_points,
 }
+import ../../share/setup { Pace }
 import ./pictures { DressedAlien }
 import ./words
 
@@ -66,6 +67,13 @@ pub view HowToPlay() {
       "{fooling_points} for each rival who gets yours wrong."
     </Step>
   </ol>
+  <p class="muted">
+    "A round has {words.duration(Pace.live.round_time)} in a live game, or "
+    "{words.duration(Pace.slow.round_time)} in a slow one, and then the others may go on without you. "
+    "If you miss two in a row you're away, and have only {words.duration(Pace.live.away_time())} or "
+    "{words.duration(Pace.slow.away_time())} a round until you choose a garment again. "
+    "Everyone has the full time for the guesses."
+  </p>
 }
 
 view Step(title: Str, children: view()) {

@@ -33,6 +33,14 @@ pub fn delay(steps: Int) -> Text {
   if steps == 0 { "on time" } else { "{steps.with_noun("step", "steps")} late" }
 }
 
+// In the largest unit that has fully passed.
+pub fn duration(time: Duration) -> Text {
+  seconds = time.ms() / 1000
+  if time >= 1h { return (seconds / 3600).with_noun("hour", "hours") }
+  if time >= 1m { return (seconds / 60).with_noun("minute", "minutes") }
+  seconds.with_noun("second", "seconds")
+}
+
 pub fn own_result(truth: Int, guess: Int?) -> Text {
   news = "Your news was {delay(truth)}"
   guessed = guess else return "{news}."

@@ -5,7 +5,7 @@ import ../../share/fashion { Outfit, sample_wardrobe }
 import ../../share/setup { Pace }
 import ../account { joined }
 import ../main { play }
-import ../turns { sight_of, started_by }
+import ../turns { go_on_alone, sight_of, started_by }
 
 with scenarios, test_tabs
 
@@ -70,20 +70,21 @@ test "the garment that has changed is offered as a scoop, three times" {
   })
 }
 
-test "a player goes on without a rival who has gone, and needn't wait for them again" {
+test "a player goes on without a rival who has gone, and waits less once they're away" {
   play(() => {
     players = [joined("ann"), joined("bo")]
     tab = players[0].open_tab("/games/{started_by(players)}")
-    tab.click(css(".choice-hat"))
-    wait(110s)
-    expect not tab.is_visible("Go on without them")
-    wait(12s)
-    tab.click("Go on without them")
-    expect tab.texts(css(".crew .status")) == ["Thinking", "Away"]
-    expect not tab.is_visible("Go on without them")
-    tab.click(css(".choice-hat"))
-    tab.click("Go on without them")
-    expect tab.is_visible("Round 3 of 8")
+    for (time, status) in [(2m, "Thinking"), (2m, "Thinking"), (30s, "Away")] {
+      expect tab.texts(css(".crew .status")) == ["Thinking", status]
+      expect not tab.is_visible("Go on without them")
+      tab.click(css(".choice-hat"))
+      wait(time - 10s)
+      expect not tab.is_visible("Go on without them")
+      wait(12s)
+      tab.click("Go on without them")
+    }
+
+    expect tab.is_visible("Round 4 of 8")
   })
 }
 
@@ -123,6 +124,7 @@ test "the rules are at hand during a game" {
       css("dialog"),
       "Score 5 points for your own delay, 2 for each rival's, and 2 for",
     )
+    expect tab.has_text(css("dialog"), "you're away, and have only 30 seconds or 6 hours a round")
     tab.click("Close")
     expect tab.count(css("dialog")) == 0
   })
@@ -139,20 +141,32 @@ test "a player who is still thinking is told how long they have" {
   })
 }
 
-test "a player who missed the last round isn't promised time that they don't have" {
+test "a player who has missed rounds is told the time that they have, and no more" {
   play(() => {
     players = [joined("ann"), joined("bo")]
-    code = started_by(players, pace: :slow)
-    players[0].send(Server.turns.show(code, 0, :hat))
-    wait(24h)
-    players[0].send(Server.turns.go_on(code, 0))
-    tab = players[1].open_tab("/games/{code}")
-    warning = tab.texts(css(".crew > small"))
+    (pace, after_one, allowed, after_two) = each(
+      (Pace.live, "1 minute", "30 seconds", "under 20 seconds"),
+      (Pace.slow, "23 hours", "6 hours", "5 hours"),
+    )
+    code = started_by(players, pace: pace)
+    go_on_alone(players[0], code, 0, after: pace.round_time)
+    expect warning_after(10s, players[1], code)
+      == ["The others may go on without you in {after_one}."]
 
-    players[0].send(Server.turns.show(code, 1, :hat))
-    players[0].send(Server.turns.go_on(code, 1))
-    expect warning == ["The others may go on without you now."]
+    go_on_alone(players[0], code, 1, after: pace.round_time)
+    expect warning_after(10s, players[1], code) == [
+      "You missed the last two rounds, so you have {allowed} from the start of this one. "
+        + "The others may go on without you in {after_two}.",
+    ]
   })
+}
+
+fn warning_after(time: Duration, player: TestClient, code: Str) -> List<Text> {
+  wait(time)
+  tab = player.open_tab("/games/{code}")
+  warning = tab.texts(css(".crew > small"))
+  tab.close()
+  warning
 }
 
 // Opens a game on a device whose clock is this far ahead of the server's.
