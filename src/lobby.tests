@@ -1,5 +1,5 @@
 import tasks
-import server/scenarios { TestClient, anonymous, move_clock }
+import server/scenarios { TestClient, anonymous, kill, move_clock, start }
 import ../share/fashion { sample_wardrobe }
 import ./account { joined }
 import ./games
@@ -8,6 +8,10 @@ import ./turns
 
 pub fn hosted_by(client: TestClient, pace: Pace = :live) -> Text {
   client.send(Server.lobby.host("Friday night", pace, sample_wardrobe()))
+}
+
+pub fn remove_seat(host: TestClient, code: Str, seat: Int) {
+  host.send(Server.lobby.remove(code, host.send(Server.games.one(code)).seats[seat].player))
 }
 
 test "anyone who is signed in can host, and each game has its own code" with scenarios {
@@ -67,6 +71,23 @@ test "only the host adds robots, removes players and calls the game off" with sc
     expect names_in(ann, code) == ["ann", "Zorp", "Blix"]
     ann.send(Server.lobby.call_off(code))
     expect names_in(ann, code) fails e and e.kind is :not_found
+  })
+}
+
+test "someone whom the host removes can't come back, but someone who left can" with scenarios {
+  play(() => {
+    (ann, bo, cy) = (joined("ann"), joined("bo"), joined("cy"))
+    code = hosted_by(ann)
+    bo.send(Server.lobby.join(code))
+    cy.send(Server.lobby.join(code))
+    remove_seat(ann, code, 1)
+    cy.send(Server.lobby.leave(code))
+    kill()
+    start([])
+    expect bo.send(Server.lobby.join(code)) fails e
+      and e.message == "The host removed you from this game."
+    cy.send(Server.lobby.join(code))
+    expect names_in(ann, code) == ["ann", "cy"]
   })
 }
 
