@@ -13,6 +13,7 @@ pub data Game {
   wardrobe: Wardrobe,
   created: Moment,
   players: List<Player>,
+  removed: Set<Text> = Set(),  // the ids of the people whom the host has removed
 } where players.size <= max_players and players.has(:person(host_id)) and are_distinct(players)
 
 fn are_distinct(players: [Player]) -> Bool {

@@ -105,6 +105,25 @@ pub State is saved_state.Stored {
       tx.keeps_rule("people seat themselves, and only the host changes other seats", fair_seating)
     proved require kept_fair_seating
 
+    removals_are_kept = games.all_changes(before.games, (_, old_game, new_game) => {
+      now = new_game else return true
+      was = old_game else return now.removed.size == 0
+      records_removals(tx.user_id, was, now)
+    })
+
+    kept_removals_are_kept =
+      tx.keeps_rule("a game remembers just the people whom its host removed", removals_are_kept)
+    proved require kept_removals_are_kept
+
+    removed_stay_out = games.all_changes(before.games, (_, old_game, new_game) => {
+      (some(was), some(now)) = (old_game, new_game) else return true
+      was.removed.all(id => was.players.has(:person(id)) or not now.players.has(:person(id)))
+    })
+
+    kept_removed_stay_out =
+      tx.keeps_rule("a person who was removed never gets a seat again", removed_stay_out)
+    proved require kept_removed_stay_out
+
     seats_are_fixed = games.all_changes(
       before.games,
       (code, old_game, _) => old_game is none or not contests.has(code),
@@ -185,6 +204,20 @@ fn may_reseat(user_id: Str, old_players: [Player], now: Game) -> Bool {
   (user, is_host) = (Player.person(user_id), now.host_id == user_id)
   now.players.all(it => old_players.has(it) or it == user or (is_host and it is :robot(_)))
     and old_players.all(it => now.players.has(it) or it == user or is_host)
+}
+
+// `removed` loses nobody, and gains just those whose seats someone else has taken away.
+fn records_removals(user_id: Str, was: Game, now: Game) -> Bool {
+  was.removed.all(id => now.removed.has(id))
+    and now.removed.all(id => was.removed.has(id) or is_unseated(id, user_id, was, now))
+    and was.players.all(player => match player {
+      :person(id) => now.removed.has(id) or not is_unseated(id, user_id, was, now)
+      :robot(_) => true
+    })
+}
+
+fn is_unseated(id: Str, by_id: Str, was: Game, now: Game) -> Bool {
+  id != by_id and was.players.has(:person(id)) and not now.players.has(:person(id))
 }
 
 // A contest may be added, but once it's there it has to stay, and each edit has to be allowed.

@@ -17,7 +17,8 @@ fn anns_game(take players: List<Player>) -> Game {
 fn in_second_round() -> Contest { after_rounds(1, sample_contest()) }
 
 // Returns whether the rules let `user_id` make this edit, starting from a State in which Ann has
-// a lobby with Bo in it, another with Bo and Cy, and a game with Bo and Cy whose contest is `was`.
+// a lobby with Bo in it, another with Bo and Cy, one that she has removed Bo from, and a game with
+// Bo and Cy whose contest is `was`.
 fn is_allowed(
   user_id: Str,
   role: Int = 0,
@@ -28,6 +29,7 @@ fn is_allowed(
   var before = State {}
   before.games.insert("lobby", anns_game([:person("ann"), :person("bo")]))
   before.games.insert("ready", anns_game([:person("ann"), :person("bo"), :person("cy")]))
+  before.games.insert("without-bo", Game { ..anns_game([:person("ann")]), removed: Set.of(["bo"]) })
   before.games.insert("started", anns_game([:person("ann"), :person("bo"), :person("cy")]))
   before.contests.insert("started", Private("started", was))
   var after = copy before, tx = saved_state.fake_tx(user_id, Moment.epoch() + at, role)
@@ -63,20 +65,20 @@ test "only its host opens a game or calls it off" {
 
 test "nobody hosts more than a day's share of games" {
   hosted = anns_game([:person("ann")])
-  more = each(197, 198)  // Ann has three already.
+  more = each(196, 197)  // Ann has four already.
   is_saved = is_allowed("ann", current => {
     for number in 0..more { current.games.put("new-{number}", hosted) }
   })
 
-  expect is_saved == (more == 197)
+  expect is_saved == (more == 196)
 
   // Nor can a game be given an earlier date, so that it doesn't count.
   expect not is_allowed("ann", at: 25h, current => current.games.put("new", hosted))
 }
 
 // Whether `user_id` may leave these players in the seats after Ann's.
-fn may_seat(user_id: Str, others: [Player], code: Str = "lobby") -> Bool {
-  reseated = anns_game([Player.person("ann")] + others)
+fn may_seat(user_id: Str, others: [Player], code: Str = "lobby", removed: [Text] = []) -> Bool {
+  reseated = Game { ..anns_game([Player.person("ann")] + others), removed: Set.of(removed) }
   is_allowed(user_id, current => current.games.put(code, reseated))
 }
 
@@ -84,11 +86,24 @@ test "people seat themselves, and only the host changes other seats" {
   user = each("ann", "bo", "cy")
   expect may_seat(user, [:person("bo"), :person("cy")]) == (user == "cy")
   expect may_seat(user, [:person("bo"), :robot("Zorp")]) == (user == "ann")
-  expect may_seat(user, []) == (user != "cy")
+  expect may_seat(user, [], removed: if user == "bo" { [] } else { ["bo"] }) == (user != "cy")
+}
+
+test "a game remembers just the people whom its host removed" {
+  expect not may_seat("ann", [])
+  expect not may_seat("bo", [], removed: ["bo"])
+  expect not may_seat("ann", [:person("bo")], removed: [each("bo", "cy")])
+  expect not may_seat("ann", [], code: "without-bo")
+  expect not may_seat("ann", [], code: "new", removed: ["bo"])
+}
+
+test "a person who was removed never gets a seat again" {
+  user = each("bo", "cy")
+  expect may_seat(user, [:person(user)], code: "without-bo", removed: ["bo"]) == (user == "cy")
 }
 
 test "a game that has started keeps its seats, and isn't called off" {
-  expect not may_seat("ann", [:person("bo")], code: "started")
+  expect not may_seat("ann", [:person("bo")], code: "started", removed: ["cy"])
   expect not may_seat("ann", [:person("cy"), :person("bo")], code: "started")
   expect not is_allowed("ann", current => current.games.remove("started"))
 }
