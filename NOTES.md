@@ -2,14 +2,14 @@
 
 ## Open questions
 The brief is silent on these, so each is a decision that the owner may want to change.
-- **Should someone whom the host removes stay out?** They can come back with the code, even just before the host presses Start, and are then dealt in for good. The host's only remedy is to call the lobby off and open another.
 - **May those who miss a rematch open another?** No. Once it has started without them, "Join the rematch" is refused, and they have to host afresh.
 
 ## Rules that always hold
 ### Who may see and do what
 - A visitor can only sign in or join.
 - Anyone who is signed in can host up to 200 games in any 24 hours. Rematches count, and games that were called off don't.
-- Whoever has a game's code can see its lobby and take a seat, until it starts.
+- Whoever has a game's code can see its lobby until it starts, and take a seat unless the host has removed them.
+- A person whom the host removed never has a seat in that game again, whether by its code or as a rematch.
 - Nobody is seated by someone else, or seated twice. A game has at most six seats, and one is its host's.
 - The host plays. They enter the garments, and know no more about the history or the delays than anyone else.
 - Only the host can add a robot, remove someone else, start the game or call it off.
@@ -36,6 +36,8 @@ The brief is silent on these, so each is a decision that the owner may want to c
 - A wardrobe has 2 to 8 each of hats, coats and shoes. Each name has up to 30 characters, and differs from the others of its kind.
 - In a code that's typed, only the letters and digits count, in either case.
 - A game needs two players, and robots count.
+- The host is asked before removing a person, whose page then says that they were removed and offers no seat. It holds for that one game, and not for its rematches. A robot can be added again.
+- Someone who left by themselves can come back, even if the host was just about to remove them. The host's question then closes, or they're told that nobody was removed.
 - A robot shows the garment that has been in its broadcast longest, except when it risks a scoop. Some never do.
 - Players who have the same name are shown with their seats' numbers. If that still leaves two alike, everyone is.
 - Names of players or of garments are the same if they differ only in case, in spacing or in marks that can't be seen.

@@ -15,6 +15,7 @@ The first two need Node 22.15 or later. To play, create an account with the code
 - The history and the delays never change, and nor does a round that has closed or a game that's over.
 - Turns close one at a time, and only when everyone has moved, or a player who has moved goes on once time is up for each player who hasn't. Nobody can shorten or stretch a turn's time.
 - Only a game's players can move in it or open its rematch, and nobody changes another person's choices or guesses.
+- A person whom the host removes never gets a seat in that game again. Nobody else is marked as removed, and a new game or rematch starts with no such marks.
 - People seat themselves. Only the host changes other seats, starts a game or calls it off. A game's setup never changes, and once it has started nor do its seats.
 
 **Proved of the server's replies** (src/games.stet, src/turns.stet and src/privacy.stet):

@@ -2,6 +2,7 @@
 // test the user themselves.
 import calls
 import server/private_rows { Private }
+import ../share/setup { removal_notice }
 import ../share/sight { Outcome, Sight }
 import ./contest { Contest, Move }
 import ./game { Game }
@@ -14,9 +15,17 @@ pub fn game(db: State, user_id: Str, code: Str) -> Game {
   saved = db.games.get(code)
     else fail calls.not_found("There's no game with that code. It may have been called off.")
   if db.contests.has(code) and saved.seat_of(user_id) is none {
+    if saved.removed.has(user_id) { fail calls.forbidden(removal_notice) }
     fail calls.forbidden("That game has started without you.")
   }
 
+  saved
+}
+
+// Someone whom the host has removed can still look at the lobby, but can't sit down.
+pub fn game_to_join(db: State, user_id: Str, code: Str) -> Game {
+  saved = game(db, user_id, code)
+  if saved.removed.has(user_id) { fail calls.forbidden(removal_notice) }
   saved
 }
 

@@ -18,6 +18,7 @@ pub data GamePage {
   pace: Pace,
   wardrobe: Wardrobe,
   seats: List<Seat>,
+  was_removed: Bool,
   sight: Sight?,
   outcome: Outcome?,
   has_rematch: Bool,
@@ -46,6 +47,7 @@ export query one(user: User, db: State, code: Text) -> GamePage {
     pace: saved.pace,
     wardrobe: saved.wardrobe,
     seats: seats_of(user, saved, names_in(db, saved)),
+    was_removed: saved.removed.has(user.id),
     sight: access.sight(db, user.id, code),
     outcome: access.outcome(db, user.id, code),
     has_rematch: access.rematch_code(db, code) is not none,

@@ -61,7 +61,7 @@ export mutation join(edit db: State, edit tx: Tx, code: Text) {
 
 // Does nothing if they already have one.
 pub fn take_seat(edit db: State, user_id: Str, code: Str) {
-  saved = access.game(db, user_id, code)
+  saved = access.game_to_join(db, user_id, code)
   if saved.seat_of(user_id) is none { add_player(edit db, code, saved, :person(user_id)) }
 }
 
@@ -80,9 +80,13 @@ export mutation add_robot(edit db: State, edit tx: Tx, code: Text) {
   add_player(edit db, code, saved, :robot(name))
 }
 
-export mutation remove(edit db: State, edit tx: Tx, code: Text, player: Player) {
-  saved = access.own_lobby(db, tx.user_id, code)
+// A person is removed for good. Returns false if the player had no seat, as when they've just left.
+export mutation remove(edit db: State, edit tx: Tx, code: Text, player: Player) -> Bool {
+  var saved = access.own_lobby(db, tx.user_id, code)
+  if not saved.players.has(player) { return false }
+  if player is :person(id) { saved.removed.add(id) }
   remove_player(edit db, code, saved, player)
+  true
 }
 
 export mutation call_off(edit db: State, edit tx: Tx, code: Text) {

@@ -4,14 +4,15 @@ import ../share/fashion { sample_wardrobe }
 import ./account { joined }
 import ./games
 import ./main { play }
-import ./turns
+import ./rematch
+import ./turns { play_rounds }
 
 pub fn hosted_by(client: TestClient, pace: Pace = :live) -> Text {
   client.send(Server.lobby.host("Friday night", pace, sample_wardrobe()))
 }
 
 pub fn remove_seat(host: TestClient, code: Str, seat: Int) {
-  host.send(Server.lobby.remove(code, host.send(Server.games.one(code)).seats[seat].player))
+  expect host.send(Server.lobby.remove(code, host.send(Server.games.one(code)).seats[seat].player))
 }
 
 test "anyone who is signed in can host, and each game has its own code" with scenarios {
@@ -59,15 +60,14 @@ test "only the host adds robots, removes players and calls the game off" with sc
     code = hosted_by(ann)
     bo.send(Server.lobby.join(code))
     for _ in 0..2 { ann.send(Server.lobby.add_robot(code)) }
-    for call in [
-      Server.lobby.add_robot(code),
-      Server.lobby.remove(code, :robot("Zorp")),
-      Server.lobby.call_off(code),
-    ] {
+    for call in [Server.lobby.add_robot(code), Server.lobby.call_off(code)] {
       expect bo.send(call) fails e and e.message == "Only the host can do that."
     }
 
-    ann.send(Server.lobby.remove(code, ann.send(Server.games.one(code)).seats[1].player))
+    expect bo.send(Server.lobby.remove(code, :robot("Zorp"))) fails e
+      and e.message == "Only the host can do that."
+
+    remove_seat(ann, code, 1)
     expect names_in(ann, code) == ["ann", "Zorp", "Blix"]
     ann.send(Server.lobby.call_off(code))
     expect names_in(ann, code) fails e and e.kind is :not_found
@@ -88,6 +88,36 @@ test "someone whom the host removes can't come back, but someone who left can" w
       and e.message == "The host removed you from this game."
     cy.send(Server.lobby.join(code))
     expect names_in(ann, code) == ["ann", "cy"]
+
+    // It holds for that game alone.
+    ann.send(Server.lobby.start(code))
+    expect names_in(bo, code) fails e and e.message == "The host removed you from this game."
+    play_rounds([copy ann, copy cy], code, 8)
+    for player in [copy ann, copy cy] { player.send(Server.turns.guess(code, [0, 0])) }
+    next = ann.send(Server.rematch.ask(code))
+    bo.send(Server.lobby.join(next))
+    expect names_in(ann, next) == ["ann", "bo"]
+  })
+}
+
+test "someone who joins again as they're removed ends up with no seat" with scenarios {
+  play(() => {
+    (ann, bo) = (joined("ann"), joined("bo"))
+    code = hosted_by(ann)
+    bo.send(Server.lobby.join(code))
+    removal = Server.lobby.remove(code, ann.send(Server.games.one(code)).seats[1].player)
+    simulate(only: [], () => {
+      statuses = tasks.map_index(3, i => {
+        if i == 0 {
+          ann.post_call(removal).status()
+        } else {
+          bo.post_call(Server.lobby.join(code)).status()
+        }
+      })
+
+      expect statuses[0] == 200 and statuses[1..].all(status => status is 200 | 403)
+      expect names_in(ann, code) == ["ann"]
+    })
   })
 }
 
@@ -162,10 +192,11 @@ test "the host starts a game once they have a rival, and then its seats are fixe
       Server.lobby.start(code),
       Server.lobby.add_robot(code),
       Server.lobby.call_off(code),
-      removal,
     ] {
       expect ann.send(call) fails e and e.message == "The game has already started."
     }
+
+    expect ann.send(removal) fails e and e.message == "The game has already started."
   })
 }
 

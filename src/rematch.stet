@@ -22,7 +22,8 @@ Rematch is backend.Change {
     }
 
     players = [Player.person(tx.user_id)] + last.players.filter(player => player is :robot(_))
-    lobby.open(edit db, @new_code, Game { ..last, host_id: tx.user_id, created: tx.now, players })
+    next = Game { ..last, host_id: tx.user_id, created: tx.now, players, removed: Set() }
+    lobby.open(edit db, @new_code, next)
     db.rematches.put(@code, @new_code)
     @new_code
   }

@@ -5,7 +5,7 @@ import router
 import widgets/dialog
 import widgets/toasts
 import ../../share/fashion { Garment, Kind, Wardrobe }
-import ../../share/setup { max_players, min_players }
+import ../../share/setup { max_players, min_players, removal_notice }
 import ../../src/games { GamePage, Seat }
 import ../../src/lobby
 import ./pictures { Face, GarmentTag }
@@ -89,6 +89,8 @@ view GuestButtons(game: GamePage) {
   if game.seats.any(seat => seat.is_mine) {
     <span role="status">"You're in. Waiting for the host to start."</span>
     <button on.click={await Server.lobby.leave(game.code)}>"Leave"</button>
+  } else if game.was_removed {
+    <span role="status">{removal_notice}</span>
   } else if game.seats.size < max_players {
     <button class="primary" on.click={await Server.lobby.join(game.code)}>"Take a seat"</button>
   } else {
@@ -106,12 +108,26 @@ view SeatCard(code: Str, number: Int, seat: Seat, may_remove: Bool) {
       <button
         class="ghost icon end"
         aria-label="Remove {seat.name}"
-        on.click={await Server.lobby.remove(code, seat.player)}
+        on.click={await remove(code, seat)}
       >
         <Icon name={icons.x}/>
       </button>
     }
   </li>
+}
+
+fn remove(code: Str, seat: Seat) {
+  is_sure = seat.player is :robot(_)
+    or await dialog.confirm(
+      "Remove {seat.name}?",
+      detail: "They can never take a seat in this game again.",
+      accept: "Remove them",
+      is_destructive: true,
+    )
+
+  if is_sure and not await Server.lobby.remove(code, seat.player) {
+    toasts.show("{seat.name} had already gone, so nobody was removed.", kind: :warning)
+  }
 }
 
 view Rails(wardrobe: Wardrobe) {

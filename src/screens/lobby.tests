@@ -43,11 +43,49 @@ test "a host fills the seats with robots, frees one, and calls the game off" {
     host.click("Remove Blix")
     expect host.texts(css(".seat strong")) == ["ann", "Zorp", "Quux", "Vreep", "Mox"]
     expect host.is_visible("5 of 6 seats taken, with 2 minutes a round.")
+    host.click("Add a robot")
+    expect host.texts(css(".seat strong")) == ["ann", "Zorp", "Quux", "Vreep", "Mox", "Blix"]
 
     host.click("Call off")
     host.click("Call it off")
     wait(2s)
     expect host.address() == "/" and host.count(css(".ongoing")) == 0
     expect guest.is_visible("There's no game with that code. It may have been called off.")
+  })
+}
+
+test "the host is asked before removing a person, who is then told and offered no seat" {
+  play(() => {
+    ann = joined("ann")
+    address = "/games/{hosted_by(ann)}"
+    guest = joined("bo").open_tab(address)
+    guest.click("Take a seat")
+    host = ann.open_tab(address)
+    host.click("Remove bo")
+    expect host.has_text(css("dialog"), "They can never take a seat in this game again.")
+    is_sure = each(false, true)
+    host.click(if is_sure { "Remove them" } else { "Cancel" })
+    wait(3s)
+    expect host.texts(css(".seat strong")).has("bo") != is_sure
+    expect guest.is_visible("The host removed you from this game.") == is_sure
+    expect guest.is_visible("Leave") != is_sure and not guest.is_visible("Take a seat")
+  })
+}
+
+test "someone who leaves just as the host confirms isn't removed, and the host is told" {
+  play(() => {
+    ann = joined("ann")
+    address = "/games/{hosted_by(ann)}"
+    guest = joined("bo").open_tab(address)
+    guest.click("Take a seat")
+    wait(1s)
+    host = ann.open_tab(address)
+    host.click("Remove bo")
+    guest.click("Leave")
+    host.click("Remove them")  // Their page hasn't heard yet.
+    expect host.has_text(css("body"), "bo had already gone, so nobody was removed.")
+    wait(1s)
+    guest.click("Take a seat")
+    expect guest.is_visible("Leave")
   })
 }
