@@ -10,7 +10,10 @@ import ./turns { play_rounds, started_by }
 fn finished_by(players: [TestClient]) -> Text {
   code = started_by(players, robots: 1)
   play_rounds(players, code, 8)
-  for player in players { player.send(Server.turns.guess(code, [0, 0, 0])) }
+  for player in players {
+    player.send(Server.turns.guess(code, List.filled(players.size + 1, 0)))
+  }
+
   code
 }
 
@@ -26,6 +29,29 @@ test "one player opens a rematch with the same robots, and another joins it"
     wait(1s)
     ann.click("Join the rematch")
     expect ann.texts(css(".seat strong")) == ["bo", "Zorp", "ann"]
+  })
+}
+
+test "those who miss a rematch can open another" with scenarios, test_tabs {
+  play(() => {
+    players = ["ann", "bo", "cy", "di"].map(name => joined(name))
+    code = finished_by(players)
+    anns = players[0].send(Server.rematch.ask(code))
+    expect players[1].send(Server.rematch.ask(code)) == anns
+    players[0].send(Server.lobby.start(anns))
+
+    cy = players[2].open_tab("/games/{code}")
+    expect cy.texts(css(".verdict button")) == ["Play again"]
+    cy.click("Play again")
+    expect cy.texts(css(".seat strong")) == ["cy", "Zorp"] and cy.is_enabled("Start the broadcasts")
+
+    di = players[3].open_tab("/games/{code}")
+    di.click("Join the rematch")
+    expect di.texts(css(".seat strong")) == ["cy", "Zorp", "di"]
+
+    bo = players[1].open_tab("/games/{code}")
+    bo.click("Join the rematch")
+    expect bo.address() == "/games/{anns}" and bo.is_visible("Round 1 of 8")
   })
 }
 
