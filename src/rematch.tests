@@ -1,9 +1,10 @@
+import random
 import tasks
 import test_tabs { css }
-import server/scenarios { TestClient, becomes_true, wait }
+import server/scenarios { TestClient, becomes_true, kill, start, wait }
 import ./account { joined }
 import ./games
-import ./lobby { hosted_by }
+import ./lobby { hosted_by, remove_seat }
 import ./main { play }
 import ./turns { play_rounds, started_by }
 
@@ -93,5 +94,123 @@ test "a player who has hosted all that they may can't open a rematch, but can jo
     expect ann.send(Server.rematch.ask(code)) fails e and e.message.contains("200 games")
     opened = bo.send(Server.rematch.ask(code))
     expect ann.send(Server.rematch.ask(code)) == opened
+  })
+}
+
+// ## Against a plain list of a game's rematches, oldest first
+// Each person is their seat in the finished game, and the first in `people` is the host.
+
+data Model {
+  code: Text,
+  people: List<Int>,
+  robots: Int = 1,
+  removed: List<Int> = [],
+  has_started: Bool = false,
+}
+
+fn Model.seat_count(self) -> Int { @people.size + @robots }
+
+fn Model.would_seat(self, person: Int) -> Bool {
+  not @has_started and @seat_count() < 6 and not @removed.has(person)
+}
+
+fn offered_to(person: Int, rematches: [Model]) -> Int? {
+  rematches.find_where(it => it.people.has(person))
+    else rematches.find_where(it => it.would_seat(person))
+}
+
+fn press_button(players: [TestClient], person: Int, code: Str, edit rematches: List<Model>) {
+  given = players[person].send(Server.rematch.ask(code))
+  if offered_to(person, rematches) is some(at) {
+    expect given == rematches[at].code
+    if not rematches[at].people.has(person) { rematches[at].people.push(person) }
+  } else {
+    expect rematches.all(it => it.code != given)
+    rematches.push(Model { code: given, people: [person] })
+  }
+}
+
+type Happening = join_by_code | leave | removal | fill | free_a_seat | start | call_off
+
+// Does nothing if the lobby wouldn't allow it.
+fn happen(
+  what: Happening,
+  players: [TestClient],
+  person: Int,
+  edit rematches: List<Model>,
+  at: Int,
+) {
+  edit model = rematches[at]
+  if model.has_started { return }
+  (code, host, guest) = (copy model.code, players[model.people[0]], players[person])
+  is_guest = model.people[1..].has(person)
+  match what {
+    :join_by_code if model.would_seat(person) and not model.people.has(person) => {
+      guest.send(Server.lobby.join(code))
+      model.people.push(person)
+    }
+    :leave if is_guest => {
+      guest.send(Server.lobby.leave(code))
+      model.people.retain(it => it != person)
+    }
+    :removal if is_guest => {
+      seats = guest.send(Server.games.one(code)).seats
+      remove_seat(host, code, seats.find_where(it => it.is_mine) else panic("they're a guest"))
+      model.people.retain(it => it != person)
+      model.removed.push(person)
+    }
+    :fill => while model.seat_count() < 6 {
+      host.send(Server.lobby.add_robot(code))
+      model.robots += 1
+    }
+    :free_a_seat if model.robots > 1 => {
+      seats = host.send(Server.games.one(code)).seats
+      remove_seat(host, code, seats.find_where(it => it.player is :robot(_)) else panic("no robot"))
+      model.robots -= 1
+    }
+    :start => {
+      host.send(Server.lobby.start(code))
+      model.has_started = true
+    }
+    :call_off => {
+      host.send(Server.lobby.call_off(code))
+      rematches.remove(at)
+    }
+    else => {}
+  }
+}
+
+test "whatever has become of a game's rematches, the button does what it says" with scenarios {
+  set_time_limit(2m)
+  play(() => {
+    names: List<Text> = ["ann", "bo", "cy", "di"]
+    players = names.map(name => joined(name))
+    code = finished_by(players)
+    var rng = random.new(each(0..12)), rematches = List<Model>()
+    for step in 0..40 {
+      person = rng.below(4)
+      if rematches.is_empty() or rng.below(3) == 0 {
+        press_button(players, person, code, edit rematches)
+      } else {
+        (what, at) = (Happening.all[rng.below(Happening.all.size)], rng.below(rematches.size))
+        happen(what, players, person, edit rematches, at)
+      }
+
+      if step == 20 {
+        kill()
+        start([])
+      }
+
+      for seat, player in players {
+        expect player.send(Server.games.one(code)).has_rematch
+          == (offered_to(seat, rematches) is not none)
+      }
+
+      for model in rematches {
+        seats = players[model.people[0]].send(Server.games.one(model.code)).seats
+        people = seats.filter(it => it.player is :person(_)).map(it => it.name)
+        expect people == model.people.map(it => names[it]) and seats.size == model.seat_count()
+      }
+    }
   })
 }
