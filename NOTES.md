@@ -1,8 +1,7 @@
 # Notes
 
 ## Open questions
-The brief is silent on these, so each is a decision that the owner may want to change.
-- **May those who miss a rematch open another?** No. Once it has started without them, "Join the rematch" is refused, and they have to host afresh.
+None.
 
 ## Rules that always hold
 ### Who may see and do what
@@ -48,5 +47,8 @@ The brief is silent on these, so each is a decision that the owner may want to c
 - Guesses needn't include a delay of zero, so a player can hedge.
 - Players with equal points share a place.
 - A garment is drawn by the color and the style in its name, if it has any that the page knows. Two that would look alike are numbered.
-- The first player to ask for a rematch hosts it, with the same wardrobe, pace and robots. The others choose whether to join.
+- A finished game's button does the first of these that's possible, and takes the oldest rematch if several fit. It reads "Join the rematch" for the first two, and "Play again" for the last.
+  1. It takes the player to a rematch of that game in which they have a seat, even one that's over.
+  2. It seats them in one that hasn't started, isn't full and hasn't removed them.
+  3. It opens a new one, which they host, with the finished game's name, wardrobe, pace and robots.
 - How a player has slid the logbook's rows, guesses that they haven't sent, and a game that they haven't finished setting up are kept on their device only.

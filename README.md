@@ -18,9 +18,10 @@ The first two need Node 22.15 or later. To play, create an account with the code
 - A person whom the host removes never gets a seat in that game again. Nobody else is marked as removed, and a new game or rematch starts with no such marks.
 - People seat themselves. Only the host changes other seats, starts a game or calls it off. A game's setup never changes, and once it has started nor do its seats.
 
-**Proved of the server's replies** (src/games.stet, src/turns.stet and src/privacy.stet):
+**Proved of the server's replies** (src/games.stet, src/turns.stet, src/rematch.stet and src/privacy.stet):
 - A player who opens a game that has started gets their own seat's view, and anyone else is refused.
 - A garment, a guess or going on is accepted just when the rules in src/rulebook.stet allow it, which includes the time limits. A garment or a guess is saved as it was sent, in the caller's own seat.
+- A player who asks for a rematch is only ever sent to a game in which they have a seat, and is never refused by the one that was found for them. Finding it, and so what the button says, is only tested, against a plain list.
 - Until a game ends, its page, the list of games, and whether and how a move is refused depend on none of its secrets beyond the caller's own view. Nor does a rematch's test of whether it's over. For a stranger they depend on none at all, even afterward.
 
 The compiler checks that no other route opens a game's secrets. These proofs trust sign-in to say who is calling, and don't cover a panic or how long a reply takes.
@@ -44,7 +45,7 @@ A proof can't speak of odds. So it's only tested, on many seeded deals, that tho
 
 **Checked on every save:** that a game has at most six different players, including its host, that nobody hosts over 200 games a day, and that only staff can set someone else's name.
 
-**Only tested:** that the lobby and rematches accept what they should; which games are in a player's list, and their figures there; that a player is sent the right names, who is ready and their own latest choice; that players and garments can be told apart; that each game is given a new code, which is hard to guess; that the rolls never run out; how well robots play; accounts; races, lost replies and restarts; and everything on the page, including the countdown. src/access.tests also runs the whole server in pairs of worlds that differ in the delays and the history, a sealed choice or a sealed guess, and compares what a player is sent.
+**Only tested:** that the lobby accepts what it should, and that a new rematch opens when it should; which games are in a player's list, and their figures there; that a player is sent the right names, who is ready and their own latest choice; that players and garments can be told apart; that each game is given a new code, which is hard to guess; that the rolls never run out; how well robots play; accounts; races, lost replies and restarts; and everything on the page, including the countdown. src/access.tests also runs the whole server in pairs of worlds that differ in the delays and the history, a sealed choice or a sealed guess, and compares what a player is sent.
 
 Nothing stops players from comparing screens, or one person from taking two seats with two accounts. Games are kept for good, in memory, so many accounts together could fill the server. Whoever runs the server can read its disk. No mail tells a player that it's their move.
 

@@ -2,7 +2,7 @@
 // test the user themselves.
 import calls
 import server/private_rows { Private }
-import ../share/setup { removal_notice }
+import ../share/setup { max_players, removal_notice }
 import ../share/sight { Outcome, Sight }
 import ./contest { Contest, Move }
 import ./game { Game }
@@ -47,10 +47,27 @@ pub fn finished_game(db: State, user_id: Str, code: Str) -> Game {
   saved
 }
 
-// Returns none if nobody has asked for a rematch, or it has been called off.
-pub fn rematch_code(db: State, code: Str) -> Text? {
-  next = try db.rematches.get(code)
-  if db.games.has(next) { next } else { none }
+// The codes of a game's rematches that haven't been called off, oldest first.
+pub fn rematch_codes(db: State, code: Str) -> List<Text> {
+  opened = db.rematches.get(code) else return []
+  opened.codes.filter(next => db.games.has(next))
+}
+
+// The oldest rematch in which the user has a seat, or else the oldest that would give them one.
+pub fn rematch_for(db: State, user_id: Str, code: Str) -> Text? {
+  claim if result is some(next) {
+    db.games.row(next) is some(found)
+      and (found.players.has(:person(user_id)) or has_seat_free(db, user_id, next))
+  }
+
+  codes = rematch_codes(db, code)
+  codes.first_where(next => db.games.get(next)?.seat_of(user_id) is not none)
+    else codes.first_where(next => has_seat_free(db, user_id, next))
+}
+
+fn has_seat_free(db: State, user_id: Str, code: Str) -> Bool {
+  saved = db.games.get(code) else return false
+  not db.contests.has(code) and saved.players.size < max_players and not saved.removed.has(user_id)
 }
 
 // The games in which the user has a seat, each with its code.

@@ -11,7 +11,8 @@ import ./state { State }
 
 pub data Seat { player: Player, name: Text, is_host: Bool, is_mine: Bool }
 
-// `sight` is none in the lobby, and `outcome` is none until the game is over.
+// `sight` is none in the lobby, and `outcome` is none until the game is over. `has_rematch` says
+// whether there's one that the caller is in, or could join.
 pub data GamePage {
   code: Text,
   title: Text,
@@ -50,7 +51,7 @@ export query one(user: User, db: State, code: Text) -> GamePage {
     was_removed: saved.removed.has(user.id),
     sight: access.sight(db, user.id, code),
     outcome: access.outcome(db, user.id, code),
-    has_rematch: access.rematch_code(db, code) is not none,
+    has_rematch: access.rematch_for(db, user.id, code) is not none,
   }
 }
 

@@ -61,8 +61,9 @@ export mutation join(edit db: State, edit tx: Tx, code: Text) {
 
 // Does nothing if they already have one.
 pub fn take_seat(edit db: State, user_id: Str, code: Str) {
+  if access.game(db, user_id, code).seat_of(user_id) is not none { return }
   saved = access.game_to_join(db, user_id, code)
-  if saved.seat_of(user_id) is none { add_player(edit db, code, saved, :person(user_id)) }
+  add_player(edit db, code, saved, :person(user_id))
 }
 
 export mutation leave(edit db: State, edit tx: Tx, code: Text) {

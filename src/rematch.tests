@@ -56,6 +56,43 @@ test "those who miss a rematch can open another" with scenarios, test_tabs {
   })
 }
 
+test "a player joins the oldest rematch that has room and hasn't removed them"
+    with scenarios, test_tabs {
+  play(() => {
+    players = ["ann", "bo", "cy"].map(name => joined(name))
+    (ann, code) = (players[0], finished_by(players))
+    anns = ann.send(Server.rematch.ask(code))
+    expect players[1].send(Server.rematch.ask(code)) == anns
+    remove_seat(ann, anns, 2)
+    bo = players[1].open_tab("/games/{code}")
+    bo.click("Play again")
+    expect bo.texts(css(".seat strong")) == ["bo", "Zorp"]
+
+    is_full = each(false, true)
+    if is_full {
+      for _ in 0..4 { ann.send(Server.lobby.add_robot(anns)) }
+    }
+
+    cy = players[2].open_tab("/games/{code}")
+    cy.click("Join the rematch")
+    expect cy.texts(css(".seat strong")) == [if is_full { "bo" } else { "ann" }, "Zorp", "cy"]
+  })
+}
+
+test "three players race for a rematch's last seat, and the other two share a new one"
+    with scenarios {
+  play(() => {
+    players = ["ann", "bo", "cy", "di"].map(name => joined(name))
+    code = finished_by(players)
+    anns = players[0].send(Server.rematch.ask(code))
+    for _ in 0..3 { players[0].send(Server.lobby.add_robot(anns)) }
+    simulate(only: [], () => {
+      given = tasks.map_index(3, i => players[i + 1].send(Server.rematch.ask(code)))
+      expect given.count(it => it == anns) == 1 and Set.of(given).size == 2
+    })
+  })
+}
+
 test "two players who ask at once end up in one lobby" with scenarios {
   play(() => {
     players = [joined("ann"), joined("bo")]
@@ -78,7 +115,8 @@ test "a rematch is only for players, once their game is over" with scenarios {
     next = ann.send(Server.rematch.ask(code))
     ann.send(Server.lobby.start(next))
     expect ann.send(Server.rematch.ask(code)) == next
-    expect bo.send(Server.rematch.ask(code)) fails e
+    expect bo.send(Server.rematch.ask(code)) != next
+    expect bo.send(Server.lobby.join(next)) fails e
       and e.message == "That game has started without you."
     expect ann.send(Server.rematch.ask(next)) fails e and e.message == "This game isn't over yet."
   })
@@ -94,6 +132,10 @@ test "a player who has hosted all that they may can't open a rematch, but can jo
     expect ann.send(Server.rematch.ask(code)) fails e and e.message.contains("200 games")
     opened = bo.send(Server.rematch.ask(code))
     expect ann.send(Server.rematch.ask(code)) == opened
+
+    // A second rematch counts as the first does.
+    remove_seat(bo, opened, 2)
+    expect ann.send(Server.rematch.ask(code)) fails e and e.message.contains("200 games")
   })
 }
 

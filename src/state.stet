@@ -19,10 +19,18 @@ pub type State {
 
   // A game has a row here once it has started. Its code is both the key and the owner.
   pub contests: store.Table<Text, Private<Contest>> = store.Table(),
-  pub rematches: store.Table<Text, Text> = store.Table(),  // the next game's code, by the last's
+  pub rematches: store.Table<Text, Rematches> = store.Table(),  // by the finished game's code
 }
 
 pub State is store.Tables
+
+// The oldest is first. Some may have been called off since.
+pub data Rematches { codes: List<Text> }
+
+pub Rematches is store.Row {
+  version = 2
+  fn upgrade(take only_code: Text) -> Rematches { Rematches { codes: [only_code] } }
+}
 
 // Games are kept for good, so without a limit one account could fill the server.
 pub const max_games_a_day = 200

@@ -194,5 +194,6 @@ test "nobody can shorten or stretch a turn" {
 
 test "only a game's players open its rematch" {
   user = each("cy", "mal")
-  expect is_allowed(user, current => current.rematches.put("started", "lobby")) == (user == "cy")
+  opened = Rematches { codes: ["lobby"] }
+  expect is_allowed(user, current => current.rematches.put("started", opened)) == (user == "cy")
 }
