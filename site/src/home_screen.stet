@@ -81,7 +81,7 @@ view PastGames(finished: List<Finished>) {
   ]
   live past = data_table.table(finished, game => game.code, @columns, default_sort: "-created")
 
-  <data_table.Table table={@past} label="Past games">
+  <data_table.Table table={@past} label="Past games" class="past">
     view cell(game, field) {
       match field {
         "title" => <a class="row-link" href="/games/{game.code}">{game.title}</a>

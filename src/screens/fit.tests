@@ -1,7 +1,9 @@
 // These measure the page in Chromium, since the simulated browser has no layout.
 import test_tabs { BrowserTab, css }
 import server/scenarios { TestClient }
+import ../../share/fashion { sample_wardrobe }
 import ../account { joined }
+import ../lobby
 import ../main { play }
 import ../turns { play_rounds, started_by }
 
@@ -35,4 +37,42 @@ test "one long name doesn't hide anyone's results" {
     expect count_in_view(tab, ".guesses .badge", 1280) == 9
     expect not tab.overflows_horizontally(css("html, .scores, .guesses, .runway, .stretch"))
   })
+}
+
+// What's here has to be read without scrolling sideways, and has to hold all that's in it.
+const boxes = "html, header, dialog, .card, .stretch, .scores, .guesses, .logbook, .past, th, td"
+
+fn expect_to_fit(tab: BrowserTab) { expect not tab.overflows_horizontally(css(boxes)) }
+
+test "a full table of the longest names fits every screen of a game" {
+  set_time_limit(2m)
+  play(() => {
+    (width, piece) = (each(1280, 1024), each("W", "Wam "))
+    players = List.filled_by(6, seat => joined("p{seat}", shown_as: piece.repeat(100)[..100]))
+    code = players[0].send(Server.lobby.host("W".repeat(60), :live, sample_wardrobe()))
+    for player in players[1..] { player.send(Server.lobby.join(code)) }
+    address = "/games/{code}"
+    tab = open_at_width(width, players[0], address)
+    expect_to_fit(tab)
+    tab.click(css(".seat:nth-child(2) button"))
+    expect_to_fit(tab)
+    tab.click("Cancel")
+
+    players[0].send(Server.lobby.start(code))
+    expect_to_fit_at(tab, address, "Round 1 of 8")
+    play_rounds(players, code, 8)
+    expect_to_fit_at(tab, address, "Send my guesses")
+    expect_to_fit_at(tab, "/", "Your move")
+    for player in players { player.send(Server.turns.guess(code, List.filled(6, 0))) }
+    expect_to_fit_at(tab, "/", "Past games")
+    expect_to_fit_at(tab, address, "Scores")
+    expect count_in_view(tab, ".scores .total", width) == 6
+    expect count_in_view(tab, ".guesses .badge", width) == 36
+  })
+}
+
+fn expect_to_fit_at(tab: BrowserTab, address: Str, landmark: Str) {
+  tab.visit(address)
+  expect tab.is_visible(landmark)
+  expect_to_fit(tab)
 }
