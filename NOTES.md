@@ -39,6 +39,7 @@ None.
 - Someone who left by themselves can come back, even if the host was just about to remove them. The host's question then closes, or they're told that nobody was removed.
 - A robot shows the garment that has been in its broadcast longest, except when it risks a scoop. Some never do.
 - Players who have the same name are shown with their seats' numbers. If that still leaves two alike, everyone is.
+- A long name is wrapped, so that it hides nobody's results. In the top bar and the logbook it's shortened.
 - Names of players or of garments are the same if they differ only in case, in spacing or in marks that can't be seen.
 - A round closes as soon as everyone has chosen, and until then a player can change their mind. The same goes for guesses.
 - A turn has 2 minutes in a live game, and a day in a slow one. The guesses get three times as long. Only the server's clock counts. Nothing happens when time runs out, except that a player who has moved may go on once it's up for everyone who hasn't.

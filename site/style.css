@@ -43,6 +43,10 @@ body {
 
 .garment { display: inline-flex; align-items: center; gap: .5rem; overflow-wrap: anywhere }
 
+/* A name may be 100 letters without a space. */
+td.wrap, th.wrap, dialog h2 { overflow-wrap: anywhere }
+.own-name { max-width: min(20rem, 25vw); overflow: hidden; text-overflow: ellipsis }
+
 .sign-in { width: 100%; max-width: 24rem }
 .signed-out { visibility: hidden }
 .sign-in-again { width: 26rem; border: 0; background: none; box-shadow: none }

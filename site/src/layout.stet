@@ -29,7 +29,7 @@ pub view Shell(children: view()) in Layout {
       <div class="row end">
         <a class="button ghost" href="/account" aria-label="Your account">
           <Icon name={icons.user}/>
-          <span class="wide-only">{@name}</span>
+          <span class="wide-only own-name">{@name}</span>
         </a>
         <button class="ghost" on.click={Server.sign_out("/")}>"Sign out"</button>
       </div>
