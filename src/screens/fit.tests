@@ -80,3 +80,13 @@ fn expect_to_fit_at(tab: BrowserTab, address: Str, landmark: Str) {
   expect tab.is_visible(landmark)
   expect_to_fit(tab)
 }
+
+// In pixels, enough for the whole hint, or for a name like "Yellow raincoat".
+const room_to_type = 140.0
+
+test "the coats' row has room for its hint" {
+  play(() => {
+    tab = open_at_width(1280, joined("ann"), "/host")
+    expect tab.bounding_box(css("#rail-coat")).width >= room_to_type
+  })
+}
