@@ -90,3 +90,19 @@ test "the coats' row has room for its hint" {
     expect tab.bounding_box(css("#rail-coat")).width >= room_to_type
   })
 }
+
+test "every row has room to type, whatever its garments leave over" {
+  set_time_limit(2m)
+  play(() => {
+    tab = joined("ann").open_tab("/host")
+    for preset in ["Earth classics", "Fancy dress", "Bare essentials"] {
+      tab.click(preset)
+      for width in 320..=1280 by 40 {
+        tab.resize(width, 900)
+        fields = tab.bounding_boxes(css(".rail input[placeholder]"))
+        expect fields.size == 3 and fields.all(field => field.width >= room_to_type)
+        expect not tab.overflows_horizontally(css("html, .rail"))
+      }
+    }
+  })
+}
