@@ -9,4 +9,5 @@ figcaption { color: var(--signal); font-size: .85rem; text-align: center }
 
 .steps { counter-reset: step }
 .steps h3::before { counter-increment: step; content: counter(step) ". "; color: var(--signal) }
+.notes { margin-block: 1rem 0 }
 .help { width: 44rem }

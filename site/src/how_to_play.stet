@@ -52,10 +52,11 @@ pub view HowToPlay() {
   <ol class="tiles steps">
     <Step title="Watch your broadcast">
       "Earth's fashion changes one garment at a time. Your news runs 0 to 3 steps late, by the same "
-      "amount all game. Someone is always on time, and someone is late."
+      "amount all game. Someone is always on time, and someone is late, but rivals may share a delay."
     </Step>
     <Step title="Show one garment">
-      "Each round, everyone shows their hat, coat or shoes. The one that has just changed is a scoop. "
+      "Each round, everyone shows their hat, coat or shoes, and nobody can lie. "
+      "The one that has just changed is a scoop. "
       "Your first {max_scoops} score {scoop_points} point each, but help rivals to date your news."
     </Step>
     <Step title="See who foresees you">
@@ -67,13 +68,20 @@ pub view HowToPlay() {
       "{fooling_points} for each rival who gets yours wrong."
     </Step>
   </ol>
-  <p class="muted">
-    "A round has {words.duration(Pace.live.round_time)} in a live game, or "
-    "{words.duration(Pace.slow.round_time)} in a slow one, and then the others may go on without you. "
-    "If you miss two in a row you're away, and have only {words.duration(Pace.live.away_time())} or "
-    "{words.duration(Pace.slow.away_time())} a round until you choose a garment again. "
-    "Everyone has the full time for the guesses."
-  </p>
+  <ul class="notes muted">
+    <li>
+      "A round has {words.duration(Pace.live.round_time)} in a live game, or "
+      "{words.duration(Pace.slow.round_time)} in a slow one, and then the others may go on without you. "
+      "If you miss two in a row you're away, and have only {words.duration(Pace.live.away_time())} or "
+      "{words.duration(Pace.slow.away_time())} a round until you choose a garment again. "
+      "Everyone has the full time for the guesses."
+    </li>
+    <li>
+      "The host plays too, and knows no more than you. Someone whom they remove from the lobby can't "
+      "come back to that game."
+    </li>
+    <li>"After a game you can join its rematch, or open another if there's no seat for you."</li>
+  </ul>
 }
 
 view Step(title: Str, children: view()) {

@@ -125,6 +125,10 @@ test "the rules are at hand during a game" {
       "Score 5 points for your own delay, 2 for each rival's, and 2 for",
     )
     expect tab.has_text(css("dialog"), "you're away, and have only 30 seconds or 6 hours a round")
+    for rule in ["may share a delay", "nobody can lie", "can't come back", "open another"] {
+      expect tab.has_text(css("dialog"), rule)
+    }
+
     tab.click("Close")
     expect tab.count(css("dialog")) == 0
   })
