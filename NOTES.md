@@ -1,7 +1,7 @@
 # Notes
 
 ## Open questions
-None.
+- **Should a host be able to bar someone who has left?** Today they can't, since people who left by themselves can come back. So someone who leaves before the host confirms their removal can return, and has to be removed while they're seated.
 
 ## Rules that always hold
 ### Who may see and do what

@@ -7,7 +7,7 @@ A deduction game for two to six aliens, who each get Earth's fashion news with a
     stet prove          # proves its claims
     stet accept         # records the saved types, after they change
 
-The first two need Node 22.15 or later. To play, create an account with the code that `stet run` prints in place of a mail, choose **Host a game**, and send your friends its link.
+The first two need Node 22.15 or later, and the tests that measure the page need Chromium. To play, create an account with the code that `stet run` prints in place of a mail, choose **Host a game**, and send your friends its link.
 
 ## How sure is it?
 **Proved for every mutation,** and checked again on each save (src/state.stet):
@@ -45,7 +45,7 @@ A proof can't speak of odds. So it's only tested, on many seeded deals, that tho
 
 **Checked on every save:** that a game has at most six different players, including its host, that nobody hosts over 200 games a day, and that only staff can set someone else's name.
 
-**Only tested:** that the lobby accepts what it should, and that a new rematch opens when it should; which games are in a player's list, and their figures there; that a player is sent the right names, who is ready and their own latest choice; that players and garments can be told apart; that each game is given a new code, which is hard to guess; that the rolls never run out; how well robots play; accounts; races, lost replies and restarts; and everything on the page, including the countdown. src/access.tests also runs the whole server in pairs of worlds that differ in the delays and the history, a sealed choice or a sealed guess, and compares what a player is sent.
+**Only tested:** that the lobby accepts what it should, and that a new rematch opens when it should; which games are in a player's list, and their figures there; that a player is sent the right names, who is ready and their own latest choice; that players and garments can be told apart; that each game is given a new code, which is hard to guess; that the rolls never run out; how well robots play; accounts; races, lost replies and restarts; and everything on the page, including the countdown, and that long names and the host's form fit the screen. src/access.tests also runs the whole server in pairs of worlds that differ in the delays and the history, a sealed choice or a sealed guess, and compares what a player is sent.
 
 Nothing stops players from comparing screens, or one person from taking two seats with two accounts. Games are kept for good, in memory, so many accounts together could fill the server. Whoever runs the server can read its disk. No mail tells a player that it's their move.
 
@@ -64,6 +64,6 @@ Stet's pages are experimental.
 For a hosting service, run `stet release --verify --target x86_64-linux-gnu` and then `stet deploy docker`, which adds a Dockerfile and out/backup. Ship everything in out/, and give it these settings. `stet doc DEPLOY BACKUPS` has the rest.
 - HOST=0.0.0.0 serves other machines, and PORT is 8080 by default. HOSTS lists the names that people call it by, separated by commas, such as notes.example.com or a router's nas.lan or nas.fritz.box. The server refuses any other, apart from an address or a local name such as localhost.
 - STET_BEHIND_PROXY=https says that a proxy in front of it handles TLS. With no proxy, as on a local network, set it to `none`. Passwords and cookies then travel unencrypted.
-- DATA is the folder that it saves in, which has to be on a disk that lasts. After the first start, set DATA_THERE=1, so that it won't start empty if that disk is missing. Back it up with `out/backup --from FOLDER --to NEW_FOLDER`, and never with cp.
+- DATA is the folder that it saves in, which has to be on a disk that lasts. After the first start, set DATA_THERE=1, so that it won't start empty if that disk is missing. Back it up with `out/backup --from FOLDER --to NEW_FOLDER`, and never with cp. Do that before each upgrade, since an earlier release may refuse what a later one has saved.
 - ADMIN_EMAIL and ADMIN_PASSWORD add an admin. Use an address that's yours, since its mail can reset the password. If no admin can sign in, a new address adds another.
 - SMTP is the mail relay's HOST:PORT, and SMTP_LOGIN is user:password@HOST if it needs a login. MAIL_FROM is the sender's address, and SITE_URL is where a mail's links lead.
