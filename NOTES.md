@@ -1,7 +1,7 @@
 # Notes
 
 ## Open questions
-- **Should a host be able to bar someone who has left?** Today they can't, since people who left by themselves can come back. So someone who leaves before the host confirms their removal can return, and has to be removed while they're seated.
+None.
 
 ## Rules that always hold
 ### Who may see and do what
@@ -12,7 +12,7 @@
 - Nobody is seated by someone else, or seated twice. A game has at most six seats, and one is its host's.
 - The host plays. They enter the garments, and know no more about the history or the delays than anyone else.
 - Only the host can add a robot, remove someone else, start the game or call it off.
-- A game's name, host, pace and wardrobe never change. Once it has started its seats don't either, and it can't be called off.
+- A game's name, host, pace and wardrobe never change, and nor does whether it has calls. Once it has started its seats don't either, and it can't be called off.
 - Only its players can see a game that has started. Staff and admins look after accounts, and see no more of a game than anyone else.
 
 ### The game
@@ -28,15 +28,33 @@
 - Guesses come after eight rounds. Nobody else sees them until the game ends, and then nothing changes.
 - Nobody chooses a garment or guesses for another person.
 - A robot knows only what a person in its seat would.
+- Saved games load and play on, and finished games keep their scores and places.
+
+### Calls
+- A *call* is a sealed bet on one seat's delay. It's made only by its own player, in a round that's open, in a game that has calls.
+- A player can call each seat once a game, including their own. A call never changes, and can't be taken back.
+- Until the game ends, nothing that a player is sent shows whether anyone else, person or robot, has made a call, or whether their own is right.
+- A call isn't a move. It doesn't make a player ready, end their being away, or change anyone's time.
+- A right call wins 8 in round 1, 7 in round 2, and so on down to 1 in round 8. A wrong call loses 8, whenever it was made.
+- Robots call under the same rules, from only what a person in their seat has seen by that round.
 
 ## Other rules
 - A game is won on points: 5 for your own delay, 2 for each rival's, and 2 for each rival who guesses yours wrong. Showing the garment that has just changed in your broadcast is a *scoop*, and your first three score 1 each.
+- Totals include calls, and can be below zero. The winner, the places and "Past games" go by those totals.
+- The guesses may differ from the calls. A call fools nobody, and counts even if its player makes no guesses.
+- A game has calls unless its host turns them off when setting it up, and the lobby says which. Games and lobbies that were saved before there were calls have none, and nor do their rematches.
+- A player may call before or after choosing their garment, and may call several seats in one round. The page asks first, and says what the call would win or lose.
+- A call is for the round that the page showed when it asked. If that round has closed, the call is refused, and the page says so.
+- A player whose choice of garment would close the round is warned to call first, unless they've already called every seat.
+- A player sees their own calls on any device, during the rounds and beside their guesses. The results have a column for calls and list every one, by caller and then by round, unless the game has no calls.
+- Over many games, robots' calls win more than they lose.
+- The logbook marks the garment that the player showed in each closed round. A rival's garment that's slid past the first or last round stays readable, and counts as neither a match nor a clash.
 - Nothing stops one person from having a second account, which counts as another person.
 - A wardrobe has 2 to 8 each of hats, coats and shoes. Each name has up to 30 characters, and differs from the others of its kind.
 - In a code that's typed, only the letters and digits count, in either case.
 - A game needs two players, and robots count.
 - The host is asked before removing a person, whose page then says that they were removed and offers no seat. It holds for that one game, and not for its rematches. A robot can be added again.
-- Someone who left by themselves can come back, even if the host was just about to remove them. The host's question then closes, or they're told that nobody was removed.
+- Someone who left by themselves can come back, and the host can't bar them, even if they were just about to be removed. The host's question then closes, or they're told that nobody was removed.
 - A robot shows the garment that has been in its broadcast longest, except when it risks a scoop. Some never do.
 - Players who have the same name are shown with their seats' numbers. If that still leaves two alike, everyone is.
 - A long name is wrapped, so that it hides nobody's results. In the top bar and the logbook it's shortened.
@@ -51,5 +69,5 @@
 - A finished game's button does the first of these that's possible, and takes the oldest rematch if several fit. It reads "Join the rematch" for the first two, and "Play again" for the last.
   1. It takes the player to a rematch of that game in which they have a seat, even one that's over.
   2. It seats them in one that hasn't started, isn't full and hasn't removed them.
-  3. It opens a new one, which they host, with the finished game's name, wardrobe, pace and robots.
+  3. It opens a new one, which they host, with the finished game's name, wardrobe, pace and robots, and with calls if it had them.
 - How a player has slid the logbook's rows, guesses that they haven't sent, and a game that they haven't finished setting up are kept on their device only.
