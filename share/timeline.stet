@@ -8,6 +8,8 @@ pub const history_size = max_delay + round_count
 
 pub type Delay = Int where 0 <= it <= max_delay, "Choose a delay from 0 to 3."
 
+pub type Round = Int where 0 <= it < round_count
+
 // Returns the position in the history of what a player receives in this round.
 pub fn step_at(round: Int, delay: Delay) -> Int { max_delay + round - delay }
 
