@@ -14,6 +14,7 @@ pub data Game {
   created: Moment,
   players: List<Player>,
   removed: Set<Text> = Set(),  // the ids of the people whom the host has removed
+  has_calls: Bool = false,  // A game that was saved before there were calls has none.
 } where players.size <= max_players and players.has(:person(host_id)) and are_distinct(players)
 
 fn are_distinct(players: [Player]) -> Bool {
@@ -29,6 +30,7 @@ pub fn Game.has_setup_of(self, other: Game) -> Bool {
     and @host_id == other.host_id
     and @pace == other.pace
     and @wardrobe == other.wardrobe
+    and @has_calls == other.has_calls
 }
 
 // `hosted` has each game's host, and when they opened it.

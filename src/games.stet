@@ -18,6 +18,7 @@ pub data GamePage {
   title: Text,
   pace: Pace,
   wardrobe: Wardrobe,
+  has_calls: Bool,
   seats: List<Seat>,
   was_removed: Bool,
   sight: Sight?,
@@ -47,6 +48,7 @@ export query one(user: User, db: State, code: Text) -> GamePage {
     title: saved.title,
     pace: saved.pace,
     wardrobe: saved.wardrobe,
+    has_calls: saved.has_calls,
     seats: seats_of(user, saved, names_in(db, saved)),
     was_removed: saved.removed.has(user.id),
     sight: access.sight(db, user.id, code),

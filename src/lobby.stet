@@ -18,15 +18,16 @@ export mutation host(
   title: Title,
   pace: Pace,
   wardrobe: Wardrobe,
+  has_calls: Bool = true,
 ) -> After<NewGame, Text> {
   for kind in Kind.all {
     if rail_problem(wardrobe.rail(kind)) is some(problem) { fail calls.invalid(problem) }
   }
 
-  After(NewGame { code: codes.draw(), title, pace, wardrobe })
+  After(NewGame { code: codes.draw(), title, pace, wardrobe, has_calls })
 }
 
-data NewGame { code: Text, title: Title, pace: Pace, wardrobe: Wardrobe }
+data NewGame { code: Text, title: Title, pace: Pace, wardrobe: Wardrobe, has_calls: Bool }
 
 NewGame is backend.Change {
   fn save(self, _user: User, edit db: State, edit tx: Tx) -> Text {
@@ -37,6 +38,7 @@ NewGame is backend.Change {
       wardrobe: @wardrobe,
       created: tx.now,
       players: [:person(tx.user_id)],
+      has_calls: @has_calls,
     })
 
     @code

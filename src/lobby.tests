@@ -7,8 +7,8 @@ import ./main { play }
 import ./rematch
 import ./turns { play_rounds }
 
-pub fn hosted_by(client: TestClient, pace: Pace = :live) -> Text {
-  client.send(Server.lobby.host("Friday night", pace, sample_wardrobe()))
+pub fn hosted_by(client: TestClient, pace: Pace = :live, has_calls: Bool = true) -> Text {
+  client.send(Server.lobby.host("Friday night", pace, sample_wardrobe(), has_calls: has_calls))
 }
 
 pub fn remove_seat(host: TestClient, code: Str, seat: Int) {

@@ -8,8 +8,8 @@ import ./lobby { hosted_by, remove_seat }
 import ./main { play }
 import ./turns { play_rounds, started_by }
 
-fn finished_by(players: [TestClient]) -> Text {
-  code = started_by(players, robots: 1)
+fn finished_by(players: [TestClient], has_calls: Bool = true) -> Text {
+  code = started_by(players, robots: 1, has_calls: has_calls)
   play_rounds(players, code, 8)
   for player in players {
     player.send(Server.turns.guess(code, List.filled(players.size + 1, 0)))
@@ -30,6 +30,14 @@ test "one player opens a rematch with the same robots, and another joins it"
     wait(1s)
     ann.click("Join the rematch")
     expect ann.texts(css(".seat strong")) == ["bo", "Zorp", "ann"]
+  })
+}
+
+test "a rematch has calls just if its game had" with scenarios {
+  play(() => {
+    (ann, has_calls) = (joined("ann"), each(true, false))
+    next = ann.send(Server.rematch.ask(finished_by([copy ann], has_calls: has_calls)))
+    expect ann.send(Server.games.one(next)).has_calls == has_calls
   })
 }
 

@@ -83,8 +83,10 @@ pub State is saved_state.Stored {
       now.has_setup_of(was)
     })
 
-    kept_setup_is_fixed =
-      tx.keeps_rule("a game's name, host, pace and wardrobe never change", setup_is_fixed)
+    kept_setup_is_fixed = tx.keeps_rule(
+      "a game's name, host, pace, wardrobe and choice of calls never change",
+      setup_is_fixed,
+    )
     proved require kept_setup_is_fixed
 
     only_host = games.all_changes(

@@ -44,12 +44,13 @@ test "only staff can set someone else's name" {
   expect is_allowed("bo", Role.staff.rank(), current => current.names.put("ann", "Ann"))
 }
 
-test "a game's name, host, pace and wardrobe never change" {
+test "a game's name, host, pace, wardrobe and choice of calls never change" {
   was = anns_game([:person("ann"), :person("bo")])
   changed = each(
     Game { ..was, title: "Saturday" },
     Game { ..was, host_id: "bo" },
     Game { ..was, pace: :slow },
+    Game { ..was, has_calls: not was.has_calls },
     Game { ..was, wardrobe: Wardrobe { ..was.wardrobe, hats: ["Fez", "Cap"] } },
   )
   expect not is_allowed("ann", current => current.games.put("lobby", changed))

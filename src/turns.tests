@@ -9,8 +9,8 @@ import ./lobby { hosted_by }
 import ./main { play }
 
 // Starts a game that the first player hosts, and returns its code.
-pub fn started_by(players: [TestClient], robots: Int = 0, pace: Pace = :live) -> Text {
-  code = hosted_by(players[0], pace)
+pub fn started_by(players: [TestClient], robots: Int = 0, pace: Pace = :live, has_calls: Bool = true) -> Text {
+  code = hosted_by(players[0], pace, has_calls: has_calls)
   for player in players[1..] { player.send(Server.lobby.join(code)) }
   for _ in 0..robots { players[0].send(Server.lobby.add_robot(code)) }
   players[0].send(Server.lobby.start(code))

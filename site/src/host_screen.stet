@@ -14,9 +14,9 @@ import ./pictures { GarmentIcon }
 import ./presets { Preset }
 
 // `rails` has the names of the hats, the coats and the shoes.
-data Setup { title: Title, pace: Pace, rails: List<List<Text>> }
+data Setup { title: Title, pace: Pace, has_calls: Bool, rails: List<List<Text>> }
 
-const usual = Setup { title: "Earth Fashion Week", pace: :live, rails: presets.classics.rails }
+const usual = Setup { title: "Earth Fashion Week", pace: :live, has_calls: true, rails: presets.classics.rails }
 
 view HostScreen() at "/host" in Shell {
   var draft = Draft.of(usual)
@@ -52,6 +52,11 @@ view HostScreen() at "/host" in Shell {
           </select>
         </label>
       </div>
+      <label>
+        <input type="checkbox" checked={edit @draft.has_calls}/>
+        "Play with calls"
+        <small>"Players can make sealed bets on a delay, which win more the sooner they're made."</small>
+      </label>
       <hgroup>
         <h2>"What does Earth have to wear?"</h2>
         <p>
@@ -83,7 +88,7 @@ view HostScreen() at "/host" in Shell {
 
 fn open_lobby(setup: Setup) -> Text {
   wardrobe = wardrobe_of(setup.rails) else fail calls.invalid("Mend the wardrobe first.")
-  await Server.lobby.host(setup.title, setup.pace, wardrobe)
+  await Server.lobby.host(setup.title, setup.pace, wardrobe, has_calls: setup.has_calls)
 }
 
 view RailField(kind: Kind, names: List<Text>, on.change: List<Text>) {

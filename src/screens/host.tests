@@ -78,3 +78,17 @@ test "a host is asked before a ready-made wardrobe replaces their own" with scen
     expect tab.is_visible("Remove: Pink tiara") == is_sure
   })
 }
+
+test "a game has calls unless its host turns them off, and the lobby says which"
+    with scenarios, test_tabs {
+  play(() => {
+    (tab, has_calls) = (joined("ann").open_tab("/host"), each(true, false))
+    if not has_calls { tab.click(css("[type=checkbox]")) }
+    tab.reload()
+    expect tab.is_checked(css("[type=checkbox]")) == has_calls
+    tab.click("Open the lobby")
+    guest = joined("bo").open_tab(tab.address())
+    expect guest.is_visible("This game has calls.") == has_calls
+    expect guest.is_visible("This game has no calls.") != has_calls
+  })
+}
