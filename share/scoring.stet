@@ -1,4 +1,5 @@
 // What a game is played for.
+import json { Json }
 import ./timeline { Delay, Round, round_count }
 
 pub const own_delay_points = 5
@@ -15,6 +16,9 @@ pub fn Score.total(self) -> Int { @own_delay + @rivals + @fooling + @scoops + @c
 
 // In this round, a player bet that a seat has this delay.
 pub data Call { round: Round, bet: Delay }
+
+// It's saved, and its player is sent all of it. So it mustn't say whether it's right.
+pub Call is Json
 
 // One player's call on each seat, if they've made it. It's empty in a game without calls.
 pub type Calls = List<Call?>

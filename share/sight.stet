@@ -1,7 +1,7 @@
 // All that one player knows of a game that's being played. The page and the robots both work from
 // this.
 import ./fashion { Garment, is_new, Kind, Outfit }
-import ./scoring { Ending }
+import ./scoring { Calls, Ending }
 import ./timeline { Delay, Turn }
 
 // `broadcasts` has one for each round so far, and `aliens` one for each seat. From `due`, the
@@ -14,6 +14,7 @@ pub data Sight {
   aliens: List<Alien>,
   my_pick: Kind?,
   my_guesses: List<Delay>?,
+  my_calls: Calls,
 }
 
 // What everyone knows of a player. `shown` has a garment for each round that has closed.

@@ -27,6 +27,7 @@ test "a robot finds who is ahead of it and who is behind" {
     aliens: shown.map(hats => Alien { shown: hats.map(hat), has_moved: false, is_away: false }),
     my_pick: none,
     my_guesses: none,
+    my_calls: [],
   }
 
   expect robot_guesses(seen) is [2, 0, 3]

@@ -2,6 +2,7 @@ import server/access_test { Customer }
 import server/scenarios { Reply, TestClient, anonymous, wait }
 import server/two_worlds
 import ./account { joined, signed_in }
+import ./calling { play_until }
 import ./contest { deal_of }
 import ./deal { Deal, rolls_giving }
 import ./dice
@@ -74,6 +75,24 @@ test "a rival can't tell what a player has guessed, until the game ends" with sc
   })
 }
 
+test "a rival can't tell whether a player has made a call, until the game ends" with scenarios {
+  set_time_limit(5m)
+  two_worlds.run(play, worlds => {
+    players = three_players()
+    code = started_by(players)
+    play_rounds(players, code, 1)
+    _ = worlds.secretly(
+      owner: players[1],
+      outsiders: [players[0], anonymous()],
+      () => players[1].post_call(Server.turns.call(code, 1, 0, 2)),
+    )
+    players[0].send(Server.turns.call(code, 1, 0, 2))
+    try_refused_calls(players[0], code, 1)
+    play_until(8, players, code)
+    try_refused_calls(players[0], code, 8)
+  })
+}
+
 // The second seat gets the same eight broadcasts from each, though it's on time in one and three
 // steps late in the other. The shoes never change, so showing them gives nothing away.
 fn on_time_deal() -> Deal {
@@ -100,6 +119,10 @@ test "a player can't tell the delays or the rest of the history, until the game 
     )
     for round in 0..8 {
       expect sight_of(bo, code).broadcasts == late_deal().history[..=round]
+      if round < 3 {
+        bo.send(Server.turns.call(code, round, round, on_time_deal().delays[round]))
+      }
+
       try_refused_calls(bo, code, round)
       for player in players { player.send(Server.turns.show(code, round, :shoes)) }
     }
@@ -139,6 +162,8 @@ fn try_refused_calls(player: TestClient, code: Str, turn: Int) {
     Server.turns.go_on(code, turn - 1),
     Server.turns.go_on(code, turn),
     Server.turns.go_on(code, turn + 1),
+    Server.turns.call(code, turn - 1, 0, 0),
+    Server.turns.call(code, turn, 3, 0),
   ] {
     expect player.send(call) fails e and e.kind is :invalid
   }
@@ -171,12 +196,13 @@ fn set_up_users(name: Str) -> Customer {
 fn set_up_games(user: TestClient, rival: TestClient) {
   finish_and_ask_again(user, rival)
   _ = started_by([copy user, copy rival])
-  user.send(Server.lobby.add_robot(hosted_by(user, :slow)))
+  user.send(Server.lobby.add_robot(hosted_by(user, :slow, has_calls: false)))
 }
 
 fn finish_and_ask_again(user: TestClient, rival: TestClient) {
   players = [copy user, copy rival]
   finished = started_by(players)
+  user.send(Server.turns.call(finished, 0, 1, 2))
   play_rounds(players, finished, 8)
   user.send(Server.turns.guess(finished, [0, 1]))
   wait(6m)

@@ -8,7 +8,7 @@ part rulebook
 
 import server/store
 import ../share/fashion { Garment, Kind, Outfit, Wardrobe }
-import ../share/scoring { Ending }
+import ../share/scoring { Call, Calls, Ending }
 import ../share/setup { Pace }
 import ../share/sight { Alien, Outcome, Sight }
 import ../share/sleuthing
@@ -23,7 +23,7 @@ data Pick { kind: Kind, is_chosen: Bool }
 
 type Picks = List<Pick> where it.size == round_count
 
-// Each list has an item for each seat.
+// Each list has an item for each seat, except that `calls` is empty in a game without them.
 pub type Contest {
   dealt: Deal,
   is_robot: List<Bool>,
@@ -32,10 +32,13 @@ pub type Contest {
   turn: Turn,
   turn_began: Moment,
   pace: Pace,
+  calls: List<Calls> = [],
 }
   where is_robot.size == dealt.delays.size
     and picks.size == dealt.delays.size
     and guesses.size == dealt.delays.size
+    and (calls.is_empty() or calls.size == dealt.delays.size)
+    and calls.all(it => it.size == dealt.delays.size)
 
 pub Contest is store.Row
 
@@ -43,6 +46,7 @@ pub fn Contest.new(
   take dealt: Deal,
   take is_robot: List<Bool>,
   pace: Pace,
+  has_calls: Bool,
   now: Moment,
   edit dice: Dice,
 ) -> Contest {
@@ -50,6 +54,7 @@ pub fn Contest.new(
   claim result.dealt == dealt and result.are_picks_drawn(old dice, 0)
   claim result.is_robot == is_robot and result.guesses.all(it => it is none)
   claim result.turn == 0 and result.turn_began == now and result.pace == pace
+  claim result.calls.is_empty() != has_calls and result.has_no_call_made()
 
   var picks = List<Picks>()
   for seat in 0..is_robot.size {
@@ -67,7 +72,9 @@ pub fn Contest.new(
   }
 
   guesses: List<List<Delay>?> = List.filled(is_robot.size, none)
-  Contest { dealt, is_robot, picks, guesses, turn: 0, turn_began: now, pace }
+  none_made: Calls = List.filled(is_robot.size, none)
+  calls = List.filled(if has_calls { is_robot.size } else { 0 }, none_made)
+  Contest { dealt, is_robot, picks, guesses, turn: 0, turn_began: now, pace, calls }
 }
 
 pub fn Contest.seat_count(self) -> Size { @dealt.delays.size }
@@ -87,7 +94,12 @@ pub fn Contest.sight(self, seat: Int) -> Sight {
     aliens: List.filled_by(@seat_count(), other => @alien(other)),
     my_pick: if is_choosing and @has_moved(seat) { @picks[seat][@turn].kind } else { none },
     my_guesses: @guesses[seat],
+    my_calls: @calls_by(seat),
   }
+}
+
+fn Contest.calls_by(self, seat: Int) -> Calls {
+  if @calls.is_empty() { [] } else { @calls[seat] }
 }
 
 fn Contest.broadcast(self, seat: Int, round: Int) -> Outfit {
@@ -139,6 +151,7 @@ pub fn Contest.outcome(self) -> Outcome? {
     delay: @dealt.delays[seat],
     guesses: @guesses[seat],
     scoops: @sight(seat).scoop_count(),
+    calls: @calls_by(seat),
   })
 
   Outcome { history: @dealt.history, endings }

@@ -11,9 +11,13 @@ pub fn deal_of(outfits: [Int], take delays: List<Delay>) -> Deal {
 }
 
 // The three seats run two, zero and three steps late.
-pub fn sample_contest(take is_robot: List<Bool> = [false, false, false], seed: Int = 1) -> Contest {
+pub fn sample_contest(
+  take is_robot: List<Bool> = [false, false, false],
+  seed: Int = 1,
+  has_calls: Bool = true,
+) -> Contest {
   var dice = seeded(seed)
-  Contest(deal_of(sample_history, [2, 0, 3]), is_robot, :live, Moment.epoch(), edit dice)
+  Contest(deal_of(sample_history, [2, 0, 3]), is_robot, :live, has_calls, Moment.epoch(), edit dice)
 }
 
 pub fn redealt(take contest: Contest) -> Contest {
@@ -28,6 +32,8 @@ pub type Tampering =
   | begin_at(Duration)
   | slow_down
   | drop_delays
+  | set_call(seat: Int, about: Int, call: Call?)
+  | drop_calls
 
 pub fn tampered(take contest: Contest, tampering: Tampering) -> Contest {
   match tampering {
@@ -36,6 +42,8 @@ pub fn tampered(take contest: Contest, tampering: Tampering) -> Contest {
     :begin_at(time) => contest.turn_began = Moment.epoch() + time
     :slow_down => contest.pace = :slow
     :drop_delays => contest.dealt.delays = [0, 0, 0]
+    :set_call(seat, about, call) => contest.calls[seat][about] = call
+    :drop_calls => contest.calls = []
   }
 
   contest
@@ -111,9 +119,9 @@ test "the last guess ends the game, and then nothing changes" {
 
   contest = moved(contest, 2, :guess([3, 2, 1]))
   expect contest.outcome()?.endings == [
-    Ending { delay: 2, guesses: some([2, 0, 3]), scoops: 2 },
-    Ending { delay: 0, guesses: some([0, 0, 0]), scoops: 2 },
-    Ending { delay: 3, guesses: some([3, 2, 1]), scoops: 2 },
+    Ending { delay: 2, guesses: some([2, 0, 3]), scoops: 2, calls: [none, none, none] },
+    Ending { delay: 0, guesses: some([0, 0, 0]), scoops: 2, calls: [none, none, none] },
+    Ending { delay: 3, guesses: some([3, 2, 1]), scoops: 2, calls: [none, none, none] },
   ]
   expect moved(contest, 1, :guess([2, 0, 3])) fails Refusal.is_over
 }
@@ -231,4 +239,54 @@ test "a missed round shows any garment as often as another, whatever the player'
       expect is_even(pairs, 9)
     }
   }
+}
+
+// ## Calls
+
+test "a player calls several seats in a round, before or after choosing, and only they see it" {
+  uncalled = moved(after_rounds(2, sample_contest()), 1, :show(2, :hat))
+  var contest = moved(after_rounds(2, sample_contest()), 1, :call(2, 1, 3))
+  contest = moved(moved(contest, 1, :show(2, :hat)), 1, :call(2, 0, 2))
+  expect contest.sight(1).my_calls
+    == [some(Call { round: 2, bet: 2 }), some(Call { round: 2, bet: 3 }), none]
+  expect Sight { ..contest.sight(1), my_calls: [none, none, none] } == uncalled.sight(1)
+  expect contest.sight(0) == uncalled.sight(0) and contest.sight(2) == uncalled.sight(2)
+}
+
+test "a second call on a seat is refused, in that round or a later one, but not a rival's" {
+  round = each(0, 3)
+  contest = after_rounds(round, moved(sample_contest(), 0, :call(0, 1, 2)))
+  expect moved(contest, 0, :call(round, 1, each(2, 0))) fails Refusal.already_called
+  expect moved(contest, 2, :call(round, 1, 2)) succeeds
+}
+
+test "a call needs a game with calls, the round that's open and a seat that's there" {
+  expect moved(sample_contest(has_calls: false), 0, :call(0, 1, 2)) fails Refusal.has_no_calls
+  contest = after_rounds(2, sample_contest())
+  for round in [-1, 1, 3, 99] {
+    expect moved(contest, 0, :call(round, 1, 2)) fails Refusal.call_not_in_time
+  }
+
+  for about in [-1, 3] {
+    expect moved(contest, 0, :call(2, about, 2)) fails Refusal.no_such_seat
+  }
+
+  for round in [7, 8] {
+    expect moved(
+      after_rounds(8, sample_contest()),
+      0,
+      :call(round, 1, 2),
+    ) fails Refusal.call_not_in_time
+  }
+}
+
+test "a call leaves a player away and the round open, and scores though they make no guesses" {
+  var contest = gone_on_after(2m, gone_on_after(2m, sample_contest([false, false, true])))
+  contest = moved(contest, 0, :show(2, :hat), at: 4m)
+  contest = moved(contest, 1, :call(2, 0, 2), at: 4m + 10s)
+  expect contest.turn == 2
+    and contest.sight(0).aliens[1] is Alien { has_moved: false, is_away: true, .. }
+  for _ in 2..8 { contest = gone_on_after(30s, contest) }
+  contest = moved(moved(contest, 0, :guess([2, 0, 3])), 0, :go_on(8), at: 1h)
+  expect contest.outcome() is some(end) and scoring.score_all(end.endings)[1].calls == 6
 }

@@ -2,16 +2,20 @@
 // save.
 part of contest
 
-// It has the game's seats and pace, its first round opens now, and no person has a move in it yet.
+// It has the game's seats, pace and choice of calls, and its first round opens now. No person has a
+// move in it yet, and nobody has a call.
 pub fn Contest.is_start_of(self, game: Game, now: Moment) -> Bool {
   if @turn != 0 or @turn_began != now or @pace != game.pace { return false }
   if @seat_count() != game.players.size { return false }
+  if @calls.is_empty() == game.has_calls or not @has_no_call_made() { return false }
   every seat, player in game.players {
     @is_robot[seat] == (player is :robot(_))
       and @guesses[seat] is none
       and @picks[seat].all(pick => pick.is_chosen == @is_robot[seat])
   }
 }
+
+fn Contest.has_no_call_made(self) -> Bool { @calls.all(made => made.all(call => call is none)) }
 
 pub fn Contest.has_late_player(self) -> Bool { @dealt.delays.any(delay => delay > 0) }
 
@@ -33,6 +37,18 @@ pub fn Contest.keeps_others_of(self, was: Contest, mover: Int) -> Bool {
     seat == mover
       or (@picks[seat] == was.picks[seat]
         and (@is_robot[seat] or @guesses[seat] == was.guesses[seat]))
+  }
+}
+
+// No call has changed or gone, and each new one is `mover`'s own, for the round that's open.
+pub fn Contest.keeps_calls_of(self, was: Contest, mover: Int) -> Bool {
+  if @calls.size != was.calls.size { return false }
+  every seat, made in @calls {
+    every about, call in made {
+      earlier = was.calls[seat][about]
+      call == earlier
+        or (earlier is none and call?.round == @turn and seat == mover and @turn == was.turn)
+    }
   }
 }
 

@@ -14,7 +14,7 @@ pub data Game {
   created: Moment,
   players: List<Player>,
   removed: Set<Text> = Set(),  // the ids of the people whom the host has removed
-  has_calls: Bool = false,  // A game that was saved before there were calls has none.
+  has_calls: Bool = false,     // A game that was saved before there were calls has none.
 } where players.size <= max_players and players.has(:person(host_id)) and are_distinct(players)
 
 fn are_distinct(players: [Player]) -> Bool {

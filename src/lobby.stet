@@ -136,7 +136,7 @@ Start is backend.Change {
     var rolled = copy @rolled
     dealt = Deal(saved.wardrobe, saved.players.size, edit rolled)
     is_robot = saved.players.map(player => player is :robot(_))
-    contest = Contest(dealt, is_robot, saved.pace, tx.now, edit rolled)
+    contest = Contest(dealt, is_robot, saved.pace, saved.has_calls, tx.now, edit rolled)
     db.contests.insert(@code, Private(@code, contest))
   }
 }

@@ -37,6 +37,7 @@ claim never uses private_rows.read_as except [
   turns.show,
   turns.guess,
   turns.go_on,
+  turns.call,
   access.finished_game,
   state.State.rules,
 ]

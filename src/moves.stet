@@ -1,8 +1,13 @@
 // What players do.
 part of contest
 
-// A move names its turn, so that one from a screen that's behind can't land in the next.
-pub type Move = show(round: Int, kind: Kind) | guess(delays: List<Delay>) | go_on(turn: Int)
+// A move names its turn, so that one from a screen that's behind can't land in the next. A call is
+// sent in the same way, but its player hasn't moved by making one.
+pub type Move =
+  | show(round: Int, kind: Kind)
+  | guess(delays: List<Delay>)
+  | go_on(turn: Int)
+  | call(round: Int, about: Int, bet: Delay)
 
 pub table Refusal   | message: Str {
   is_over           | "This game is over, so nothing more can be changed."
@@ -12,6 +17,10 @@ pub table Refusal   | message: Str {
   already_gone_on   | "The game has already moved on."
   move_first        | "Make your own move first."
   still_has_time    | "The others still have time to move."
+  has_no_calls      | "This game has no calls."
+  call_not_in_time  | "That round isn't open any more, so your call wasn't made."
+  no_such_seat      | "This game has no such seat."
+  already_called    | "You've already called that alien, and a call can't be changed."
 }
 
 pub fn Contest.make_move(edit self, seat: Int, move: Move, now: Moment) {
@@ -20,13 +29,17 @@ pub fn Contest.make_move(edit self, seat: Int, move: Move, now: Moment) {
   claim if succeeds { @keeps_past_of(old self) }
   claim if succeeds { @keeps_others_of(old self, seat) }
   claim if succeeds { @keeps_time_of(old self, seat, now) }
+  claim if succeeds { @keeps_calls_of(old self, seat) }
 
   // Refusing every move would keep those too, so these say which are accepted, and what's saved.
   claim succeeds == is_valid(old self, seat, move, now)
   claim if fails { identical(self, old self) } else { is_saved(old self, self, seat, move) }
 
+  // A call changes nothing but the calls, so nobody's readiness, absence or time.
+  claim if move is :call(..) { identical(self, Contest { ..old self, calls: @calls }) }
+
   // One turn closes if the player went on, or was the last to move, and otherwise none does.
-  claim if succeeds {
+  claim if succeeds and move is not :call(..) {
     if move is :go_on(_) or have_all_moved_in(self, old @turn) {
       @turn == old @turn + 1 and @turn_began == now
     } else {
@@ -41,6 +54,7 @@ pub fn Contest.make_move(edit self, seat: Int, move: Move, now: Moment) {
     :show(round, kind) => @show(seat, round, kind)
     :guess(delays) => @guess(seat, delays)
     :go_on(turn) => @check_may_go_on(seat, turn, now)
+    :call(round, about, bet) => return @call(seat, round, about, bet)
   }
 
   if move is :go_on(_) or @has_everyone_moved() { @close_turn(now) }
@@ -55,6 +69,14 @@ fn Contest.guess(edit self, seat: Int, take delays: List<Delay>) {
   if @turn != guessing_turn { fail Refusal.too_soon_to_guess }
   if delays.size != @seat_count() { fail Refusal.wrong_guess_count }
   @guesses[seat] = delays
+}
+
+fn Contest.call(edit self, seat: Int, round: Int, about: Int, bet: Delay) {
+  if @calls.is_empty() { fail Refusal.has_no_calls }
+  if round != @turn or round >= round_count { fail Refusal.call_not_in_time }
+  if not (0 <= about < @seat_count()) { fail Refusal.no_such_seat }
+  if @calls[seat][about] is not none { fail Refusal.already_called }
+  @calls[seat][about] = Call { round, bet }
 }
 
 fn Contest.check_may_go_on(self, seat: Int, turn: Int, now: Moment) {

@@ -94,6 +94,7 @@ fn try_move(db: State, edit tx: Tx, code: Text, move: Move) {
     :show(round, kind) => turns.show(edit trial, edit tx, code, round, kind)
     :guess(delays) => turns.guess(edit trial, edit tx, code, delays)
     :go_on(turn) => turns.go_on(edit trial, edit tx, code, turn)
+    :call(round, about, bet) => turns.call(edit trial, edit tx, code, round, about, bet)
   }
 }
 

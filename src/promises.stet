@@ -44,6 +44,7 @@ pub proof fn outcome_is_true(contest: Contest, seat: Int) {
     and end.endings.size == contest.seat_count()
     and end.endings[seat].delay == contest.dealt.delays[seat]
     and end.endings[seat].guesses == contest.guesses[seat]
+    and end.endings[seat].calls == (contest.calls.get(seat) else [])
     and end.endings[seat].scoops == range_list(0, 8).count(round => is_scoop(contest, seat, round))
 }
 
@@ -101,11 +102,13 @@ pub proof fn nobody_waits_too_long(contest: Contest, seat: Int, now: Moment) {
 }
 
 // Two contests look the same from a seat if they agree on what it may know. So a Sight gives away
-// nothing else about the delays, the history, or the others' broadcasts, sealed picks and guesses.
+// nothing else about the delays, the history, or the others' broadcasts, sealed picks, guesses and
+// calls.
 pub proof fn sight_keeps_secrets(a: Contest, b: Contest, seat: Int) {
   require 0 <= seat < a.seat_count() and a.seat_count() == b.seat_count()
   require a.turn == b.turn and a.turn_began == b.turn_began and a.pace == b.pace
   require identical(a.picks[seat], b.picks[seat]) and identical(a.guesses[seat], b.guesses[seat])
+  require identical(a.calls.get(seat), b.calls.get(seat))
   require every round in 0..min(a.turn + 1, 8) {
     a.broadcast(seat, round) == b.broadcast(seat, round)
   }

@@ -8,11 +8,13 @@ pub spec fn is_valid(contest: Contest, seat: Int, move: Move, now: Moment) -> Bo
     :show(round, _) => round == contest.turn and round < 8
     :guess(delays) => contest.turn == 8 and delays.size == contest.picks.size
     :go_on(turn) => turn == contest.turn and turn <= 8 and may_go_on(contest, seat, now)
+    :call(round, about, _) =>
+      round == contest.turn and round < 8 and contest.calls.get(seat)?.get(about) is some(none)
   }
 }
 
-// The player's picks and guesses have this move in them, and are otherwise as they were. A robot
-// makes its own guesses.
+// The player's picks, guesses and calls have this move in them, and are otherwise as they were. A
+// robot makes its own guesses and calls.
 pub spec fn is_saved(was: Contest, now: Contest, seat: Int, move: Move) -> Bool {
   if not (0 <= seat < min(was.picks.size, now.picks.size)) { return false }
   picks_agree = every round in 0..8 {
@@ -23,7 +25,19 @@ pub spec fn is_saved(was: Contest, now: Contest, seat: Int, move: Move) -> Bool 
   }
 
   guessed = if move is :guess(delays) { some(delays) } else { was.guesses[seat] }
-  picks_agree and (was.is_robot[seat] or now.guesses[seat] == guessed)
+  calls_agree = every about in 0..was.picks.size {
+    match move {
+      :call(round, called, bet) if called == about =>
+        call_on(now, seat, about) is some(made) and made.round == round and made.bet == bet
+      else => call_on(now, seat, about) == call_on(was, seat, about)
+    }
+  }
+
+  picks_agree and (was.is_robot[seat] or (now.guesses[seat] == guessed and calls_agree))
+}
+
+spec fn call_on(contest: Contest, seat: Int, about: Int) -> Call? {
+  try (try contest.calls.get(seat)).get(about)
 }
 
 // A robot guesses once, as the last round closes, from the Sight that a person in its seat would

@@ -201,6 +201,21 @@ pub State is saved_state.Stored {
       tx.keeps_rule("turns close one at a time, once all have moved or time is up", turns_in_time)
     proved require kept_turns_in_time
 
+    calls_are_fixed = contests.all_changes(before.contests, (code, old_row, new_row) => {
+      seat = games.get(code)?.seat_of(tx.user_id)
+      is_fair(
+        old_row,
+        new_row,
+        (was, now) => seat is some(mover) and now.keeps_calls_of(was, mover),
+      )
+    })
+
+    kept_calls_are_fixed = tx.keeps_rule(
+      "a call is made by its own player in the open round, and never changes",
+      calls_are_fixed,
+    )
+    proved require kept_calls_are_fixed
+
     own_rematch = rematches.all_changes(before.rematches, (code, _, _) => {
       games.get(code)?.seat_of(tx.user_id) is not none
     })

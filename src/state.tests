@@ -1,7 +1,8 @@
 // These tests break each rule in `State.rules` on purpose. The mutations never do, so nothing else
 // would notice if a rule were weakened or removed.
 import ../share/fashion { Kind, sample_wardrobe, Wardrobe }
-import ./contest { after_rounds, moved, redealt, sample_contest, tampered }
+import ../share/scoring { Call }
+import ./contest { after_rounds, moved, redealt, sample_contest, tampered, Tampering }
 
 fn anns_game(take players: List<Player>) -> Game {
   Game {
@@ -11,6 +12,7 @@ fn anns_game(take players: List<Player>) -> Game {
     wardrobe: sample_wardrobe(),
     created: Moment.epoch(),
     players,
+    has_calls: true,
   }
 }
 
@@ -135,6 +137,8 @@ test "a game starts with its own seats, no moves made, and someone late" {
     tampered(sample_contest(), :begin_at(-1h)),
     tampered(sample_contest(), :slow_down),
     tampered(sample_contest(), :drop_delays),
+    sample_contest(has_calls: false),
+    moved(sample_contest(), 0, :call(0, 1, 2)),
   )
   expect not may_save("ann", unfair, code: "ready")
 }
@@ -191,6 +195,20 @@ test "nobody can shorten or stretch a turn" {
   expect may_save("ann", next, was: waiting, at: 2m)
   retimed = tampered(next, each(:begin_at(-1m), :begin_at(1h), :slow_down))
   expect not may_save("ann", retimed, was: waiting, at: 2m)
+}
+
+test "a call is made only by its own player, for the round that's open" {
+  (user, round) = (each("ann", "bo", "mal"), each(0, 1, 2))
+  called = tampered(in_second_round(), :set_call(1, 0, Call { round, bet: 2 }))
+  expect may_save(user, called) == (user == "bo" and round == 1)
+}
+
+test "a call never changes or goes, and a game never gains or loses its calls" {
+  was = moved(in_second_round(), 1, :call(1, 0, 2))
+  tampering =
+    each(Tampering.set_call(1, 0, Call { round: 1, bet: 3 }), :set_call(1, 0, none), :drop_calls)
+  expect not may_save("bo", tampered(was, tampering), was: was)
+  expect not may_save("bo", in_second_round(), was: tampered(in_second_round(), :drop_calls))
 }
 
 test "only a game's players open its rematch" {

@@ -1,4 +1,4 @@
-// A player's moves. moves.stet says when each is allowed.
+// A player's moves and calls. moves.stet says when each is allowed.
 import server/backend { Now, Tx }
 import ../share/fashion { Kind }
 import ../share/timeline { Delay }
@@ -24,6 +24,13 @@ export mutation go_on(edit db: State, edit tx: Tx, code: Text, turn: Int) {
   claim is_played(old db, db, old tx, code, :go_on(turn), succeeds)
 
   access.make_move(edit db, tx.user_id, code, :go_on(turn), tx.now)
+}
+
+// Bets that the seat `about` has this delay.
+export mutation call(edit db: State, edit tx: Tx, code: Text, round: Int, about: Int, bet: Delay) {
+  claim is_played(old db, db, old tx, code, :call(round, about, bet), succeeds)
+
+  access.make_move(edit db, tx.user_id, code, :call(round, about, bet), tx.now)
 }
 
 // The page counts down by this, since a device's own clock may be wrong.

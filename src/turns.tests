@@ -9,7 +9,12 @@ import ./lobby { hosted_by }
 import ./main { play }
 
 // Starts a game that the first player hosts, and returns its code.
-pub fn started_by(players: [TestClient], robots: Int = 0, pace: Pace = :live, has_calls: Bool = true) -> Text {
+pub fn started_by(
+  players: [TestClient],
+  robots: Int = 0,
+  pace: Pace = :live,
+  has_calls: Bool = true,
+) -> Text {
   code = hosted_by(players[0], pace, has_calls: has_calls)
   for player in players[1..] { player.send(Server.lobby.join(code)) }
   for _ in 0..robots { players[0].send(Server.lobby.add_robot(code)) }
@@ -94,6 +99,7 @@ test "a stranger can't see or play a game that has started, and nor can an admin
         Server.turns.show(code, 0, :hat),
         Server.turns.guess(code, [0, 0]),
         Server.turns.go_on(code, 0),
+        Server.turns.call(code, 0, 0, 0),
       ] {
         expect stranger.send(call) fails e and e.message == "That game has started without you."
       }

@@ -16,7 +16,12 @@ import ./presets { Preset }
 // `rails` has the names of the hats, the coats and the shoes.
 data Setup { title: Title, pace: Pace, has_calls: Bool, rails: List<List<Text>> }
 
-const usual = Setup { title: "Earth Fashion Week", pace: :live, has_calls: true, rails: presets.classics.rails }
+const usual = Setup {
+  title: "Earth Fashion Week",
+  pace: :live,
+  has_calls: true,
+  rails: presets.classics.rails,
+}
 
 view HostScreen() at "/host" in Shell {
   var draft = Draft.of(usual)
@@ -55,7 +60,9 @@ view HostScreen() at "/host" in Shell {
       <label>
         <input type="checkbox" checked={edit @draft.has_calls}/>
         "Play with calls"
-        <small>"Players can make sealed bets on a delay, which win more the sooner they're made."</small>
+        <small>
+          "Players can make sealed bets on a delay, which win more the sooner they're made."
+        </small>
       </label>
       <hgroup>
         <h2>"What does Earth have to wear?"</h2>

@@ -29,7 +29,9 @@ pub view Lobby(game: GamePage) {
       <hgroup>
         <h2>"Aliens"</h2>
         <p>"{game.seats.size} of {max_players} seats taken, with {game.pace.detail}."</p>
-        <p>if game.has_calls { "This game has calls." } else { "This game has no calls." }</p>
+        <p>
+          if game.has_calls { "This game has calls." } else { "This game has no calls." }
+        </p>
       </hgroup>
       if @is_hosting and game.seats.size < max_players {
         <button on.click={await Server.lobby.add_robot(game.code)}>
