@@ -1,7 +1,8 @@
 // Working out delays from what a player has seen. The logbook and the robots both do it this way.
 import ./fashion { Garment, Outfit }
+import ./scoring { Call, Calls }
 import ./sight { Sight }
-import ./timeline { Delay, max_delay }
+import ./timeline { Delay, max_delay, round_count }
 
 // How many rounds sooner than you a rival gets the same news. It's negative if they get it later.
 pub type Lead = Int where -max_delay <= it <= max_delay
@@ -59,4 +60,47 @@ fn likeliest_lead(broadcasts: [Outfit], shown: [Garment]) -> Lead {
   })
 
   best else panic("there are leads to choose from")
+}
+
+// A robot's calls, with those that it adds in this round. A wrong call costs as much as any right
+// one wins, so it waits until a seat has only one delay left.
+pub fn robot_calls(seen: Sight) -> Calls {
+  claim result.size == seen.my_calls.size
+  claim every about, call in result {
+    call == seen.my_calls[about] or (seen.my_calls[about] is none and call?.round == seen.turn)
+  }
+
+  if seen.turn >= round_count or seen.my_calls.all(call => call is not none) {
+    return seen.my_calls
+  }
+
+  leads = List.filled_by(seen.aliens.size, seat => possible_leads(seen, seat))
+  List.filled_by(seen.my_calls.size, about => {
+    if seen.my_calls[about] is some(made) { return made }
+    [bet] = all_delays.filter(delay => is_possible(leads, about, delay)) else return none
+    Call { round: seen.turn, bet }
+  })
+}
+
+const all_delays: List<Delay> = [0, 1, 2, 3]
+
+fn possible_leads(seen: Sight, seat: Int) -> List<Int> {
+  if seat == seen.seat { return [0] }
+  all_leads.filter(lead => fit(seen.broadcasts, seen.aliens[seat].shown, lead).clashes == 0)
+}
+
+// Whether this seat could have this delay, given each seat's possible leads. Everyone needs a delay
+// that fits, and if this seat is on time then another is late, or else another is on time.
+fn is_possible(leads: [List<Int>], seat: Int, delay: Delay) -> Bool {
+  (low, high) = if delay == 0 { (1, max_delay) } else { (0, 0) }
+  any mine in 0..=max_delay {
+    leads[seat].has(mine - delay)
+      and leads.all(theirs => has_delay_in(theirs, mine, 0, max_delay))
+      and any other, theirs in leads { other != seat and has_delay_in(theirs, mine, low, high) }
+  }
+}
+
+// Whether one of these leads would be a delay from `low` to `high`, if your own is `mine`.
+fn has_delay_in(leads: [Int], mine: Int, low: Int, high: Int) -> Bool {
+  leads.any(lead => low <= mine - lead <= high)
 }

@@ -1,3 +1,4 @@
+import ../share/fashion { Rail, sample_wardrobe }
 import ./dice { is_even, seeded }
 
 // An outfit is written as three digits, for its hat, its coat and its shoes, each counting from 1.
@@ -289,4 +290,43 @@ test "a call leaves a player away and the round open, and scores though they mak
   for _ in 2..8 { contest = gone_on_after(30s, contest) }
   contest = moved(moved(contest, 0, :guess([2, 0, 3])), 0, :go_on(8), at: 1h)
   expect contest.outcome() is some(end) and scoring.score_all(end.endings)[1].calls == 6
+}
+
+// A game of robots and one person, who chooses at random and makes no calls.
+fn played_out(seed: Int, robots: Int, wardrobe: Wardrobe, has_calls: Bool = true) -> Outcome {
+  var dice = seeded(seed), choices = seeded(-1 - seed)
+  is_robot = List.filled_by(robots + 1, seat => seat > 0)
+  dealt = Deal(wardrobe, is_robot.size, edit dice)
+  var contest = Contest(dealt, is_robot, :live, has_calls, Moment.epoch(), edit dice)
+  for round in 0..8 {
+    contest = moved(contest, 0, :show(round, any_kind(edit choices)))
+  }
+
+  moved(contest, 0, :guess(List.filled(is_robot.size, 0))).outcome() else panic("all have guessed")
+}
+
+test "in 500 games, the calls of three robots add up to more than zero" {
+  set_time_limit(2m)
+  var totals = List.filled(4, 0)
+  for seed in 0..500 {
+    for seat, score in scoring.score_all(played_out(seed, 3, sample_wardrobe()).endings) {
+      totals[seat] += score.calls
+    }
+  }
+
+  expect totals[0] == 0 and totals[1..].all(total => total > 0)
+}
+
+test "no robot makes a wrong call, whatever the table and the wardrobe" (seed: u32) {
+  (robots, rail) = (1 + Int(seed) % 5, Rail(List.filled_by(2 + Int(seed) % 7, i => "Style {i}")))
+  endings = played_out(seed, robots, Wardrobe { hats: rail, coats: rail, shoes: rail }).endings
+  for ending in endings {
+    for about, call in ending.calls { expect call is none or call?.bet == endings[about].delay }
+  }
+}
+
+test "a game without calls goes just as one with them, but no robot makes any" (seed: u32) {
+  end = played_out(seed, 2, sample_wardrobe())
+  expect played_out(seed, 2, sample_wardrobe(), has_calls: false)
+    == Outcome { ..end, endings: end.endings.map(it => Ending { ..it, calls: [] }) }
 }

@@ -40,14 +40,15 @@ pub fn Contest.keeps_others_of(self, was: Contest, mover: Int) -> Bool {
   }
 }
 
-// No call has changed or gone, and each new one is `mover`'s own, for the round that's open.
+// No call has changed or gone, and each new one is for the round that's open. It's `mover`'s own,
+// or one that a robot made as that round opened.
 pub fn Contest.keeps_calls_of(self, was: Contest, mover: Int) -> Bool {
   if @calls.size != was.calls.size { return false }
   every seat, made in @calls {
     every about, call in made {
       earlier = was.calls[seat][about]
-      call == earlier
-        or (earlier is none and call?.round == @turn and seat == mover and @turn == was.turn)
+      may_call = if @turn == was.turn { seat == mover } else { @is_robot[seat] }
+      call == earlier or (earlier is none and call?.round == @turn and may_call)
     }
   }
 }

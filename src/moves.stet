@@ -48,6 +48,7 @@ pub fn Contest.make_move(edit self, seat: Int, move: Move, now: Moment) {
   }
 
   claim if succeeds { robots_guessed_fairly(old self, self, seat) }
+  claim if succeeds { robots_called_fairly(old self, self, seat) }
 
   if @turn == game_over { fail Refusal.is_over }
   match move {
@@ -93,6 +94,13 @@ fn Contest.close_turn(edit self, now: Moment) {
   @turn += 1
   @turn_began = now
   if @turn == guessing_turn { @let_robots_guess() }
+  if @turn < round_count { @let_robots_call() }
+}
+
+fn Contest.let_robots_call(edit self) {
+  @calls = List.filled_by(@calls.size, seat => {
+    if @is_robot[seat] { sleuthing.robot_calls(@sight(seat)) } else { @calls[seat] }
+  })
 }
 
 fn Contest.let_robots_guess(edit self) {

@@ -1,4 +1,4 @@
-// What a robot shows. Its guesses are in share/sleuthing.stet.
+// What a robot shows. Its guesses and calls are in share/sleuthing.stet.
 import ../share/fashion { is_new, Kind, Outfit }
 import ./dice { Dice }
 

@@ -55,6 +55,22 @@ spec fn robots_guessed_fairly(was: Contest, now: Contest, mover: Int) -> Bool {
   }
 }
 
+// A robot calls only as a round opens, from the Sight that a person in its seat would then have.
+spec fn robots_called_fairly(was: Contest, now: Contest, mover: Int) -> Bool {
+  now.calls.size == was.calls.size
+    and now.picks.size == was.picks.size
+    and every seat, made in was.calls {
+      if was.is_robot[seat] and seat != mover {
+        now.calls[seat]
+          == if was.turn < now.turn < 8 {
+            sleuthing.robot_calls(Sight { ..now.sight(seat), my_calls: made })
+          } else {
+            made
+          }
+      }
+    }
+}
+
 // A round waits for each player who hasn't chosen, and the guesses always get their full time.
 fn may_go_on(contest: Contest, seat: Int, now: Moment) -> Bool {
   has_moved_in(contest, seat, contest.turn)

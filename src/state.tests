@@ -216,3 +216,12 @@ test "only a game's players open its rematch" {
   opened = Rematches { codes: ["lobby"] }
   expect is_allowed(user, current => current.rematches.put("started", opened)) == (user == "cy")
 }
+
+test "a robot's call comes only as a round opens, and nobody else's does" {
+  was = after_rounds(1, sample_contest([false, true, false]))
+  (seat, has_closed) = (each(1, 2), each(true, false))
+  waiting = moved(was, 2, :show(1, :hat))
+  next = if has_closed { moved(waiting, 0, :show(1, :hat)) } else { waiting }
+  called = tampered(next, :set_call(seat, 0, Call { round: next.sight(0).turn, bet: 2 }))
+  expect may_save("ann", called, was: waiting) == (seat == 1 and has_closed)
+}
