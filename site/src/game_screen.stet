@@ -4,6 +4,7 @@ import ../../share/sight { Sight }
 import ../../share/sleuthing { Lead }
 import ../../share/timeline { round_count }
 import ../../src/games { GamePage }
+import ./call_list { CallList }
 import ./crew { Crew }
 import ./guess_form { GuessForm }
 import ./how_to_play { HelpButton }
@@ -52,6 +53,7 @@ view Playing(game: GamePage, seen: Sight) {
     }
     <Crew game={game} seen={seen}/>
   </div>
+  if game.has_calls { <CallList game={game} seen={seen}/> }
   <hgroup>
     <h2>"Logbook"</h2>
     <p>

@@ -1,12 +1,13 @@
 // The last turn, in which a player guesses everyone's delay.
 import storage
 import widgets/toasts
-import ../../share/scoring { own_delay_points, rival_points }
+import ../../share/scoring { Call, own_delay_points, rival_points }
 import ../../share/sight { Sight }
 import ../../share/sleuthing { Lead }
 import ../../share/timeline { Delay, max_delay }
 import ../../src/games { GamePage }
 import ../../src/turns
+import ./call_list { MyCall }
 import ./pictures { Face }
 
 // `leads` is how the player has slid the logbook's rows.
@@ -51,7 +52,13 @@ pub view GuessForm(game: GamePage, seen: Sight, leads: List<Lead>) {
       </p>
     </hgroup>
     for seat, delay in @chosen key seat {
-      <DelayPicker game={game} number={seat} chosen={delay} on.pick={pick(seat, value)}/>
+      <DelayPicker
+        game={game}
+        number={seat}
+        chosen={delay}
+        call={seen.my_calls.get(seat) else none}
+        on.pick={pick(seat, value)}
+      />
     }
     <footer>
       <button type="button" on.click={copy_from_logbook()}>"Copy from my logbook"</button>
@@ -62,14 +69,17 @@ pub view GuessForm(game: GamePage, seen: Sight, leads: List<Lead>) {
   </form>
 }
 
-view DelayPicker(game: GamePage, number: Int, chosen: Delay?, on.pick: Delay) {
+view DelayPicker(game: GamePage, number: Int, chosen: Delay?, call: Call?, on.pick: Delay) {
   live seat = game.seats[number]
 
   <div class="picker">
     <Face seat={number} is_robot={@seat.player is :robot(_)}/>
-    <strong>
-      {@seat.name} if @seat.is_mine { " (you)" }
-    </strong>
+    <div class="who">
+      <strong>
+        {@seat.name} if @seat.is_mine { " (you)" }
+      </strong>
+      if call is some(made) { <MyCall call={made}/> }
+    </div>
     <div class="segmented">
       for delay in 0..=max_delay {
         <button

@@ -19,6 +19,7 @@ pub view Round(game: GamePage, seen: Sight) {
     />
     <div class="choices">
       <h2>"Show the group one garment"</h2>
+      if seen.my_calls.has(none) { <CallReminder seen={seen}/> }
       for kind in Kind.all { <Choice game={game} seen={seen} kind={kind}/> }
       <small class="muted">
         if seen.turn == 0 {
@@ -30,6 +31,17 @@ pub view Round(game: GamePage, seen: Sight) {
       </small>
     </div>
   </div>
+}
+
+// There's a line either way, so that a rival's move doesn't shift the garments under the pointer.
+view CallReminder(seen: Sight) {
+  if not seen.has_moved() and seen.aliens.count(alien => not alien.has_moved) == 1 {
+    <small class="warning" role="status">
+      "Your choice will close this round, so make any calls first."
+    </small>
+  } else {
+    <small class="muted">"You can call a delay before or after you choose a garment."</small>
+  }
 }
 
 view Choice(game: GamePage, seen: Sight, kind: Kind) {
