@@ -18,8 +18,11 @@ with scenarios
 // Starts a game in which the players have these delays. The shoes never change, so they're never a
 // scoop. The hat changes at every other step, so always showing it makes at least three.
 pub fn dealt_to(players: [TestClient], delays: List<Delay>) -> Text {
+  code = hosted_by(players[0])
+  for player in players[1..] { player.send(Server.lobby.join(code)) }
   dice.load(rolls_giving(deal_of([541, 531, 131, 111, 211, 221, 321, 331, 431, 441, 141], delays)))
-  started_by(players)
+  players[0].send(Server.lobby.start(code))
+  code
 }
 
 // Everyone shows this kind in each round, until `turn` is open.

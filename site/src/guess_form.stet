@@ -74,12 +74,10 @@ view DelayPicker(game: GamePage, number: Int, chosen: Delay?, call: Call?, on.pi
 
   <div class="picker">
     <Face seat={number} is_robot={@seat.player is :robot(_)}/>
-    <div class="who">
-      <strong>
-        {@seat.name} if @seat.is_mine { " (you)" }
-      </strong>
-      if call is some(made) { <MyCall call={made}/> }
-    </div>
+    <strong>
+      {@seat.name} if @seat.is_mine { " (you)" }
+    </strong>
+    if call is some(made) { <div class="called"><MyCall call={made}/></div> }
     <div class="segmented">
       for delay in 0..=max_delay {
         <button

@@ -86,6 +86,7 @@ view PastGames(finished: List<Finished>) {
       match field {
         "title" => <a class="row-link" href="/games/{game.code}">{game.title}</a>
         "place" => "{words.place(game.place)}"
+        "points" => "{words.points(game.points)}"
         else => "{@past.cell_text(game, field)}"
       }
     }

@@ -3,6 +3,7 @@ import fields
 import router
 import extra/data_table
 import ../../share/scoring { Score }
+import ../../share/setup { max_players }
 import ../../share/sight { Outcome, Sight }
 import ../../share/sleuthing { Lead }
 import ../../src/games { GamePage }
@@ -54,6 +55,12 @@ pub view Results(game: GamePage, seen: Sight, outcome: Outcome) {
     <h2>"Who guessed what"</h2>
     <Guesses game={game} outcome={outcome} standings={@standings}/>
   </section>
+  if game.has_calls {
+    <section>
+      <h2>"Who called what"</h2>
+      <AllCalls game={game} outcome={outcome}/>
+    </section>
+  }
   <section>
     <h2>"Your logbook, as it truly lines up"</h2>
     <Logbook game={game} seen={seen} leads={@leads} on.slide={@leads[value.0] = value.1}/>
@@ -81,8 +88,9 @@ view Scores(game: GamePage, standings: List<Standing>) {
     data_table.column("score.rivals", "Read rivals"),
     data_table.column("score.fooling", "Fooled rivals"),
     data_table.column("score.scoops", "Scoops"),
+    data_table.column("score.calls", "Calls"),
     data_table.column("total", "Points"),
-  ]
+  ].filter(column => game.has_calls or column.field != "score.calls")
   live scores = data_table.table(standings, it => "{it.seat}", @columns, default_sort: "place")
 
   <data_table.Table table={@scores} label="Scores" class="scores">
@@ -91,7 +99,8 @@ view Scores(game: GamePage, standings: List<Standing>) {
         "name" => <Name game={game} seat={standing.seat}/>
         "place" => "{words.place(standing.place)}"
         "delay" => "{words.delay(standing.delay)}"
-        "total" => <strong class="total">"{standing.total}"</strong>
+        "score.calls" => "{words.gain(standing.score.calls)}"
+        "total" => <strong class="total">{words.points(standing.total)}</strong>
         else => "+{@scores.cell_text(standing, field)}"
       }
     }
@@ -118,6 +127,54 @@ view Guesses(game: GamePage, outcome: Outcome, standings: List<Standing>) {
         }
       } else {
         <Name game={game} seat={guesser.seat}/>
+      }
+    }
+  </data_table.Table>
+}
+
+data ScoredCall { caller: Int, about: Int, round: Int, bet: Int, points: Int }
+
+ScoredCall is fields.Fields
+
+fn scored_calls(outcome: Outcome) -> List<ScoredCall> {
+  var scored = List<ScoredCall>()
+  for caller, ending in outcome.endings {
+    for about, made in ending.calls {
+      call = made else continue
+      points = call.points(outcome.endings[about].delay)
+      scored.push(ScoredCall { caller, about, round: call.round + 1, bet: call.bet, points })
+    }
+  }
+
+  scored.sorted_by(it => (it.caller, it.round))
+}
+
+view AllCalls(game: GamePage, outcome: Outcome) {
+  live columns = [
+    data_table.column("caller", "Caller", cell_class: "wrap", has_data: false),
+    data_table.column("about", "Called", cell_class: "wrap", has_data: false),
+    data_table.column("round", "Round", sortable: false),
+    data_table.column("bet", "Delay", sortable: false),
+    data_table.column("points", "Points", sortable: false, cell_class: "card-top"),
+  ]
+  live listed = data_table.table(
+    scored_calls(outcome),
+    it => "{it.caller}-{it.about}",
+    @columns,
+    // so that one page has them all
+    query: data_table.Query { page_size: max_players * max_players },
+  )
+
+  <data_table.Table table={@listed} label="Calls" class="all-calls" empty="Nobody made a call.">
+    view cell(call, field) {
+      match field {
+        "caller" => <Name game={game} seat={call.caller}/>
+        "about" => <Name game={game} seat={call.about}/>
+        "round" => "{call.round}"
+        "bet" => "{words.delay(call.bet)}"
+        else => <span class="badge" class.success={call.points > 0} class.danger={call.points < 0}>
+          {words.gain(call.points)}
+        </span>
       }
     }
   </data_table.Table>

@@ -24,6 +24,16 @@ pub fn place(number: Int) -> Text {
   }
 }
 
+// A total, which calls can take below zero.
+pub fn points(total: Int) -> Text {
+  if total < 0 { "−{-total}" } else { "{total}" }
+}
+
+// Points that were won or lost, with their sign.
+pub fn gain(won: Int) -> Text {
+  if won < 0 { points(won) } else { "+{won}" }
+}
+
 pub fn lead(rounds: Int) -> Text {
   if rounds == 0 { return "level with you" }
   if rounds > 0 { "{rounds} ahead of you" } else { "{-rounds} behind you" }

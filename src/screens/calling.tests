@@ -144,3 +144,69 @@ test "a game without calls offers none" {
     expect tab.is_visible("Round 1 of 8") and not tab.screen().lower_ascii().contains("call")
   })
 }
+
+// The cells of each row, with bars between them.
+fn rows_in(tab: BrowserTab, table: Str, width: Int) -> List<Text> {
+  tab.texts(css("{table} tbody tr > *")).chunks(width).map(cells => cells.join("|"))
+}
+
+test "the results have a column for calls, and list each with its points" {
+  play(() => {
+    players = [joined("ann"), joined("bo")]
+    code = dealt_to(players, [0, 2])
+    for (round, caller, about, bet) in [(1, 0, 0, 0), (2, 1, 1, 1), (4, 0, 1, 2), (7, 1, 0, 0)] {
+      play_until(round, players, code, :hat)
+      players[caller].send(Server.turns.call(code, round, about, bet))
+    }
+
+    play_until(8, players, code, :hat)
+    for player in players { player.send(Server.turns.guess(code, [0, 2])) }
+    tab = players[each(0, 1)].open_tab("/games/{code}")
+    expect tab.texts(css(".scores thead th"))[7] == "Calls"
+    expect rows_in(tab, ".scores", 9)
+      == ["ann|1st|on time|+5|+2|+0|+3|+11|21", "bo|2nd|2 steps late|+5|+2|+0|+3|−7|3"]
+    expect rows_in(tab, ".all-calls", 5) == [
+      "ann|ann|2|on time|+7",
+      "ann|bo|5|2 steps late|+4",
+      "bo|bo|3|1 step late|−8",
+      "bo|ann|8|on time|+1",
+    ]
+  })
+}
+
+test "a total below zero shows in the results and in past games" {
+  play(() => {
+    players = [joined("ann"), joined("bo")]
+    code = dealt_to(players, [0, 3])
+    players[1].send(Server.turns.call(code, 0, 1, 0))
+    players[1].send(Server.turns.call(code, 0, 0, 1))
+    play_until(8, players, code)
+    players[0].send(Server.turns.guess(code, [0, 3]))
+    wait(6m)
+    players[0].send(Server.turns.go_on(code, 8))
+
+    tab = players[1].open_tab("/games/{code}")
+    expect rows_in(tab, ".scores", 9)
+      == ["ann|1st|on time|+5|+2|+0|+0|+0|7", "bo|2nd|3 steps late|+0|+0|+0|+0|−16|−16"]
+    tab.visit("/")
+    expect tab.texts(css(".past tbody tr > *"))[3..] == ["2nd", "−16"]
+  })
+}
+
+test "a call can decide who wins" {
+  play(() => {
+    players = [joined("ann"), joined("bo"), joined("cy")]
+    code = dealt_to(players, [0, 1, 1])
+    play_until(3, players, code)
+    players[0].send(Server.turns.call(code, 3, 1, 2))
+    players[1].send(Server.turns.call(code, 3, 2, 1))
+    play_until(8, players, code)
+    for seat, player in players {
+      player.send(Server.turns.guess(code, [0, 1, if seat == 1 { 3 } else { 1 }]))
+    }
+
+    tab = players[0].open_tab("/games/{code}")
+    expect tab.is_visible("bo wins!") and tab.texts(css(".scores .name")) == ["bo", "cy", "ann"]
+    expect tab.texts(css(".scores .total")) == ["12", "11", "1"]
+  })
+}

@@ -12,9 +12,9 @@ with scenarios, test_tabs
 const names: List<Text> = ["ann", "bo", "cy"]
 const delays: List<Text> = ["on time", "1 step late", "2 steps late", "3 steps late"]
 
-fn ready_to_guess() -> (List<TestClient>, Text) {
+fn ready_to_guess(has_calls: Bool = true) -> (List<TestClient>, Text) {
   players = names.map(name => joined(name))
-  code = started_by(players)
+  code = started_by(players, has_calls: has_calls)
   play_rounds(players, code, 8)
   (players, code)
 }
@@ -98,15 +98,19 @@ fn verdict_for(seat: Int, truth: Int) -> Text {
 
 test "the scores add up, and the first screen remembers a player's own" {
   play(() => {
-    (players, code) = ready_to_guess()
+    has_calls = each(false, true)
+    (players, code) = ready_to_guess(has_calls)
     end = finish(players, code)
     totals = points_in(end).map(points => points.sum())
     for seat, player in players {
       tab = player.open_tab("/games/{code}")
       place = ["1st", "2nd", "3rd"][totals.count(other => other > totals[seat])]
       parts = points_in(end)[seat].map(points => "+{points}").join("|")
+        + if has_calls { "|+0" } else { "" }
       row = "{names[seat]}|{place}|{delays[end.endings[seat].delay]}|{parts}|{totals[seat]}|"
       expect "{tab.texts(css(".scores tbody tr > *")).join("|")}|".contains(row)
+      expect tab.is_visible("Nobody made a call.") == has_calls
+      expect tab.screen().lower_ascii().contains("call") == has_calls
       expect tab.has_text(css(".verdict h2"), names[seat]) == (place == "1st")
       expect tab.texts(css(".verdict p")) == [verdict_for(seat, end.endings[seat].delay)]
 

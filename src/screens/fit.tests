@@ -42,7 +42,7 @@ test "one long name doesn't hide anyone's results" {
 // Each of these has to hold all that's in it. The last sort button's padding reaches out of its
 // header by design, whatever the names.
 const boxes = """
-  html, header, dialog, .card, .stretch, .scores, .guesses, .logbook, .past,
+  html, header, dialog, .card, .stretch, .scores, .guesses, .logbook, .past, .all-calls,
   td, th:not(:last-child:has(button))
   """
 
@@ -64,6 +64,11 @@ test "a full table of the longest names fits every screen of a game" {
 
     players[0].send(Server.lobby.start(code))
     expect_to_fit_at(tab, address, "Round 1 of 8")
+    tab.click(css(".calls li:nth-child(2) button:first-child"))
+    expect_to_fit(tab)
+    tab.click("Cancel")
+    call_every_seat(players, code)
+    expect_to_fit_at(tab, address, "Call a delay")
     play_rounds(players, code, 8)
     expect_to_fit_at(tab, address, "Send my guesses")
     expect_to_fit_at(tab, "/", "Your move")
@@ -72,6 +77,37 @@ test "a full table of the longest names fits every screen of a game" {
     expect_to_fit_at(tab, address, "Scores")
     expect count_in_view(tab, ".scores .total", width) == 6
     expect count_in_view(tab, ".guesses .badge", width) == 36
+    expect count_in_view(tab, ".all-calls .badge", width) == 36
+  })
+}
+
+fn call_every_seat(players: [TestClient], code: Str) {
+  for player in players {
+    for about in 0..players.size { player.send(Server.turns.call(code, 0, about, 3)) }
+  }
+}
+
+test "every call fits a phone or a tablet, as it's made, beside the guesses and in the results" {
+  set_time_limit(2m)
+  play(() => {
+    (width, name) = each((320, "W".repeat(100)), (390, "Sam"), (820, "Wam ".repeat(25)))
+    players = List.filled_by(6, seat => joined("p{seat}", shown_as: name))
+    code = started_by(players)
+    tab = open_at_width(width, players[0], "/games/{code}")
+    expect count_in_view(tab, ".calls button", width) == 24
+    call_every_seat(players, code)
+    tab.reload()
+    expect count_in_view(tab, ".calls .my-call", width) == 6
+    play_rounds(players, code, 8)
+    tab.reload()
+    expect count_in_view(tab, ".picker .my-call", width) == 6
+    expect not tab.overflows_horizontally(css("html, .picker, .picker .called"))
+    for player in players { player.send(Server.turns.guess(code, List.filled(6, 0))) }
+    tab.reload()
+    expect count_in_view(tab, ".all-calls .badge", width) == 36
+    expect count_in_view(tab, ".scores .total", width) == 6
+    expect tab.bounding_boxes(css(".all-calls .name")).all(box => box.width >= 140.0)
+    expect not tab.overflows_horizontally(css("html, .scores, .all-calls, .all-calls td"))
   })
 }
 
