@@ -58,7 +58,8 @@ view Playing(game: GamePage, seen: Sight) {
     <h2>"Logbook"</h2>
     <p>
       "Slide each rival's row until it agrees with your broadcasts. "
-      "If they showed a garment before it reached you, slide them right: they're ahead."
+      "If they showed a garment before it reached you, slide them right: they're ahead. "
+      "An eye marks each garment that you showed."
     </p>
   </hgroup>
   <Logbook game={game} seen={seen} leads={@leads} on.slide={slide(value.0, value.1)}/>

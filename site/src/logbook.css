@@ -1,5 +1,5 @@
-.logbook { --source-width: 12.5rem }
-.logbook :global(table) { width: 100%; table-layout: fixed }
+.logbook { --source-width: 12.5rem; --least-width: 3.1rem }
+.logbook :global(table) { width: 100%; min-width: calc(var(--source-width) + var(--rounds) * var(--least-width)); table-layout: fixed }
 .logbook :global(:is(th, td)) { padding: .2rem; white-space: normal; text-align: center }
 .logbook :global(:is(th, td):first-child) { width: var(--source-width); padding-inline: .5rem; text-align: start }
 
@@ -7,7 +7,7 @@
   --edge: transparent;
   position: relative;
   display: grid;
-  padding: .15rem .2rem .3rem;
+  padding: .8rem .2rem .3rem;
   border: 1px solid var(--edge);
   border-radius: .6rem;
   background: color-mix(in srgb, var(--edge) 10%, transparent);
@@ -19,7 +19,10 @@
 .matches { --edge: var(--signal) }
 .clashes { --edge: var(--clash) }
 .unknown { border: 1px dashed var(--muted-foreground) }
-.mark { position: absolute; inset: .2rem .3rem auto auto; color: var(--edge); font-size: .7rem }
+.mark { position: absolute; inset: .1rem .3rem auto auto; color: var(--edge); font-size: .7rem }
+.unknown .mark { color: var(--muted-foreground) }
+.was-shown { border-color: var(--primary) }
+.eye { position: absolute; inset: .1rem auto auto .3rem; color: var(--primary); font-size: .8rem }
 
 .rival { display: grid; gap: .2rem; padding-block: .2rem }
 .who { display: flex; align-items: center; gap: .4rem }
@@ -30,14 +33,22 @@
 .slider { display: flex; align-items: center; gap: .2rem }
 .slider output { flex: 1; color: var(--seat); font-size: .85rem; line-height: 1.1; text-align: center }
 
-/* A phone fits all eight rounds by showing only the pictures. Screen readers still get the names. */
+/* A phone fits the rounds by showing only the pictures. Screen readers still get the names. */
 @media (max-width: 52rem) {
-  .logbook { --source-width: 6.8rem; --garment-size: min(6.5vw, 2.5rem) }
+  .logbook {
+    --source-width: 6.8rem;
+    --least-width: 1rem;
+    --round-width: max(var(--least-width), (100vw - 9rem) / var(--rounds));
+    --garment-size: min(6.5vw, 2.5rem, var(--round-width) - 2px);
+  }
+  .logbook :global(thead th:not(:first-child)) { font-size: min(.9rem, var(--round-width) * .65) }
   .logbook :global(:is(th, td)) { padding: .2rem 1px }
   .logbook :global(:is(th, td):first-child) { padding-inline: 0 .3rem }
-  .entry { padding: .9rem 0 .3rem; border-radius: .4rem }
+  .entry { justify-content: center; padding: .9rem 0 .3rem; border-radius: .4rem }
   .entry :global(.garment > span) { position: absolute; width: 1px; height: 1px; overflow: hidden }
-  .mark { inset: .1rem 0 auto; font-size: .65rem }
+  .mark { inset: .1rem 0 auto; font-size: min(.65rem, var(--round-width) * .45); white-space: nowrap }
+  :is(.my-hat, .my-coat, .my-shoes) { padding-bottom: 1rem }
+  .eye { inset: auto 0 .1rem; font-size: .7rem }
   .who :global(.face) { display: none }
   .slider { flex-wrap: wrap }
   .slider button { flex: 1 }

@@ -18,9 +18,20 @@ Row is fields.Fields
 
 // `leads` has one for each seat, and `on.slide` is given a seat and its new lead.
 pub view Logbook(game: GamePage, seen: Sight, leads: List<Lead>, on.slide: (Int, Lead)) {
-  live log = data_table.table(rows_for(seen), row => row.id, columns())
+  live rounds = round_columns(seen, leads)
+  live log = data_table.table(
+    rows_for(seen),
+    row => row.id,
+    [data_table.column("source", "Round", has_data: false)] + @rounds,
+  )
 
-  <data_table.Table table={@log} label="Logbook" cards={false} class="logbook pin-first">
+  <data_table.Table
+    table={@log}
+    label="Logbook"
+    cards={false}
+    class="logbook pin-first"
+    style.--rounds="{@rounds.size}"
+  >
     view cell(row, field) {
       match (row.kind, row.rival, field.to_int()) {
         (some(kind), _, none) => <strong>"Your {kind.name}"</strong>
@@ -59,20 +70,42 @@ fn rows_for(seen: Sight) -> List<Row> {
   rows
 }
 
-// A round's column has its number for a field.
-fn columns() -> List<data_table.Column> {
-  rounds = List.filled_by(
-    round_count,
-    round => data_table.column("{round}", "{round + 1}", has_data: false),
+// A round's column has its number for a field. There are more at either end for as far as a
+// garment has been slid past it.
+fn round_columns(seen: Sight, leads: [Lead]) -> List<data_table.Column> {
+  var first = 0, end = round_count
+  for rival, alien in seen.aliens {
+    if alien.shown.is_empty() { continue }
+    first = min(first, leads[rival])
+    end = max(end, leads[rival] + alien.shown.size)
+  }
+
+  List.filled_by(
+    end - first,
+    at => data_table.column("{first + at}", heading(first + at), has_data: false),
   )
-  [data_table.column("source", "Round", has_data: false)] + rounds
+}
+
+fn heading(round: Int) -> Text {
+  if round < 0 { return "<1" }
+  if round < round_count { "{round + 1}" } else { ">{round_count}" }
 }
 
 view Received(game: GamePage, seen: Sight, kind: Kind, round: Int) {
   if seen.broadcasts.get(round) is some(outfit) {
-    <div class="entry my-{kind.name}" class.is-new={is_new(seen.broadcasts, round, kind)}>
+    was_shown = seen.aliens[seen.seat].shown.get(round)?.kind == kind
+    <div
+      class="entry my-{kind.name}"
+      class.is-new={is_new(seen.broadcasts, round, kind)}
+      class.was-shown={was_shown}
+    >
       <GarmentTag wardrobe={game.wardrobe} garment={outfit.garment(kind)}/>
       if is_new(seen.broadcasts, round, kind) { <span class="mark">"new"</span> }
+      if was_shown {
+        <span class="eye" role="img" aria-label="shown" title="You showed this">
+          <Icon name={icons.eye}/>
+        </span>
+      }
     </div>
   }
 }
@@ -88,7 +121,11 @@ view Shown(game: GamePage, seen: Sight, rival: Int, lead: Lead, column: Int) {
           <Icon name={icons.check}/>
         </span>
         :clashes => <span class="mark" role="img" aria-label="clashes"><Icon name={icons.x}/></span>
-        :unknown => {}
+        :unknown => if not (0 <= column < round_count) {
+          <span class="mark" role="img" aria-label="shown in round {column - lead + 1}">
+            "R{column - lead + 1}"
+          </span>
+        }
       }
     </div>
   }

@@ -6,6 +6,7 @@ import ../account { joined }
 import ../lobby
 import ../main { play }
 import ../turns { play_rounds, started_by }
+import ./logbook { slide }
 
 with scenarios, test_tabs
 
@@ -115,6 +116,28 @@ fn expect_to_fit_at(tab: BrowserTab, address: Str, landmark: Str) {
   tab.visit(address)
   expect tab.is_visible(landmark)
   expect_to_fit(tab)
+}
+
+test "a logbook whose rows are slid past its ends keeps every garment in view" {
+  set_time_limit(2m)
+  play(() => {
+    players = [joined("ann"), joined("bo"), joined("cy")]
+    code = started_by(players)
+    play_rounds(players, code, 8)
+    tab = players[0].open_tab("/games/{code}")
+    slide(tab, "bo", 3)
+
+    // The narrowest screens have room for any rows that could be true, which are three apart at
+    // most.
+    for (lead, widths) in [(0, [320, 840]), (-3, [390, 1024])] {
+      slide(tab, "cy", lead)
+      for width in widths {
+        tab.resize(width, 900)
+        expect count_in_view(tab, ".logbook .garment-icon", width) == 24 + 16
+        expect not tab.overflows_horizontally(css("html, .logbook"))
+      }
+    }
+  })
 }
 
 // In pixels, enough for the whole hint, or for a name like "Yellow raincoat".

@@ -55,6 +55,48 @@ test "the logbook has a player's broadcasts, and marks a rival's row wherever it
   })
 }
 
+test "the logbook marks the garment that a player showed in each closed round, and no other" {
+  play(() => {
+    players = [joined("ann"), joined("bo")]
+    code = started_by(players)
+    play_rounds(players, code, 4)
+    players[0].send(Server.turns.show(code, 4, :coat))
+    tab = players[0].open_tab("/games/{code}")
+    expect tab.count(css("[aria-label=shown]")) == 4
+    for round, kind in ["hat", "coat", "shoes", "hat"] {
+      expect tab.count(css("tr > :nth-child({round + 2}) .my-{kind} [aria-label=shown]")) == 1
+    }
+  })
+}
+
+test "a garment that's slid past either end stays readable, and neither matches nor clashes" {
+  play(() => {
+    players = [joined("ann"), joined("bo")]
+    code = started_by(players)
+    (closed, lead, past, headings) = each(
+      (4, -2, [0, 1][..], "<1 <1 1 2 3 4 5 6 7 8"),
+      (8, 3, [5, 6, 7][..], "1 2 3 4 5 6 7 8 >8 >8 >8"),
+    )
+    play_rounds(players, code, closed)
+    theirs = received_by(players[1], code)
+    shown = List.filled_by(closed, round => theirs[round][(round + 1) % 3])
+    tab = players[0].open_tab("/games/{code}")
+    slide(tab, "bo", lead)
+    expect tab.texts(css(".logbook thead th"))[1..].join(" ") == headings
+    expect tab.texts(css(".entry.seat-1 .garment")) == shown
+    expect tab.texts(css(".unknown .garment")) == past.map(round => shown[round])
+    expect tab.texts(css(".unknown .mark")) == past.map(round => "R{round + 1}")
+
+    (matches, clashes) = (tab.count(css(".matches")), tab.count(css(".clashes")))
+    expect matches + clashes == closed - past.size
+    expect tab.has_text(css(".fit"), "{matches} match")
+      and tab.has_text(css(".fit"), "{clashes} clash")
+
+    slide(tab, "bo", -lead)
+    expect tab.texts(css(".logbook thead th"))[1..].join(" ") == "1 2 3 4 5 6 7 8"
+  })
+}
+
 test "the logbook numbers the pictures of garments that look alike, and no others" {
   play(() => {
     ann = joined("ann")
