@@ -1,6 +1,8 @@
 // The server's routes.
 import server/backend
 import server/http
+import server/verbs { Verbs }
+import ../share/timeline { ServerTime }
 import ./account
 import ./account_mail
 import ./games
@@ -29,10 +31,15 @@ pub fn add(edit router: backend.Router) {
   rematch.add_routes(edit router)
   reset.add_routes(edit router)
   turns.add_routes(edit router)
+  router.read("GET /time", server_time)
   backend.add_sign_out(edit router, database)
   router.background(() => account_mail.send_codes(database))
   router.background(() => account_mail.send_links(database))
 }
+
+// The page counts down by this, since a device's own clock may be wrong. It mustn't be a query. A
+// page can follow those, and would be sent a new time at each save, which gives away a sealed call.
+fn server_time(_: http.SignedIn<Text>) -> ServerTime { ServerTime { now: Clock.now() } }
 
 // Says who sent each request.
 pub fn identify(request: backend.Credentials) -> backend.Identity {

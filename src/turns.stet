@@ -1,5 +1,5 @@
 // A player's moves and calls. moves.stet says when each is allowed.
-import server/backend { Now, Tx }
+import server/backend { Tx }
 import ../share/fashion { Kind }
 import ../share/timeline { Delay }
 import ./access
@@ -32,9 +32,6 @@ export mutation call(edit db: State, edit tx: Tx, code: Text, round: Int, about:
 
   access.make_move(edit db, tx.user_id, code, :call(round, about, bet), tx.now)
 }
-
-// The page counts down by this, since a device's own clock may be wrong.
-export query server_time(now: Now) -> Moment { now }
 
 // A move is accepted just when it's valid for the caller's own seat, and is then saved there.
 spec fn is_played(

@@ -1,8 +1,9 @@
 // Who has moved in this turn, and what to do about those who haven't.
 import locale
+import tab
 import ../../share/setup { Pace }
 import ../../share/sight { Alien, Sight }
-import ../../share/timeline { round_count }
+import ../../share/timeline { round_count, ServerTime }
 import ../../src/games { GamePage }
 import ../../src/turns
 import ./pictures { Face, GarmentTag }
@@ -53,9 +54,23 @@ view CrewMember(game: GamePage, number: Int, alien: Alien) {
   </li>
 }
 
+port Timekeeper at "/" {
+  time() within 5s -> ServerTime at "GET /time"
+}
+
 view Deadline(code: Str, pace: Pace, seen: Sight) {
-  // The layout follows changes, so this is asked again every two seconds.
-  live server_time = Server.turns.server_time()
+  var server_time: Moment? = none
+
+  task keep_time {
+    run while tab.visible and not Server.session_ended
+    restart on seen.due
+
+    loop {
+      // In an outage the countdown stops, and the layout says that the page is out of date.
+      @server_time = some((await Timekeeper.time()).now) catch _ { @server_time }
+      await sleep(2s)
+    }
+  }
 
   now = @server_time else return
 

@@ -137,6 +137,20 @@ test "only the last player to choose is warned" {
   })
 }
 
+test "a rival's open page is sent nothing as a call is made, not even the time" {
+  play(() => {
+    players = [joined("ann"), joined("bo")]
+    code = started_by(players)
+    play_until(1, players, code)
+    tab = players[0].open_tab(if each(true, false) { "/games/{code}" } else { "/" })
+    wait(4500ms)  // This is between two ticks of the countdown.
+    before = tab.received_text()
+    players[1].send(Server.turns.call(code, 1, 0, 2))
+    wait(1s)
+    expect tab.received_text() == before
+  })
+}
+
 test "a game without calls offers none" {
   play(() => {
     ann = joined("ann")

@@ -218,3 +218,15 @@ test "the page says that time is up just when the server does, whatever the devi
     expect is_up == (left < 0s) and says_up == [is_up, is_up, is_up]
   })
 }
+
+test "the countdown catches up after an outage" {
+  play(() => {
+    players = [joined("ann"), joined("bo")]
+    tab = players[0].open_tab("/games/{started_by(players)}")
+    tab.click(css(".choice-hat"))
+    tab.set_network(:offline)
+    wait(2m)
+    tab.set_network(:ok)
+    expect becomes_true(3s, () => tab.is_visible("Go on without them"))
+  })
+}
