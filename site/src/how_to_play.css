@@ -7,7 +7,7 @@ h1 { font-size: clamp(1.9rem, 4vw, 2.7rem); line-height: 1.1 }
 figure { margin: 0 }
 figcaption { color: var(--signal); font-size: .85rem; text-align: center }
 
-.steps { counter-reset: step }
+.steps { --tile-width: 13.5rem; counter-reset: step }
 .steps h3::before { counter-increment: step; content: counter(step) ". "; color: var(--signal) }
 .notes { margin-block: 1rem 0 }
 .help { width: 44rem }

@@ -3,9 +3,11 @@ import icons { Icon }
 import widgets/dialog
 import ../../share/fashion { Outfit, Wardrobe }
 import ../../share/scoring {
-  fooling_points, max_scoops, own_delay_points, rival_points, scoop_points,
+  fooling_points, max_scoops, own_delay_points, rival_points, right_call_points, scoop_points,
+  wrong_call_cost,
 }
 import ../../share/setup { Pace }
+import ../../share/timeline { round_count }
 import ./pictures { DressedAlien }
 import ./words
 
@@ -63,6 +65,11 @@ pub view HowToPlay() {
       "If a rival's hat only reaches your news two rounds later, they're likely two or more steps "
       "ahead of you. Whoever is furthest ahead is on time."
     </Step>
+    <Step title="Call a delay early">
+      "In any round you can call anyone's delay, even your own, once each. A right call wins "
+      "{right_call_points(0)} points in round 1, down to {right_call_points(round_count - 1)} in round {round_count}, "
+      "and a wrong one loses {wrong_call_cost}. Calls are sealed until the end, and can't be changed."
+    </Step>
     <Step title="Guess, after eight rounds">
       "Score {own_delay_points} points for your own delay, {rival_points} for each rival's, and "
       "{fooling_points} for each rival who gets yours wrong."
@@ -77,8 +84,17 @@ pub view HowToPlay() {
       "Everyone has the full time for the guesses."
     </li>
     <li>
+      "A call isn't a move, so you still have to choose a garment. If yours would close the round, call "
+      "first. Your guesses can differ from your calls, and a total can be below zero. Robots call too. "
+      "The host can turn calls off, and the lobby says whether a game has them."
+    </li>
+    <li>
+      "The logbook puts an eye on each garment that you showed. A rival's garment that you slide past "
+      "the first or last round is neither a match nor a clash."
+    </li>
+    <li>
       "The host plays too, and knows no more than you. Someone whom they remove from the lobby can't "
-      "come back to that game."
+      "come back to that game, but someone who left by themselves can."
     </li>
     <li>"After a game you can join its rematch, or open another if there's no seat for you."</li>
   </ul>

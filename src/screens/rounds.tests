@@ -125,7 +125,18 @@ test "the rules are at hand during a game" {
       "Score 5 points for your own delay, 2 for each rival's, and 2 for",
     )
     expect tab.has_text(css("dialog"), "you're away, and have only 30 seconds or 6 hours a round")
-    for rule in ["may share a delay", "nobody can lie", "can't come back", "open another"] {
+    expect tab.has_text(
+      css("dialog"),
+      "A right call wins 8 points in round 1, down to 1 in round 8, and a wrong one loses 8.",
+    )
+    for rule in [
+      "can turn calls off",
+      "left by themselves can",
+      "may share a delay",
+      "nobody can lie",
+      "can't come back",
+      "open another",
+    ] {
       expect tab.has_text(css("dialog"), rule)
     }
 
