@@ -65,6 +65,8 @@ fn likeliest_lead(broadcasts: [Outfit], shown: [Garment]) -> Lead {
 // A robot's calls, with those that it adds in this round. A wrong call costs as much as any right
 // one wins, so it waits until a seat has only one delay left.
 pub fn robot_calls(seen: Sight) -> Calls {
+  require seen.my_calls.size <= seen.aliens.size
+  claim never panics
   claim result.size == seen.my_calls.size
   claim every about, call in result {
     call == seen.my_calls[about] or (seen.my_calls[about] is none and call?.round == seen.turn)
@@ -74,7 +76,7 @@ pub fn robot_calls(seen: Sight) -> Calls {
     return seen.my_calls
   }
 
-  leads = List.filled_by(seen.aliens.size, seat => possible_leads(seen, seat))
+  leads = possible_leads(seen)
   List.filled_by(seen.my_calls.size, about => {
     if seen.my_calls[about] is some(made) { return made }
     [bet] = all_delays.filter(delay => is_possible(leads, about, delay)) else return none
@@ -82,25 +84,78 @@ pub fn robot_calls(seen: Sight) -> Calls {
   })
 }
 
-const all_delays: List<Delay> = [0, 1, 2, 3]
+// A robot's new call agrees with any delays that could be true, for all that it has seen.
+pub proof fn calls_agree_with(seen: Sight, delays: [Delay], about: Int) {
+  require delays.size == seen.aliens.size
+    and 0 <= seen.seat < delays.size
+    and 0 <= about < delays.size
+  require seen.my_calls.size <= delays.size
+  require delays.has(0) and delays.any(delay => delay > 0)
+  require every rival, alien in seen.aliens {
+    every round, garment in alien.shown {
+      verdict(seen.broadcasts, round + delays[seen.seat] - delays[rival], garment) != :clashes
+    }
+  }
 
-fn possible_leads(seen: Sight, seat: Int) -> List<Int> {
-  if seat == seen.seat { return [0] }
-  all_leads.filter(lead => fit(seen.broadcasts, seen.aliens[seat].shown, lead).clashes == 0)
+  claim if seen.my_calls.get(about) is some(none) and robot_calls(seen)[about] is some(call) {
+    call.bet == delays[about]
+  }
+
+  spec mine = delays[seen.seat]
+  spec leads = possible_leads(seen)
+  prove every seat, delay in delays {
+    fit(seen.broadcasts, seen.aliens[seat].shown, mine - delay).clashes == 0
+  }
+
+  prove every lead: Lead { all_leads.has(lead) }
+  prove every seat, delay in delays { leads[seat].has(mine - delay) }
+  prove every theirs in leads { has_delay_in(theirs, mine, 0, max_delay) }
+  prove every seat, delay in delays {
+    if delay == 0 {
+      has_delay_in(leads[seat], mine, 0, 0)
+    } else {
+      has_delay_in(leads[seat], mine, 1, max_delay)
+    }
+  }
+
+  prove is_possible_if(leads, about, delays[about], mine)
+  prove is_possible(leads, about, delays[about])
+  prove all_delays.filter(delay => is_possible(leads, about, delay)).has(delays[about])
 }
 
-// Whether this seat could have this delay, given each seat's possible leads. Everyone needs a delay
-// that fits, and if this seat is on time then another is late, or else another is on time.
-fn is_possible(leads: [List<Int>], seat: Int, delay: Delay) -> Bool {
+const all_delays: List<Delay> = [0, 1, 2, 3]
+
+// For each seat, the leads at which nothing that it has shown clashes.
+fn possible_leads(seen: Sight) -> List<List<Lead>> {
+  claim never panics
+
+  List.filled_by(seen.aliens.size, seat => {
+    if seat == seen.seat { return [0] }
+    all_leads.filter(lead => fit(seen.broadcasts, seen.aliens[seat].shown, lead).clashes == 0)
+  })
+}
+
+// Whether this seat could have this delay, given each seat's possible leads.
+fn is_possible(leads: [List<Lead>], seat: Int, delay: Delay) -> Bool {
+  require 0 <= seat < leads.size
+  claim never panics
+
+  any mine in 0..=max_delay { is_possible_if(leads, seat, delay, mine) }
+}
+
+// The same, if your own is `mine`. Everyone needs a delay that fits. If this seat is on time then
+// another is late, and otherwise another is on time.
+fn is_possible_if(leads: [List<Lead>], seat: Int, delay: Delay, mine: Delay) -> Bool {
+  require 0 <= seat < leads.size
+  claim never panics
+
   (low, high) = if delay == 0 { (1, max_delay) } else { (0, 0) }
-  any mine in 0..=max_delay {
-    leads[seat].has(mine - delay)
-      and leads.all(theirs => has_delay_in(theirs, mine, 0, max_delay))
-      and any other, theirs in leads { other != seat and has_delay_in(theirs, mine, low, high) }
-  }
+  leads[seat].has(mine - delay)
+    and leads.all(theirs => has_delay_in(theirs, mine, 0, max_delay))
+    and any other, theirs in leads { other != seat and has_delay_in(theirs, mine, low, high) }
 }
 
 // Whether one of these leads would be a delay from `low` to `high`, if your own is `mine`.
-fn has_delay_in(leads: [Int], mine: Int, low: Int, high: Int) -> Bool {
+fn has_delay_in(leads: [Lead], mine: Delay, low: Int, high: Int) -> Bool {
   leads.any(lead => low <= mine - lead <= high)
 }

@@ -12,7 +12,7 @@ import ../share/scoring { Call, Calls, Ending }
 import ../share/setup { Pace }
 import ../share/sight { Alien, Outcome, Sight }
 import ../share/sleuthing
-import ../share/timeline { Delay, game_over, guessing_turn, round_count, step_at, Turn }
+import ../share/timeline { Delay, game_over, guessing_turn, Round, round_count, step_at, Turn }
 import ./deal { any_kind, Deal }
 import ./dice { Dice }
 import ./game { Game }

@@ -139,6 +139,54 @@ pub fn refusal_of(take contest: Contest, seat: Int, move: Move, now: Moment) -> 
   none
 }
 
+// A call, whether it's made or refused, changes nothing that a rival sees. Its own player sees the
+// call as they sent it, and nothing else that's new, so not whether it's right.
+pub proof fn calls_are_sealed(
+  contest: Contest,
+  seat: Int,
+  viewer: Int,
+  round: Round,
+  about: Int,
+  bet: Delay,
+  now: Moment,
+) {
+  require 0 <= seat < contest.seat_count() and 0 <= viewer < contest.seat_count()
+
+  spec before = contest.sight(viewer)
+  spec after = after_trying(contest, seat, :call(round, about, bet), now).sight(viewer)
+  claim after == Sight { ..before, my_calls: after.my_calls }
+  claim after.my_calls.size == before.my_calls.size
+  claim every called, call in after.my_calls {
+    call
+      == if viewer == seat
+          and called == about
+          and is_valid(contest, seat, :call(round, about, bet), now) {
+            some(Call { round, bet })
+          } else {
+            before.my_calls[called]
+          }
+  }
+}
+
+fn after_trying(take contest: Contest, seat: Int, move: Move, now: Moment) -> Contest {
+  _ = contest.make_move(seat, move, now) catch _ {}
+  contest
+}
+
+// A robot never loses points by calling, whatever its rivals show.
+pub proof fn robots_call_rightly(contest: Contest, seat: Int, about: Int) {
+  require 0 <= seat < contest.seat_count() and 0 <= about < contest.seat_count()
+  require contest.has_late_player()
+
+  spec seen = contest.sight(seat)
+  claim if seen.my_calls.get(about) is some(none)
+      and sleuthing.robot_calls(seen)[about] is some(call) {
+    call.bet == contest.dealt.delays[about]
+  }
+
+  sleuthing.calls_agree_with(seen, contest.dealt.delays, about)
+}
+
 // The logbook never crosses out a garment when a rival's row is slid to where it truly belongs.
 pub proof fn truth_never_clashes(contest: Contest, seat: Int, rival: Int, round: Int) {
   require 0 <= seat < contest.seat_count() and 0 <= rival < contest.seat_count()
