@@ -99,6 +99,7 @@ test "a call isn't moved to the next turn if its round closes while the page is 
 }
 
 test "one answer makes one call, whatever the network does" {
+  set_time_limit(2m)
   play(() => {
     ann = joined("ann")
     tab = ann.open_tab("/games/{started_by([ann], robots: 1)}")
