@@ -1,7 +1,7 @@
 # Notes
 
 ## Open questions
-None.
+- Should a running score show someone the results of games that they didn't play in? The ticket counts every earlier game, but anyone with a rematch's code can see its lobby or join it, and only its players can see a game that has started. That rule is kept for now. So a newcomer's table counts just the games that they played in, and says so, while those who played them all see the whole score.
 
 ## Rules that always hold
 ### Who may see and do what
@@ -38,6 +38,12 @@ None.
 - A right call wins 8 in round 1, 7 in round 2, and so on down to 1 in round 8. A wrong call loses 8, whenever it was made.
 - Robots call under the same rules, from only what a person in their seat has seen by that round.
 
+### The running score
+- A running score is exactly the sum of the results that it counts. No game is counted twice, and nobody gets another's points.
+- It never counts a game for a reader who didn't play in it.
+- It changes no game's own scores, winner or places, and nothing in "Past games".
+- A game is a rematch of at most one other, and that's settled as it opens.
+
 ## Other rules
 - A game is won on points: 5 for your own delay, 2 for each rival's, and 2 for each rival who guesses yours wrong. Showing the garment that has just changed in your broadcast is a *scoop*, and your first three score 1 each.
 - Totals include calls, and can be below zero. The winner, the places and "Past games" go by those totals.
@@ -70,4 +76,9 @@ None.
   1. It takes the player to a rematch of that game in which they have a seat, even one that's over.
   2. It seats them in one that hasn't started, isn't full and hasn't removed them.
   3. It opens a new one, which they host, with the finished game's name, wardrobe, pace and robots, and with calls if it had them.
+- A rematch has a *running score* in its lobby and its results, but not during the rounds or the guesses. It counts the game that this one is a rematch of, and so on back to the first, and in the results this game too. Later games, and other rematches of the same game, don't count. Rematches that were saved before there were running scores have one too.
+- It has a row for each alien who has a seat now, with how many of those games they played, how many they won, and their points. A shared first place is a win for each. The most points come first, and equal points go in seat order.
+- In a running score a person is the same by their account, whichever seat they take, and a robot by its name.
+- A reader who missed some of those games is told that they're left out. One who played in none is told that, and gets no table.
+- In "Scores" and the running score, a total below zero is red.
 - How a player has slid the logbook's rows, guesses that they haven't sent, and a game that they haven't finished setting up are kept on their device only.
