@@ -53,6 +53,17 @@ pub fn rematch_codes(db: State, code: Str) -> List<Text> {
   opened.codes.filter(next => db.games.has(next))
 }
 
+// The code of the game that this one is a rematch of, then of the game that that one was a rematch
+// of, and so on back to the first.
+pub fn earlier_codes(db: State, code: Str) -> List<Text> {
+  var codes = List<Text>()
+  while db.rematches.find(it => it.rematch, codes.last() else code) is some((earlier, _)) {
+    codes.push(earlier)
+  }
+
+  codes
+}
+
 // The oldest rematch in which the user has a seat, or else the oldest that would give them one.
 pub fn rematch_for(db: State, user_id: Str, code: Str) -> Text? {
   claim if result is some(next) {

@@ -19,7 +19,9 @@ pub type State {
 
   // A game has a row here once it has started. Its code is both the key and the owner.
   pub contests: store.Table<Text, Private<Contest>> = store.Table(),
-  pub rematches: store.Table<Text, Rematches> = store.Table(),  // by the finished game's code
+
+  // By the finished game's code.
+  pub rematches: store.Table<Text, Rematches, store.InMemory, RematchIndexes> = store.Table(),
 }
 
 pub State is store.Tables
@@ -30,6 +32,15 @@ pub data Rematches { codes: List<Text> }
 pub Rematches is store.Row {
   version = 2
   fn upgrade(take only_code: Text) -> Rematches { Rematches { codes: [only_code] } }
+}
+
+// `rematch` leads from a rematch's code back to the one game that it's a rematch of.
+pub data RematchIndexes { rematch: store.Index<Text> }
+
+pub RematchIndexes is store.Indexes<Text, Rematches> {
+  fn add_keys(edit self, _code: Text, opened: Rematches) {
+    for next in opened.codes { @rematch.add_unique(next) }
+  }
 }
 
 // Games are kept for good, so without a limit one account could fill the server.
@@ -222,6 +233,18 @@ pub State is saved_state.Stored {
 
     kept_own_rematch = tx.keeps_rule("only a game's players open its rematch", own_rematch)
     proved require kept_own_rematch
+
+    // So a game's line of earlier games never changes, and can't run in a circle.
+    line_is_fixed = rematches.all_changes(before.rematches, (code, old_row, new_row) => {
+      (was, now) = (old_row?.codes else [], new_row?.codes else [])
+      before.games.has(code)
+        and was.all(next => now.has(next) or not games.has(next))
+        and now.all(next => was.has(next) or (games.has(next) and not before.games.has(next)))
+    })
+
+    kept_line_is_fixed =
+      tx.keeps_rule("a game becomes a rematch only as it opens, and stays one", line_is_fixed)
+    proved require kept_line_is_fixed
   }
 }
 

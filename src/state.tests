@@ -20,7 +20,7 @@ fn in_second_round() -> Contest { after_rounds(1, sample_contest()) }
 
 // Returns whether the rules let `user_id` make this edit, starting from a State in which Ann has
 // a lobby with Bo in it, another with Bo and Cy, one that she has removed Bo from, and a game with
-// Bo and Cy whose contest is `was`.
+// Bo and Cy whose contest is `was`, and which has a rematch.
 fn is_allowed(
   user_id: Str,
   role: Int = 0,
@@ -34,6 +34,8 @@ fn is_allowed(
   before.games.insert("without-bo", Game { ..anns_game([:person("ann")]), removed: Set.of(["bo"]) })
   before.games.insert("started", anns_game([:person("ann"), :person("bo"), :person("cy")]))
   before.contests.insert("started", Private("started", was))
+  before.games.insert("rematch", anns_game([:person("ann")]))
+  before.rematches.insert("started", Rematches { codes: ["rematch"] })
   var after = copy before, tx = saved_state.fake_tx(user_id, Moment.epoch() + at, role)
   make_edit(edit after)
   saved_state.run_rules(before, after, edit tx)
@@ -68,12 +70,12 @@ test "only its host opens a game or calls it off" {
 
 test "nobody hosts more than a day's share of games" {
   hosted = anns_game([:person("ann")])
-  more = each(196, 197)  // Ann has four already.
+  more = each(195, 196)  // Ann has five already.
   is_saved = is_allowed("ann", current => {
     for number in 0..more { current.games.put("new-{number}", hosted) }
   })
 
-  expect is_saved == (more == 196)
+  expect is_saved == (more == 195)
 
   // Nor can a game be given an earlier date, so that it doesn't count.
   expect not is_allowed("ann", at: 25h, current => current.games.put("new", hosted))
@@ -211,10 +213,29 @@ test "a call never changes or goes, and a game never gains or loses its calls" {
   expect not may_save("bo", in_second_round(), was: tampered(in_second_round(), :drop_calls))
 }
 
+// Whether `user_id` may open the game "new", and leave these listed as a game's rematches.
+fn may_list(user_id: Str, codes: List<Text>, of: Str = "started") -> Bool {
+  opened = Game { ..anns_game([:person("ann")]), host_id: user_id, players: [:person(user_id)] }
+  is_allowed(user_id, current => {
+    current.games.put("new", opened)
+    current.rematches.put(of, Rematches { codes })
+  })
+}
+
 test "only a game's players open its rematch" {
   user = each("cy", "mal")
-  opened = Rematches { codes: ["lobby"] }
-  expect is_allowed(user, current => current.rematches.put("started", opened)) == (user == "cy")
+  expect may_list(user, ["rematch", "new"]) == (user == "cy")
+}
+
+test "a game becomes a rematch only as it opens, and stays one" {
+  expect not may_list("ann", ["rematch", each("lobby", "started", "missing")])
+  expect not may_list("ann", ["new"])
+  expect not may_list("ann", ["new"], of: "new")
+  expect not is_allowed("ann", current => current.rematches.remove("started"))
+  expect is_allowed("ann", current => {
+    current.games.remove("rematch")
+    current.rematches.remove("started")
+  })
 }
 
 test "a robot's call comes only as a round opens, and nobody else's does" {
