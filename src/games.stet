@@ -7,6 +7,7 @@ import ../share/sight { Outcome, Sight }
 import ./access
 import ./account
 import ./game { Game, Player }
+import ./running_score { RunningScore }
 import ./state { State }
 
 pub data Seat { player: Player, name: Text, is_host: Bool, is_mine: Bool }
@@ -24,6 +25,7 @@ pub data GamePage {
   sight: Sight?,
   outcome: Outcome?,
   has_rematch: Bool,
+  running_score: RunningScore?,
 }
 
 export query one(user: User, db: State, code: Text) -> GamePage {
@@ -54,6 +56,7 @@ export query one(user: User, db: State, code: Text) -> GamePage {
     sight: access.sight(db, user.id, code),
     outcome: access.outcome(db, user.id, code),
     has_rematch: access.rematch_for(db, user.id, code) is not none,
+    running_score: running_score.of(db, user.id, code, saved.players),
   }
 }
 
