@@ -9,6 +9,7 @@ import ../../share/setup { max_players, min_players, removal_notice }
 import ../../src/games { GamePage, Seat }
 import ../../src/lobby
 import ./pictures { Face, GarmentTag }
+import ./results { RunningTable }
 import ./words
 
 pub view Lobby(game: GamePage) {
@@ -50,6 +51,7 @@ pub view Lobby(game: GamePage) {
       }
     </ul>
   </section>
+  <RunningTable game={game}/>
   <section>
     <h2>"Earth's wardrobe"</h2>
     <Rails wardrobe={game.wardrobe}/>

@@ -8,6 +8,7 @@ import ../../share/sight { Outcome, Sight }
 import ../../share/sleuthing { Lead }
 import ../../src/games { GamePage }
 import ../../src/rematch
+import ../../src/running_score { Tally }
 import ./logbook { Logbook }
 import ./pictures { Face }
 import ./runway { Runway }
@@ -47,6 +48,7 @@ pub view Results(game: GamePage, seen: Sight, outcome: Outcome) {
     <h2>"Scores"</h2>
     <Scores game={game} standings={@standings}/>
   </section>
+  <RunningTable game={game}/>
   <section>
     <h2>"What Earth really wore"</h2>
     <Runway game={game} outcome={outcome} my_seat={seen.seat}/>
@@ -100,8 +102,49 @@ view Scores(game: GamePage, standings: List<Standing>) {
         "place" => "{words.place(standing.place)}"
         "delay" => "{words.delay(standing.delay)}"
         "score.calls" => "{words.gain(standing.score.calls)}"
-        "total" => <strong class="total">{words.points(standing.total)}</strong>
+        "total" => <Total points={standing.total}/>
         else => "+{@scores.cell_text(standing, field)}"
+      }
+    }
+  </data_table.Table>
+}
+
+// Who is ahead over a game and those before it. A rematch's lobby has this too.
+pub view RunningTable(game: GamePage) {
+  score = game.running_score else return
+
+  <section class="running">
+    <hgroup>
+      <h2>"Running score"</h2>
+      if score.counted == 0 {
+        <p>"You didn't play in any earlier game, and only its players can see a game's results."</p>
+      } else if score.missed > 0 {
+        <p>"This leaves out {score.missed.with_noun("game", "games")} that you didn't play in."</p>
+      }
+    </hgroup>
+    if score.counted > 0 { <Tallies game={game} tallies={score.tallies}/> }
+  </section>
+}
+
+data TallyRow { tally: Tally }
+
+TallyRow is fields.Fields
+
+view Tallies(game: GamePage, tallies: List<Tally>) {
+  live columns = [
+    data_table.column("name", "Alien", cell_class: "wrap", has_data: false),
+    data_table.column("tally.games", "Games", sortable: false),
+    data_table.column("tally.wins", "Wins", sortable: false),
+    data_table.column("tally.points", "Points", sortable: false, cell_class: "card-top"),
+  ]
+  live listed = data_table.table(tallies.map(tally => TallyRow { tally }), it => "{it.tally.seat}", @columns)
+
+  <data_table.Table table={@listed} label="Running score" class="running-score">
+    view cell(row, field) {
+      match field {
+        "name" => <Name game={game} seat={row.tally.seat}/>
+        "tally.points" => <Total points={row.tally.points}/>
+        else => "{@listed.cell_text(row, field)}"
       }
     }
   </data_table.Table>
@@ -179,6 +222,8 @@ view AllCalls(game: GamePage, outcome: Outcome) {
     }
   </data_table.Table>
 }
+
+view Total(points: Int) { <strong class="total">{words.points(points)}</strong> }
 
 view Name(game: GamePage, seat: Int) {
   <span class="name">
