@@ -7,6 +7,7 @@ import ../lobby
 import ../main { play }
 import ../turns { play_rounds, started_by }
 import ./logbook { slide }
+import ./running_score { rematch_of }
 
 with scenarios, test_tabs
 
@@ -109,6 +110,34 @@ test "every call fits a phone or a tablet, as it's made, beside the guesses and 
     expect count_in_view(tab, ".scores .total", width) == 6
     expect tab.bounding_boxes(css(".all-calls .name")).all(box => box.width >= 140.0)
     expect not tab.overflows_horizontally(css("html, .scores, .all-calls, .all-calls td"))
+  })
+}
+
+test "a running score of six of the longest names keeps every figure in view" {
+  set_time_limit(2m)
+  play(() => {
+    name = each("W".repeat(100), "Wam ".repeat(25))
+    players = List.filled_by(6, seat => joined("p{seat}", shown_as: name))
+    first = started_by(players)
+    call_every_seat(players, first)
+    finish(players, first)
+    second = rematch_of(first, players)
+    for is_over in [false, true] {
+      if is_over {
+        players[0].send(Server.lobby.start(second))
+        finish(players, second)
+      }
+
+      tab = players[0].open_tab("/games/{second}")
+      for width in [320, 390, 820, 1280] {
+        tab.resize(width, 900)
+        expect count_in_view(tab, ".running-score tbody tr > :not(:first-child)", width) == 18
+        expect tab.bounding_boxes(css(".running-score .name")).all(box => box.width >= 140.0)
+        expect not tab.overflows_horizontally(css("html, .running-score, .running-score tr > *"))
+      }
+
+      tab.close()
+    }
   })
 }
 
