@@ -31,6 +31,12 @@ body {
 }
 
 .shell > header { position: static }
+
+/* The narrowest phones only have room in the bar for a smaller title, on two lines. */
+@media (max-width: 23rem) {
+  .shell > header .brand { font-size: .85rem; line-height: 1.15 }
+}
+
 .flow > section { padding-top: 0; border: 0 }
 
 /* Each seat has a color, which is its alien's skin. */

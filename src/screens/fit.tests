@@ -194,3 +194,16 @@ test "every row has room to type, whatever its garments leave over" {
     }
   })
 }
+
+test "the top bar's title stays inside the bar, at any width" {
+  set_time_limit(2m)
+  play(() => {
+    tab = joined("ann", shown_as: "W".repeat(100)).open_tab("/")
+    for width in [320, 340, 360, 375, 390, 480, 780, 1280] {
+      tab.resize(width, 900)
+      (bar, title) = (tab.bounding_box(css(".shell > header")), tab.bounding_box(css(".brand")))
+      expect bar.y <= title.y and title.y + title.height <= bar.y + bar.height
+      expect not tab.overflows_horizontally(css("html, .shell > header, .brand"))
+    }
+  })
+}
