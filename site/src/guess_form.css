@@ -10,3 +10,9 @@ form { max-width: none; gap: .7rem }
   .picker { flex-wrap: wrap; row-gap: .2rem }
   .called { flex-basis: 100%; order: 1; text-align: end }
 }
+
+/* The narrowest have no room for a name beside the guess, so that goes under it too. */
+@media (max-width: 23rem) {
+  .segmented { flex-basis: 100% }
+  .segmented button { flex: 1 }
+}

@@ -207,3 +207,22 @@ test "the top bar's title stays inside the bar, at any width" {
     }
   })
 }
+
+test "the guess form keeps a short name on one line, on any phone" {
+  set_time_limit(2m)
+  play(() => {
+    ann = joined("ann")
+    code = started_by([copy ann], robots: 5)
+    ann.send(Server.turns.call(code, 0, 1, 3))
+    play_rounds([copy ann], code, 8)
+    tab = open_at_width(1280, ann, "/games/{code}")
+    expect tab.texts(css(".picker > strong"))[..2] == ["ann (you)", "Zorp"]
+    one_line = tab.bounding_boxes(css(".picker > strong"))[0].height
+    for width in [320, 340, 360, 375, 390] {
+      tab.resize(width, 900)
+      expect tab.bounding_boxes(css(".picker > strong")).all(box => box.height <= one_line)
+      expect count_in_view(tab, ".picker button", width) == 24
+      expect not tab.overflows_horizontally(css("html, .picker"))
+    }
+  })
+}
