@@ -10,6 +10,7 @@
 .verdict p { color: var(--foreground) }
 .name { display: flex; align-items: center; gap: .5rem }
 .total { color: var(--signal); font-size: 1.2rem }
+.total.below-zero { color: var(--clash) }
 .running { max-width: 40rem }
 
 /* Each of up to seven columns asks for the same share, so a long name can't squeeze the others. */

@@ -223,7 +223,7 @@ view AllCalls(game: GamePage, outcome: Outcome) {
   </data_table.Table>
 }
 
-view Total(points: Int) { <strong class="total">{words.points(points)}</strong> }
+view Total(points: Int) { <strong class="total" class.below-zero={points < 0}>{words.points(points)}</strong> }
 
 view Name(game: GamePage, seat: Int) {
   <span class="name">

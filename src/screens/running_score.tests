@@ -134,6 +134,7 @@ test "a running score adds up three games, in the lobby and the results of each 
       expect tab.texts(css(".running-score thead th")) == ["Alien", "Games", "Wins", "Points"]
       expect rows_in(tab) == ["ann|2|2|28", "bo|2|0|−13"]
       expect tab.texts(css(".scores .total")) == ["7", "−16"]
+      expect tab.texts(css(".total.below-zero")) == ["−16", "−13"]
       tab.visit("/")
       expect tab.texts(css(".past tbody tr > :last-child")).join("|") == past
       tab.close()
@@ -157,6 +158,7 @@ test "only those who have a seat get a row, and another rematch of the same game
     anns = rematch_of(first, [copy ann, copy bo])
     ann.send(Server.lobby.add_robot(anns))
     expect rows_for(ann, anns) == ["bo|1|1|12", "ann|1|0|1", "Zorp|0|0|0"]
+    expect ann.open_tab("/games/{anns}").count(css(".below-zero")) == 0
     ann.send(Server.lobby.start(anns))
     play_out([copy ann, copy bo], anns)
 
