@@ -44,6 +44,13 @@ export query one(user: User, db: State, code: Text) -> GamePage {
 
   claim if succeeds and db.contest(code) is none { result.sight is none and result.outcome is none }
 
+  // The running score is the caller's own, and its rows belong to the seats that are sent with it.
+  claim if succeeds and db.games.row(code) is some(found) {
+    result.seats.size == found.players.size
+      and every number, seat in result.seats { seat.player == found.players[number] }
+      and result.running_score == running_score.of(db, user.id, code, found.players)
+  }
+
   saved = access.game(db, user.id, code)
   GamePage {
     code,

@@ -6,6 +6,7 @@ import ./access
 import ./contest { Contest, Move }
 import ./games
 import ./my_games
+import ./running_score
 import ./state { State }
 import ./turns
 
@@ -37,7 +38,23 @@ pub fn game_keeps_secrets(
   before = reply(() => games.one(user, db, asked))
   db.contests.put(code, Private(code, other))
   prove identical(access.sight(db, user.id, asked), access.sight(old db, user.id, asked))
-  prove identical(access.outcome(db, user.id, asked), access.outcome(old db, user.id, asked))
+  prove every any_code: Text {
+    identical(access.outcome(db, user.id, any_code), access.outcome(old db, user.id, any_code))
+  }
+
+  // A running score looks at earlier games too, but only by their outcomes.
+  prove identical(access.earlier_codes(db, asked), access.earlier_codes(old db, asked))
+  prove every any_code: Text {
+    identical(
+      running_score.played(db, user.id, any_code),
+      running_score.played(old db, user.id, any_code),
+    )
+  }
+
+  prove identical(
+    access.earlier_codes(db, asked).map(it => running_score.played(db, user.id, it)),
+    access.earlier_codes(old db, asked).map(it => running_score.played(old db, user.id, it)),
+  )
   after = reply(() => games.one(user, db, asked))
   proof_only(identical(before, after))
 }

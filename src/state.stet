@@ -39,6 +39,10 @@ pub data RematchIndexes { rematch: store.Index<Text> }
 
 pub RematchIndexes is store.Indexes<Text, Rematches> {
   fn add_keys(edit self, _code: Text, opened: Rematches) {
+    claim every next: Text {
+      @rematch.has(next) == ((old @rematch).has(next) or opened.codes.has(next))
+    }
+
     for next in opened.codes { @rematch.add_unique(next) }
   }
 }
@@ -57,6 +61,10 @@ pub spec fn State.contest(self, code: Str) -> Contest? {
 
 pub spec fn State.is_in_seat(self, user_id: Str, code: Str, seat: Int) -> Bool {
   @games.row(code)?.players.get(seat) is some(:person(id)) and id == user_id
+}
+
+pub spec fn State.is_rematch(self, code: Str, of: Str) -> Bool {
+  @rematches.row(of) is some(opened) and opened.codes.has(code)
 }
 
 pub const database = saved_state.Database<State>.new()

@@ -137,7 +137,8 @@ view Tallies(game: GamePage, tallies: List<Tally>) {
     data_table.column("tally.wins", "Wins", sortable: false),
     data_table.column("tally.points", "Points", sortable: false, cell_class: "card-top"),
   ]
-  live listed = data_table.table(tallies.map(tally => TallyRow { tally }), it => "{it.tally.seat}", @columns)
+  live listed =
+    data_table.table(tallies.map(tally => TallyRow { tally }), it => "{it.tally.seat}", @columns)
 
   <data_table.Table table={@listed} label="Running score" class="running-score">
     view cell(row, field) {
@@ -223,7 +224,9 @@ view AllCalls(game: GamePage, outcome: Outcome) {
   </data_table.Table>
 }
 
-view Total(points: Int) { <strong class="total" class.below-zero={points < 0}>{words.points(points)}</strong> }
+view Total(points: Int) {
+  <strong class="total" class.below-zero={points < 0}>{words.points(points)}</strong>
+}
 
 view Name(game: GamePage, seat: Int) {
   <span class="name">
