@@ -1,6 +1,6 @@
 # Dressed from Old Broadcasts
 
-A deduction game for two to six aliens, who each get Earth's fashion news with a secret delay. Every round they all show one garment from their broadcast, and slide their rivals' garments along a logbook to see who is ahead. In any round they can *call* a delay, which is a sealed bet that wins more the sooner it's made. After eight rounds they guess everyone's delay. The host enters the wardrobe, and robots can fill seats, so one person can play too. NOTES.md has the rules.
+A deduction game for two to six aliens, who each get Earth's fashion news with a secret delay. Every round they all show one garment from their broadcast, and slide their rivals' garments along a logbook to see who is ahead. In any round they can *call* a delay, which is a sealed bet that wins more the sooner it's made. After eight rounds they guess everyone's delay. The host enters the wardrobe, and robots can fill seats, so one person can play too. Rematches keep a running score. NOTES.md has the rules.
 
     stet run --watch    # serves it at http://127.0.0.1:8081, with no settings
     stet test           # checks the code and runs its tests
@@ -17,13 +17,19 @@ The first two need Node 22.15 or later, and the tests that measure the page need
 - Only a game's players can move in it or open its rematch, and nobody changes another person's choices or guesses.
 - A call is made only by its own player, or by a robot as a round opens. It's for the round that's open, and it never changes or goes. A game without calls never gets one.
 - A person whom the host removes never gets a seat in that game again. Nobody else is marked as removed, and a new game or rematch starts with no such marks.
+- A game becomes a rematch only as it opens, and stays one until it's called off.
 - People seat themselves. Only the host changes other seats, starts a game or calls it off. A game's setup never changes, which includes whether it has calls, and once it has started nor do its seats.
 
 **Proved of the server's replies** (src/games.stet, src/turns.stet, src/rematch.stet and src/privacy.stet):
 - A player who opens a game that has started gets their own seat's view, and anyone else is refused.
 - A garment, a call, a guess or going on is accepted just when the rules in src/rulebook.stet allow it, which includes the time limits. A garment, a call or a guess is saved as it was sent, in the caller's own seat.
 - A player who asks for a rematch is only ever sent to a game in which they have a seat, and is never refused by the one that was found for them. Finding it, and so what the button says, is only tested, against a plain list.
-- Until a game ends, its page, the list of games, and whether and how a move or a call is refused depend on none of its secrets beyond the caller's own view. Nor does a rematch's test of whether it's over. For a stranger they depend on none at all, even afterward.
+- Until a game ends, its page, the list of games, and whether and how a move or a call is refused depend on none of its secrets beyond the caller's own view. Nor does a rematch's test of whether it's over. For a stranger they depend on none at all, even afterward. The same goes for the page of any other game, so a running score tells nobody the results of a game that they didn't play in.
+
+**Proved of the running score** that the server sends (src/running_score.stet, src/access.stet and src/games.stet):
+- A rematch has one in its lobby and its results. There's none in the rounds or the guesses, or in a game that isn't a rematch.
+- It counts the game that this one is a rematch of, and so on back to the first, and this game once it's over. It counts each once and no others, and leaves out just those that the reader didn't play in. The numbers that say how many it counted and left out are only tested.
+- Each seat has one row, with the games, wins and points of the account or the robot that's in it now. The points are the totals that "Scores" shows. The most points come first, and equal points go in seat order.
 
 The compiler checks that no other route opens a game's secrets. These proofs trust sign-in to say who is calling, and don't cover a panic, how long a reply takes, or when an open page is sent news. It's only tested that a rival's page is sent nothing as a call is made.
 
@@ -45,11 +51,11 @@ The compiler checks that no other route opens a game's secrets. These proofs tru
 
 A proof can't speak of odds. So it's only tested, on many seeded deals, that those draws come out even, and so that neither a broadcast, a seat nor a missed round hints at a delay.
 
-**Checked on every save:** that a game has at most six different players, including its host, that nobody hosts over 200 games a day, and that only staff can set someone else's name.
+**Checked on every save:** that a game has at most six different players, including its host, that no game is a rematch of two others, that nobody hosts over 200 games a day, and that only staff can set someone else's name.
 
-**Only tested:** that the lobby accepts what it should, and that a new rematch opens when it should; that a game has calls as its host chose, and its rematch too; that games saved before there were calls play on without them and keep their scores (test/before_calls.sh); which games are in a player's list, and their figures there; that a player is sent the right names, who is ready and their own latest choice; that players and garments can be told apart; that each game is given a new code, which is hard to guess; that the rolls never run out; how well robots play; accounts; races, lost replies and restarts; and everything on the page, including the countdown, and that long names, the calls, the logbook and the host's form fit the screen. src/access.tests also runs the whole server in pairs of worlds that differ in the delays and the history, a sealed choice, a sealed guess or whether a call was made, and compares what a player is sent.
+**Only tested:** that the lobby accepts what it should, and that a new rematch opens when it should; that a game has calls as its host chose, and its rematch too; that games saved before there were calls play on without them and keep their scores (test/before_calls.sh); that a rematch is saved under the game that it was opened from, and that those saved before there were running scores have one (test/before_running_score.sh); which games are in a player's list, and their figures there; that a player is sent the right names, who is ready and their own latest choice; that players and garments can be told apart; that each game is given a new code, which is hard to guess; that the rolls never run out; how well robots play; accounts; races, lost replies and restarts; and everything on the page, including the countdown, and that long names, the calls, the running score, the logbook, the top bar and the forms fit the screen. src/access.tests also runs the whole server in pairs of worlds that differ in the delays and the history, a sealed choice, a sealed guess or whether a call was made, and compares what a player is sent.
 
-Nothing stops players from comparing screens, or one person from taking two seats with two accounts. Games are kept for good, in memory, so many accounts together could fill the server. Whoever runs the server can read its disk. No mail tells a player that it's their move.
+Nothing stops players from comparing screens, or one person from taking two seats with two accounts. Games are kept for good, in memory, so many accounts together could fill the server. A running score is added up afresh for each reply, which takes about 3 ms for 200 games. Whoever runs the server can read its disk. No mail tells a player that it's their move.
 
 ## The code
 - share/ has what both sides use: garments, scoring, and how to work out delays.

@@ -97,6 +97,11 @@ pub view HowToPlay() {
       "come back to that game, but someone who left by themselves can."
     </li>
     <li>"After a game you can join its rematch, or open another if there's no seat for you."</li>
+    <li>
+      "A rematch's lobby and results have a running score, which adds up each alien's games, wins and "
+      "points, back to the first game. A shared first place is a win for each. You aren't shown games "
+      "that you didn't play in, so yours leaves those out."
+    </li>
   </ul>
 }
 
