@@ -29,7 +29,7 @@ The first two need Node 22.15 or later, and the tests that measure the page need
 **Proved of the running score** that the server sends (src/running_score.stet, src/access.stet and src/games.stet):
 - A rematch has one in its lobby and its results. There's none in the rounds or the guesses, or in a game that isn't a rematch.
 - It counts the game that this one is a rematch of, and so on back to the first, and this game once it's over. It counts each once and no others, and leaves out just those that the reader didn't play in. The numbers that say how many it counted and left out are only tested.
-- Each seat has one row, with the games, wins and points of the account or the robot that's in it now. The points are the totals that "Scores" shows. The most points come first, and equal points go in seat order.
+- Each seat has one row, with the games, wins and points of the account or the robot that's in it now. The points are each game's own totals, added up. The most points come first, and equal points go in seat order.
 
 The compiler checks that no other route opens a game's secrets. These proofs trust sign-in to say who is calling, and don't cover a panic, how long a reply takes, or when an open page is sent news. It's only tested that a rival's page is sent nothing as a call is made.
 
@@ -53,7 +53,7 @@ A proof can't speak of odds. So it's only tested, on many seeded deals, that tho
 
 **Checked on every save:** that a game has at most six different players, including its host, that no game is a rematch of two others, that nobody hosts over 200 games a day, and that only staff can set someone else's name.
 
-**Only tested:** that the lobby accepts what it should, and that a new rematch opens when it should; that a game has calls as its host chose, and its rematch too; that games saved before there were calls play on without them and keep their scores (test/before_calls.sh); that a rematch is saved under the game that it was opened from, and that those saved before there were running scores have one (test/before_running_score.sh); which games are in a player's list, and their figures there; that a player is sent the right names, who is ready and their own latest choice; that players and garments can be told apart; that each game is given a new code, which is hard to guess; that the rolls never run out; how well robots play; accounts; races, lost replies and restarts; and everything on the page, including the countdown, and that long names, the calls, the running score, the logbook, the top bar and the forms fit the screen. src/access.tests also runs the whole server in pairs of worlds that differ in the delays and the history, a sealed choice, a sealed guess or whether a call was made, and compares what a player is sent.
+**Only tested:** that the lobby accepts what it should, and that a new rematch opens when it should; that a game has calls as its host chose, and its rematch too; that games saved before there were calls play on without them and keep their scores (test/before_calls.sh); that a rematch is saved under the game that it was opened from, and that those saved before there were running scores have one (test/before_running_score.sh); which games are in a player's list, and their figures there; that a player is sent the right names, who is ready and their own latest choice; that players and garments can be told apart; that each game is given a new code, which is hard to guess; that the rolls never run out; how well robots play; accounts; races, lost replies and restarts; and everything on the page, including the countdown, and that long names, the calls, the running score, the logbook, the top bar, the guess form and the host's form fit the screen. src/access.tests also runs the whole server in pairs of worlds that differ in the delays and the history, a sealed choice, a sealed guess or whether a call was made, and compares what a player is sent.
 
 Nothing stops players from comparing screens, or one person from taking two seats with two accounts. Games are kept for good, in memory, so many accounts together could fill the server. A running score is added up afresh for each reply, which takes about 3 ms for 200 games. Whoever runs the server can read its disk. No mail tells a player that it's their move.
 
