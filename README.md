@@ -10,50 +10,65 @@ A deduction game for two to six aliens, who each get Earth's fashion news with a
 The first two need Node 22.15 or later, and the tests that measure the page need Chromium. To play, create an account with the code that `stet run` prints in place of a mail, choose **Host a game**, and send your friends its link.
 
 ## How sure is it?
-**Proved for every mutation,** and checked again on each save (src/state.stet):
-- A game starts in its first round, with its own seats, pace and choice of calls, with someone late, with no move made for any person, and with no call.
+The proofs are about the server, and everything on the page is only tested. They trust sign-in to say who is calling, and don't cover a request that crashes. A *turn* is a round, or the guesses at the end. REVIEWS.md lists the known bugs.
+
+**Proved of every change to a game,** and checked again as it's saved (src/state.stet):
+- A game starts in its first round, with its lobby's seats, pace and choice of calls. Someone is late, no person has moved, and nobody has called.
 - The history and the delays never change, and nor does a round that has closed or a game that's over.
-- Turns close one at a time, and only when everyone has moved, or a player who has moved goes on once time is up for each player who hasn't. Nobody can shorten or stretch a turn's time.
+- Turns close one at a time. One closes only when everyone has moved, or when time is up for all who haven't and a player who has moved goes on. Nobody can shorten or stretch a turn's time.
 - Only a game's players can move in it or open its rematch, and nobody changes another person's choices or guesses.
-- A call is made only by its own player, or by a robot as a round opens. It's for the round that's open, and it never changes or goes. A game without calls never gets one.
-- A person whom the host removes never gets a seat in that game again. Nobody else is marked as removed, and a new game or rematch starts with no such marks.
-- A game becomes a rematch only as it opens, and stays one until it's called off.
-- People seat themselves. Only the host changes other seats, starts a game or calls it off. A game's setup never changes, which includes whether it has calls, and once it has started nor do its seats.
+- A call is made only by its own player, or by a robot as a round opens. It's for the round that's open, and is never changed or taken back. A game without calls never gets one.
+- A person whom the host removes never gets a seat in that game again. Nobody else is barred, and a new game or rematch starts with nobody barred.
+- A game becomes a rematch only as it opens, and stays one unless it's called off.
+- People seat themselves. Only the host adds a robot, removes someone else, starts the game or calls it off.
+- A game's name, host, pace, wardrobe and choice of calls never change. Once it has started, nor do its seats.
 
 **Proved of the server's replies** (src/games.stet, src/turns.stet, src/rematch.stet and src/privacy.stet):
-- A player who opens a game that has started gets their own seat's view, and anyone else is refused.
-- A garment, a call, a guess or going on is accepted just when the rules in src/rulebook.stet allow it, which includes the time limits. A garment, a call or a guess is saved as it was sent, in the caller's own seat.
-- A player who asks for a rematch is only ever sent to a game in which they have a seat, and is never refused by the one that was found for them. Finding it, and so what the button says, is only tested, against a plain list.
-- Until a game ends, its page, the list of games, and whether and how a move or a call is refused depend on none of its secrets beyond the caller's own view. Nor does a rematch's test of whether it's over. For a stranger they depend on none at all, even afterward. The same goes for the page of any other game, so a running score tells nobody the results of a game that they didn't play in.
+- A player who opens a game that has started sees it from their own seat. Anyone else is refused.
+- A garment, a call, a guess or going on is accepted just when the rules in src/rulebook.stet allow it, including their time limits. A garment, a call or a guess is saved as it was sent, in the sender's own seat.
+- A player who asks for a rematch is only ever sent to a game in which they have a seat. If the server finds a rematch for them, they get in. That it finds the right one, and so what the button says, is only tested.
+- Until a game ends, a player learns no more of its secrets than they can see from their own seat. That holds when they open any game or their list of games, and when a move, a call or a rematch is refused.
+- Someone who isn't in a game learns none of its secrets in those ways, even after it ends. So a running score tells nobody the results of a game that they didn't play in.
 
-**Proved of the running score** that the server sends (src/running_score.stet, src/access.stet and src/games.stet):
-- A rematch has one in its lobby and its results. There's none in the rounds or the guesses, or in a game that isn't a rematch.
-- It counts the game that this one is a rematch of, and so on back to the first, and this game once it's over. It counts each once and no others, and leaves out just those that the reader didn't play in. The numbers that say how many it counted and left out are only tested.
-- Each seat has one row, with the games, wins and points of the account or the robot that's in it now. The points are each game's own totals, added up. The most points come first, and equal points go in seat order.
+The compiler checks that no other request can read a saved game's secrets. The proofs don't cover what could be learned from how long a reply takes, or from when an open page is updated. It's only tested that a rival's page is sent nothing as a call is made.
 
-The compiler checks that no other route opens a game's secrets. These proofs trust sign-in to say who is calling, and don't cover a panic, how long a reply takes, or when an open page is sent news. It's only tested that a rival's page is sent nothing as a call is made.
-
-**Proved of the game itself** (src/deal.stet, src/promises.stet, src/moves.stet and share/scoring.stet):
+**Proved of play** (src/deal.stet, src/promises.stet and src/moves.stet):
 - Each step of the history changes one garment, to another from the wardrobe. Someone is on time, someone is late, and nobody is more than three steps late.
-- Every broadcast for a seat is the history at exactly that seat's delay, and every garment that's shown is the one of the picked kind in its player's broadcast.
-- What a seat sees during play depends only on its own broadcasts so far, its own moves and calls, the garments that have been shown, the turn and its timing, and who has moved in each turn.
-- A call changes nothing that a rival sees. Its own player sees it as they sent it, and nothing else that's new. It leaves the turn, its timing, and who is ready or away as they were.
-- A turn closes as soon as its last player moves, or someone goes on. A player who hasn't moved is sent their own time, which is only cut to a quarter if they missed both of the last two rounds, and never for the guesses. Nobody can be left behind before the time that they're sent.
-- The history, delays, guesses, calls and scoops are revealed only at the end, and are the true ones. Each kind of points is as NOTES.md says, and so is each call's. Adding the kinds up, and places after first, are only tested.
-- A robot guesses and calls only from what a person in its seat would see by then. Its calls are never wrong, but that it makes any is only tested.
-- The comparison behind the logbook finds no clash at a rival's true lead. That it finds the clashes at other leads is only tested.
+- Every broadcast is the history at exactly its player's delay. A player who picks the hat, the coat or the shoes shows the one in their own broadcast.
+- During play, a player sees only their own broadcasts so far, their own moves and calls, the garments from closed rounds, the turn and its timing, and who has moved in each turn.
+- A call changes nothing that a rival sees. Its own player sees it as they sent it, and not whether it's right. It doesn't change the turn, anyone's time, or who is ready or away.
+- A turn closes as soon as its last player moves, or someone goes on.
+- Nobody can be left behind before the time that they're sent. That time is only cut, to a quarter, if they missed both of the last two rounds, and never for the guesses.
+- A robot guesses and calls only from what a person in its seat would see by then, and its calls are never wrong. That it calls as soon as it can be sure isn't proved, and it often doesn't.
+- The logbook's comparison finds no clash when a rival's row is slid to its true place. That it finds the clashes in other places is only tested.
 
-**Proved of the dice** (src/codes.stet, src/dice.stet, src/draws.stet, src/opening.stet and src/lobby.stet):
-- A new code has twelve letters, each drawn from the system's secure source.
-- Starting a game takes fresh rolls from that source, and no roll is used twice.
-- The first outfit, each later step and the delays each come from rolls of their own.
-- Which garment is shown for someone who misses a round depends on one roll alone. A robot's choice depends only on rolls and its own broadcasts so far.
+**Proved of the scores** (share/scoring.stet, src/promises.stet, src/running_score.stet, src/access.stet and src/games.stet):
+- The results come only at the end, and have the true history, delays, guesses, calls and scoops.
+- The points for guessing, for fooling rivals, for scoops and for calls are each as NOTES.md says. First place goes to everyone who has the highest total.
+- A rematch has a running score in its lobby and its results. There's none in the rounds or the guesses, or in a game that isn't a rematch.
+- It counts the game that this one is a rematch of, and so on back to the first, and this game once it's over. It counts each once and no others, and leaves out any that the reader didn't play in.
+- Each seat has one row, with the games, wins and points of the account or the robot that's in it now. The most points come first, and equal points go in seat order.
 
-A proof can't speak of odds. So it's only tested, on many seeded deals, that those draws come out even, and so that neither a broadcast, a seat nor a missed round hints at a delay.
+Those rest on two things that are only tested. One is adding a player's points into their total for a game, which decides the winner, and the running score's wins and points. The other is that a new rematch is linked to the game that it was opened from. Places after first, and the number of games that a running score says it leaves out, are only tested too.
+
+**Proved of the random draws** (src/codes.stet, src/dice.stet, src/draws.stet, src/opening.stet and src/lobby.stet):
+- A new code has at least twelve characters, each drawn from the system's secure source of random numbers.
+- Each game is dealt from fresh numbers from that source. The first outfit, each later step and the delays each have their own, and none is used twice.
+- Whether someone who misses a round shows their hat, coat or shoes depends on one random number alone. A robot's choice depends only on random numbers and its own broadcasts so far.
+
+A proof can't speak of odds. So it's only tested, on many deals, that the draws come out even, and so that neither a broadcast, a seat nor a missed round hints at a delay.
 
 **Checked on every save:** that a game has at most six different players, including its host, that no game is a rematch of two others, that nobody hosts over 200 games a day, and that only staff can set someone else's name.
 
-**Only tested:** that the lobby accepts what it should, and that a new rematch opens when it should; that a game has calls as its host chose, and its rematch too; that games saved before there were calls play on without them and keep their scores (test/before_calls.sh); that a rematch is saved under the game that it was opened from, and that those saved before there were running scores have one (test/before_running_score.sh); which games are in a player's list, and their figures there; that a player is sent the right names, who is ready and their own latest choice; that players and garments can be told apart; that each game is given a new code, which is hard to guess; that the rolls never run out; how well robots play; accounts; races, lost replies and restarts; and everything on the page, including the countdown, and that long names, the calls, the running score, the logbook, the top bar, the guess form and the host's form fit the screen. src/access.tests also runs the whole server in pairs of worlds that differ in the delays and the history, a sealed choice, a sealed guess or whether a call was made, and compares what a player is sent.
+**Also only tested:**
+- The lobby accepts what it should, and a new rematch opens when it should. A game and its rematch have calls as the host chose.
+- Each game is given a new code, which is hard to guess, and a deal never runs out of random numbers.
+- A player's list has the right games and figures. They're sent the right names, who is ready and their own latest choice. Players and garments can be told apart.
+- Games that were saved before there were calls play on without them, and keep their scores (test/before_calls.sh). Rematches that were saved before there were running scores have one (test/before_running_score.sh).
+- How well robots play, accounts, players acting at once, lost replies and restarts.
+- The page's countdown, and that its tables, forms, logbook and top bar fit the screen, even with long names.
+
+src/access.tests also runs the whole server twice, with one secret changed, and compares what a player is sent. It does that for the delays and the history, a sealed choice, a sealed guess, and whether a call was made.
 
 Nothing stops players from comparing screens, or one person from taking two seats with two accounts. Games are kept for good, in memory, so many accounts together could fill the server. A running score is added up afresh for each reply, which takes about 3 ms for 200 games. Whoever runs the server can read its disk. No mail tells a player that it's their move.
 
