@@ -12,14 +12,14 @@ with scenarios, test_tabs
 const names: List<Text> = ["ann", "bo", "cy"]
 const delays: List<Text> = ["on time", "1 step late", "2 steps late", "3 steps late"]
 
-fn ready_to_guess(has_calls: Bool = true) -> (List<TestClient>, Text) {
+pub fn ready_to_guess(has_calls: Bool = true) -> (List<TestClient>, Text) {
   players = names.map(name => joined(name))
   code = started_by(players, has_calls: has_calls)
   play_rounds(players, code, 8)
   (players, code)
 }
 
-fn chosen_in(tab: BrowserTab) -> List<Text> { tab.texts(css(".picker [aria-pressed=true]")) }
+pub fn chosen_in(tab: BrowserTab) -> List<Text> { tab.texts(css(".picker [aria-pressed=true]")) }
 
 test "a player copies their guesses from the logbook, changes one, and sends them" {
   play(() => {
