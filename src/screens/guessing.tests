@@ -1,6 +1,8 @@
 // Changing guesses that have already been sent.
 import test_tabs { BrowserTab, css }
 import server/scenarios { becomes_true, wait }
+import ../../share/timeline { Delay }
+import ../games
 import ../main { play }
 import ../turns { outcome_of }
 import ./ending { chosen_in, ready_to_guess }
@@ -59,5 +61,74 @@ test "the warning goes when the changes are undone or sent, and a copy from the 
 
     for rival in players[1..] { rival.send(Server.turns.guess(code, [0, 0, 0])) }
     expect outcome_of(players[0], code).endings[0].guesses is some([2, 0, 2])
+  })
+}
+
+// Few choices, so that a form often comes back to what was sent.
+type Pick { seat: Int where 0 <= it <= 2, delay: Int where 0 <= it <= 1 }
+
+type Step =
+  | pick(Pick)
+  | copy_logbook
+  | reload
+  | send
+  | send_from_another_device(Pick)
+  | pick_while_sending(Pick, is_reply_late: Bool)
+
+type Steps = List<Step> where it.size <= 8
+
+fn form_in(tab: BrowserTab) -> List<Int> { chosen_in(tab).filter_map(text => text.to_int()) }
+
+fn choose(tab: BrowserTab, pick: Pick) {
+  tab.click("{["ann", "bo", "cy"][pick.seat]} is {pick.delay} late")
+}
+
+fn expect_page_to_say(tab: BrowserTab, is_sent: Bool) {
+  expect tab.is_visible("Guesses sent") == is_sent
+  expect is_warned(tab) != is_sent
+  expect statuses(tab)[0] == if is_sent { "Ready" } else { "Changes not sent" }
+}
+
+test "whatever a player does, their page says whether its guesses are the ones that will be scored" (
+  steps: Steps,
+) {
+  set_time_limit(2m)
+  play(() => {
+    (players, code) = ready_to_guess()
+    ann = players[0].open_tab("/games/{code}")
+    fill_in(ann, [0, 0, 1])
+    ann.click("Send my guesses")
+    var last_sent = form_in(ann)
+    known_to_bo = players[1].send(Server.games.one(code))
+    for step in steps {
+      can_send = form_in(ann) != last_sent
+      match step {
+        :pick(pick) => choose(ann, pick)
+        :copy_logbook => ann.click("Copy from my logbook")
+        :reload => ann.reload()
+        :send => if can_send {
+          last_sent = form_in(ann)
+          ann.click("Send my guesses")
+        }
+        :send_from_another_device(pick) => {
+          last_sent[pick.seat] = pick.delay
+          players[0].send(Server.turns.guess(code, last_sent.map(delay => Delay(delay))))
+        }
+        :pick_while_sending(pick, is_reply_late) => if can_send {
+          last_sent = form_in(ann)
+          ann.set_network(if is_reply_late { :late_reply(1s) } else { :late_request(1s) })
+          ann.click("Send my guesses")
+          choose(ann, pick)
+          if form_in(ann) != last_sent { expect_page_to_say(ann, is_sent: false) }
+        }
+      }
+
+      wait(2s)
+      expect_page_to_say(ann, is_sent: form_in(ann) == last_sent)
+      expect players[1].send(Server.games.one(code)) == known_to_bo
+    }
+
+    for rival in players[1..] { rival.send(Server.turns.guess(code, [0, 0, 0])) }
+    expect outcome_of(players[0], code).endings[0].guesses == last_sent.map(delay => Delay(delay))
   })
 }
