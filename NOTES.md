@@ -26,6 +26,7 @@
 - Nobody is left behind before their own time is up, or before the time that their page gives them.
 - Nobody can lie. Each round a player chooses a hat, a coat or shoes, and shows the one in their own broadcast. Nobody else sees it until the round closes, and then it can't be changed.
 - Guesses come after eight rounds. Nobody else sees them until the game ends, and then nothing changes.
+- The guesses that are scored are the last that a player sent, and their page never passes off others as sent. Rivals learn nothing of changes that haven't been sent.
 - Nobody chooses a garment or guesses for another person.
 - A robot knows only what a person in its seat would.
 - Saved games load and play on, and finished games keep their scores and places.
@@ -66,6 +67,7 @@
 - A long name is wrapped, so that it hides nobody's results. In the top bar and the logbook it's shortened.
 - Names of players or of garments are the same if they differ only in case, in spacing or in marks that can't be seen.
 - A round closes as soon as everyone has chosen, and until then a player can change their mind. The same goes for guesses.
+- Only the button sends guesses. While the form differs from what a player last sent, it warns them that their earlier guesses count, and their own line in "Aliens" says "Changes not sent". They still count as ready.
 - A turn has 2 minutes in a live game, and a day in a slow one. The guesses get three times as long. Only the server's clock counts. Nothing happens when time runs out, except that a player who has moved may go on once it's up for everyone who hasn't.
 - A player who is left behind shows a random garment from their broadcast, or makes no guesses. That garment can still be a scoop. Someone who makes no guesses isn't fooled by anyone.
 - A player who missed both of the last two rounds is *away*, until they choose a garment. They have a quarter of the time, from the round's start: 30 seconds in a live game, and 6 hours in a slow one. Their page says so. Everyone has the full time for the guesses.

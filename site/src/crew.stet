@@ -9,7 +9,8 @@ import ../../src/turns
 import ./pictures { Face, GarmentTag }
 import ./words
 
-pub view Crew(game: GamePage, seen: Sight) {
+// `has_unsent_changes` is about the player's own guesses.
+pub view Crew(game: GamePage, seen: Sight, has_unsent_changes: Bool) {
   // Robots never go on without anyone.
   live has_company = game.seats.count(seat => seat.player is :person(_)) > 1
 
@@ -22,7 +23,12 @@ pub view Crew(game: GamePage, seen: Sight) {
     </div>
     <ul>
       for number, alien in seen.aliens key number {
-        <CrewMember game={game} number={number} alien={alien}/>
+        <CrewMember
+          game={game}
+          number={number}
+          alien={alien}
+          has_unsent_changes={has_unsent_changes and number == seen.seat}
+        />
       }
     </ul>
     if @has_company {
@@ -31,7 +37,7 @@ pub view Crew(game: GamePage, seen: Sight) {
   </div>
 }
 
-view CrewMember(game: GamePage, number: Int, alien: Alien) {
+view CrewMember(game: GamePage, number: Int, alien: Alien, has_unsent_changes: Bool) {
   live seat = game.seats[number]
 
   <li>
@@ -40,7 +46,9 @@ view CrewMember(game: GamePage, number: Int, alien: Alien) {
       <strong>
         {@seat.name} if @seat.is_mine { " (you)" }
       </strong>
-      if alien.has_moved {
+      if has_unsent_changes {
+        <small class="status warning">"Changes not sent"</small>
+      } else if alien.has_moved {
         <small class="status success">"Ready"</small>
       } else if alien.is_away {
         <small class="status warning">"Away"</small>

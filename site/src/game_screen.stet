@@ -6,7 +6,7 @@ import ../../share/timeline { round_count }
 import ../../src/games { GamePage }
 import ./call_list { CallList }
 import ./crew { Crew }
-import ./guess_form { GuessForm }
+import ./guess_form { guess_draft, GuessForm }
 import ./how_to_play { HelpButton }
 import ./layout { Shell }
 import ./lobby_view { Lobby }
@@ -38,6 +38,7 @@ view GameScreen(code: Text) at "/games/{code}" in Shell {
 view Playing(game: GamePage, seen: Sight) {
   live stored_leads = storage.slot("leads-{game.code}", List<Lead>())
   live leads = List.filled_by(game.seats.size, seat => @stored_leads.value.get(seat) else Lead(0))
+  live draft = guess_draft(game.code, seen)
 
   fn slide(rival: Int, lead: Lead) {
     var slid = copy @leads
@@ -49,9 +50,9 @@ view Playing(game: GamePage, seen: Sight) {
     if seen.turn < round_count {
       <Round game={game} seen={seen}/>
     } else {
-      <GuessForm game={game} seen={seen} leads={@leads}/>
+      <GuessForm game={game} seen={seen} draft={@draft} leads={@leads}/>
     }
-    <Crew game={game} seen={seen}/>
+    <Crew game={game} seen={seen} has_unsent_changes={@draft.has_unsent_changes}/>
   </div>
   if game.has_calls { <CallList game={game} seen={seen}/> }
   <hgroup>

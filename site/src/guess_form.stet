@@ -10,24 +10,35 @@ import ../../src/turns
 import ./call_list { MyCall }
 import ./pictures { Face }
 
-// `leads` is how the player has slid the logbook's rows.
-pub view GuessForm(game: GamePage, seen: Sight, leads: List<Lead>) {
+// What's in a player's form, and how that compares with the guesses that they last sent.
+pub helper guess_draft(code: Text, seen: Sight) {
   // These are the changes that haven't been sent, by seat. The rest show what the server has.
-  live unsent = storage.slot("guesses-{game.code}", Map<Int, Delay>())
-  live chosen = List.filled_by(game.seats.size, seat => {
+  live unsent = storage.slot("guesses-{code}", Map<Int, Delay>())
+
+  pub live chosen = List.filled_by(seen.aliens.size, seat => {
     if @unsent.value.has(seat) { @unsent.value.get(seat) } else { seen.my_guesses?.get(seat) }
   })
 
   live guesses = @chosen.filter_map(delay => delay)
-  live is_sent = seen.my_guesses == @guesses
+  pub live is_sent = seen.my_guesses == @guesses
+  pub live has_unsent_changes = seen.my_guesses is not none and not @is_sent
 
-  fn pick(seat: Int, delay: Delay) {
+  pub fn pick(seat: Int, delay: Delay) {
     @unsent.change(it => { it[seat] = delay })
   }
 
+  pub fn send() {
+    sent = copy @guesses
+    await Server.turns.guess(code, sent)
+    @unsent.change(it => it.retain((seat, delay) => delay != sent[seat]))
+  }
+}
+
+// `leads` is how the player has slid the logbook's rows.
+pub view GuessForm(game: GamePage, seen: Sight, draft: guess_draft, leads: List<Lead>) {
   fn copy_from_logbook() {
     if sleuthing.delays_from(leads) is some(delays) {
-      for seat, delay in delays { pick(seat, delay) }
+      for seat, delay in delays { draft.pick(seat, delay) }
     } else {
       toasts.show(
         "Your logbook has two aliens more than {max_delay} steps apart, which can't be.",
@@ -36,14 +47,7 @@ pub view GuessForm(game: GamePage, seen: Sight, leads: List<Lead>) {
     }
   }
 
-  <form
-    class="card"
-    on.submit={
-      sent = copy @guesses
-      await Server.turns.guess(game.code, sent)
-      @unsent.change(it => it.retain((seat, delay) => delay != sent[seat]))
-    }
-  >
+  <form class="card" on.submit={await draft.send()}>
     <hgroup>
       <h2>"How many steps late is everyone?"</h2>
       <p>
@@ -51,20 +55,25 @@ pub view GuessForm(game: GamePage, seen: Sight, leads: List<Lead>) {
         "and each rival's is worth {rival_points}."
       </p>
     </hgroup>
-    for seat, delay in @chosen key seat {
+    for seat, delay in draft.chosen key seat {
       <DelayPicker
         game={game}
         number={seat}
         chosen={delay}
         call={seen.my_calls.get(seat) else none}
-        on.pick={pick(seat, value)}
+        on.pick={draft.pick(seat, value)}
       />
     }
     <footer>
       <button type="button" on.click={copy_from_logbook()}>"Copy from my logbook"</button>
-      <button class="primary" disabled={@is_sent or @guesses.size < game.seats.size}>
-        if @is_sent { "Guesses sent" } else { "Send my guesses" }
+      <button class="primary" disabled={draft.is_sent or draft.chosen.has(none)}>
+        if draft.is_sent { "Guesses sent" } else { "Send my guesses" }
       </button>
+      if draft.has_unsent_changes {
+        <p class="alert warning unsent" role="alert">
+          "Your changes aren't sent. Until you send them, your earlier guesses count."
+        </p>
+      }
     </footer>
   </form>
 }

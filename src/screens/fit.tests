@@ -226,3 +226,26 @@ test "the guess form keeps a short name on one line, on any phone" {
     }
   })
 }
+
+test "a warning of unsent changes is next to the button, and squeezes no garment's name" {
+  set_time_limit(2m)
+  play(() => {
+    players = [joined("ann"), joined("bo")]
+    code = started_by(players)
+    play_rounds(players, code, 8)
+    players[0].send(Server.turns.guess(code, [0, 1]))
+    tab = players[0].open_tab("/games/{code}")
+    garment = css(".crew li:first-child .garment")
+    for width in [320, 390, 1024] {
+      tab.resize(width, 1400)
+      tab.click("ann is 0 late")
+      room = tab.bounding_box(garment).width
+      tab.click("ann is 1 late")
+      expect tab.is_visible("Changes not sent") and count_in_view(tab, ".unsent", width) == 1
+      (button, warning) = (tab.bounding_box("Send my guesses"), tab.bounding_box(css(".unsent")))
+      expect 0.0 <= warning.y - (button.y + button.height) <= 16.0
+      expect tab.bounding_box(garment).width == room
+      expect not tab.overflows_horizontally(css("html, .card"))
+    }
+  })
+}
