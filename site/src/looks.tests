@@ -1,3 +1,5 @@
+import ./presets
+
 test "a garment is drawn as its name says" {
   look = look_of(:shoes, ["Clogs", "GOLDEN roller-skates"], 1)
   expect look.dye is :yellow and look.cut.words.contains("skate")
@@ -23,4 +25,38 @@ test "no two garments on a rail look alike, whatever they're called" (
   rail = picks.map(((color, style)) => "{colors[color % 5]} {styles[style % 7]}")
   looks = List.filled_by(rail.size, index => look_of(kind, rail, index))
   expect looks.all(look => looks.count(other => other == look) == 1)
+}
+
+// Each garment's color, the first word for its style, and its number if it has one.
+fn drawn(kind: Kind, rail: List<Text>) -> List<Text> {
+  List.filled_by(rail.size, index => {
+    look = look_of(kind, rail, index)
+    "{look.dye.name} {look.cut.words.cut(' ').0}{look.number.map(number => " {number}") else ""}"
+  })
+}
+
+test "a material gives the color only if the name has none" {
+  expect drawn(:hat, ["Grey tweed cap", "Tweed cap"]) == ["silver beret", "brown beret"]
+  expect drawn(:coat, [
+    "White denim jacket", "Black denim jacket", "Tan denim jacket", "Denim jacket",
+  ]) == ["white blazer", "black blazer", "brown blazer", "blue blazer"]
+  expect drawn(:shoes, ["Black leather boots", "Brown leather boots", "Leather boots"])
+    == ["black boot", "brown boot 1", "brown boot 2"]
+}
+
+expect drawn(:coat, ["Midnight blue cape"]) == ["blue cape"]
+
+test "the ready-made wardrobes are drawn as they always have been" {
+  rails = presets.all.flat_map(preset => Kind.all.map(kind => drawn(kind, preset.rails[Int(kind)])))
+  expect rails.map(rail => rail.join(", ")) == [
+    "red fez, blue beret, black top, yellow crown, green beanie",
+    "yellow trench, purple cape, orange parka, teal blazer, pink poncho",
+    "green boot, red heel, blue sneaker, brown clog, pink skate",
+    "purple wizard, brown cowboy, silver bowler, pink crown, blue beret",
+    "red cape, white trench, black blazer, teal kimono, yellow parka",
+    "orange flipper, silver boot, pink slipper, teal skate, yellow heel",
+    "black bowler, red beret",
+    "brown trench, blue blazer",
+    "white sneaker, yellow boot",
+  ]
 }
