@@ -60,3 +60,65 @@ test "the ready-made wardrobes are drawn as they always have been" {
     "white sneaker, yellow boot",
   ]
 }
+
+// The words that a host may use, listed apart from the page's own table.
+fn colors_for(dye: Dye) -> Str {
+  match dye {
+    :red => "red crimson scarlet ruby cherry"
+    :blue => "blue navy cobalt"
+    :yellow => "yellow gold golden lemon mustard"
+    :green => "green emerald lime olive"
+    :purple => "purple violet lilac plum"
+    :orange => "orange copper amber coral"
+    :teal => "teal turquoise cyan mint"
+    :pink => "pink rose magenta"
+    :white => "white ivory cream pearl"
+    :brown => "brown tan"
+    :silver => "silver gray grey"
+    :black => "black midnight"
+  }
+}
+
+table Material | dye: Dye {
+  leather      | :brown
+  denim        | :blue
+  tweed        | :brown
+  wooden       | :brown
+  tinfoil      | :silver
+  chrome       | :silver
+}
+
+fn one_of(words: Str, pick: u8) -> Text {
+  choices = words.words().list()
+  choices[Int(pick) % choices.size]
+}
+
+// What a host means by a name. The picks choose among words that mean the same.
+type Meaning { dye: Dye?, materials: List<Material>, style: u8, pick: u8, first_word: u8 }
+
+fn Meaning.cut(self, kind: Kind) -> Cut { cuts_of(kind)[Int(@style) % cuts_of(kind).size] }
+
+fn Meaning.words(self, kind: Kind) -> List<Text> {
+  var words = @materials.map(material => "{material.name}")
+  if @dye is some(dye) { words.push(one_of(colors_for(dye), @pick)) }
+  words.push(one_of(@cut(kind).words, @pick))
+  first = Int(@first_word) % words.size
+  List.filled_by(words.size, at => words[(first + at) % words.size])
+}
+
+test "every garment is drawn as its host meant it, and looks like no other on its rail" (
+  kind: Kind,
+  meanings: List<Meaning>,
+) {
+  rail = meanings.map(meaning => meaning.words(kind).join(" "))
+  looks = List.filled_by(rail.size, index => look_of(kind, rail, index))
+  for index, meaning in meanings {
+    look = looks[index]
+    expect look.cut == meaning.cut(kind) and looks.count(other => other == look) == 1
+    if meaning.dye is some(dye) {
+      expect look.dye == dye
+    } else if not meaning.materials.is_empty() {
+      expect meaning.materials.any(material => material.dye == look.dye)
+    }
+  }
+}
