@@ -45,6 +45,9 @@
 - It changes no game's own scores, winner or places, and nothing in "Past games".
 - A game is a rematch of at most one other, and that's settled as it opens.
 
+### The page
+- A garment whose name has one color that the page knows is drawn in it, and no two garments of a kind look alike.
+
 ## Other rules
 - A game is won on points: 5 for your own delay, 2 for each rival's, and 2 for each rival who guesses yours wrong. Showing the garment that has just changed in your broadcast is a *scoop*, and your first three score 1 each.
 - Totals include calls, and can be below zero. The winner, the places and "Past games" go by those totals.
@@ -73,7 +76,7 @@
 - A player who missed both of the last two rounds is *away*, until they choose a garment. They have a quarter of the time, from the round's start: 30 seconds in a live game, and 6 hours in a slow one. Their page says so. Everyone has the full time for the guesses.
 - Guesses needn't include a delay of zero, so a player can hedge.
 - Players with equal points share a place.
-- A garment is drawn by the color and the style in its name, if it has any that the page knows. Two that would look alike are numbered.
+- A garment is drawn by the color and the style in its name, if it has any that the page knows. A material (leather, denim, tweed, wooden, tinfoil or chrome) gives the color only if the name has none. Two that would look alike are numbered.
 - A finished game's button does the first of these that's possible, and takes the oldest rematch if several fit. It reads "Join the rematch" for the first two, and "Play again" for the last.
   1. It takes the player to a rematch of that game in which they have a seat, even one that's over.
   2. It seats them in one that hasn't started, isn't full and hasn't removed them.

@@ -6,28 +6,33 @@ import ./cuts { Cut, cuts_of }
 // Garments that have the same cut and dye are numbered, since a phone's logbook has no names.
 pub data Look { cut: Cut, dye: Dye, number: Int? }
 
-pub table Dye | fill: Literal | words: Str {
-  red         | "#f2545b"     | "red crimson scarlet ruby cherry"
-  blue        | "#4d96ff"     | "blue navy denim cobalt"
-  yellow      | "#ffd23f"     | "yellow gold golden lemon mustard"
-  green       | "#3fbf6f"     | "green emerald lime olive"
-  purple      | "#a875ff"     | "purple violet lilac plum"
-  orange      | "#ff9141"     | "orange copper amber coral"
-  teal        | "#2fd4cf"     | "teal turquoise cyan mint"
-  pink        | "#ff8fcb"     | "pink rose magenta"
-  white       | "#f4f1fa"     | "white ivory cream pearl"
-  brown       | "#b07a4a"     | "brown tan leather wooden tweed"
-  silver      | "#aab3c5"     | "silver gray grey chrome tinfoil"
-  black       | "#67657f"     | "black midnight"
+pub table Dye | fill: Literal | colors: Str                        | materials: Str {
+  red         | "#f2545b"     | "red crimson scarlet ruby cherry"  | ""
+  blue        | "#4d96ff"     | "blue navy cobalt"                 | "denim"
+  yellow      | "#ffd23f"     | "yellow gold golden lemon mustard" | ""
+  green       | "#3fbf6f"     | "green emerald lime olive"         | ""
+  purple      | "#a875ff"     | "purple violet lilac plum"         | ""
+  orange      | "#ff9141"     | "orange copper amber coral"        | ""
+  teal        | "#2fd4cf"     | "teal turquoise cyan mint"         | ""
+  pink        | "#ff8fcb"     | "pink rose magenta"                | ""
+  white       | "#f4f1fa"     | "white ivory cream pearl"          | ""
+  brown       | "#b07a4a"     | "brown tan"                        | "leather wooden tweed"
+  silver      | "#aab3c5"     | "silver gray grey"                 | "chrome tinfoil"
+  black       | "#67657f"     | "black midnight"                   | ""
 }
 
 pub fn look_of(kind: Kind, rail: [Text], index: Int) -> Look {
-  named = rail.map(name => Dye.all.first_where(dye => mentions(name, dye.words)))
+  named = rail.map(name => dye_named_in(name))
   drawings = List.filled_by(rail.size, at => (cut_of(kind, rail[at], at), dye_of(named, at)))
   (cut, dye) = drawings[index]
   number = drawings[..=index].count(other => other == (cut, dye))
   has_twin = drawings.count(other => other == (cut, dye)) > 1
   Look { cut, dye, number: if has_twin { number } else { none } }
+}
+
+fn dye_named_in(name: Str) -> Dye? {
+  Dye.all.first_where(dye => mentions(name, dye.colors))
+    else Dye.all.first_where(dye => mentions(name, dye.materials))
 }
 
 fn cut_of(kind: Kind, name: Str, index: Int) -> Cut {
