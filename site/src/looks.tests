@@ -44,6 +44,13 @@ test "a material gives the color only if the name has none" {
     == ["black boot", "brown boot 1", "brown boot 2"]
 }
 
+test "a color or a style counts in brackets or quotes, or with an 's" {
+  expect drawn(:hat, ["Bowler (blue)", "Bowler (red)", "Witch's hat", "“Pink” fez", "Tailored cap"])
+    == ["blue bowler", "red bowler", "yellow wizard", "pink fez", "green beret"]
+  expect drawn(:hat, ["Witch’s hat"]) == ["red wizard"]
+  expect drawn(:coat, ["Cape [black]"]) == ["black cape"]
+}
+
 expect drawn(:coat, ["Midnight blue cape"]) == ["blue cape"]
 
 test "the ready-made wardrobes are drawn as they always have been" {
