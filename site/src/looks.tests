@@ -100,6 +100,26 @@ fn one_of(words: Str, pick: u8) -> Text {
   choices[Int(pick) % choices.size]
 }
 
+// Ways to write a word that leave it the same word.
+type Writing = plain | capitals | owner | curly_owner | between(u8, u8)
+
+const marks = `()[]{}<>"'“”‘’«»„.,;:!?¿/\|&+*#_-–—…·™（）「」★`
+
+fn mark(pick: u8) -> Text {
+  all = unicode.char_indices(marks).list()
+  "{all[Int(pick) % all.size].1}"
+}
+
+fn written(word: Str, writing: Writing) -> Text {
+  match writing {
+    :plain => word
+    :capitals => unicode.upper(word)
+    :owner => "{word}'s"
+    :curly_owner => "({word}’s)"
+    :between(before, after) => "{mark(before)}{word}{mark(after)}"
+  }
+}
+
 // What a host means by a name. The picks choose among words that mean the same.
 type Meaning { dye: Dye?, materials: List<Material>, style: u8, pick: u8, first_word: u8 }
 
@@ -115,11 +135,13 @@ fn Meaning.words(self, kind: Kind) -> List<Text> {
 
 test "every garment is drawn as its host meant it, and looks like no other on its rail" (
   kind: Kind,
-  meanings: List<Meaning>,
+  garments: List<(Meaning, Writing)>,
 ) {
-  rail = meanings.map(meaning => meaning.words(kind).join(" "))
+  rail = garments.map(
+    ((meaning, writing)) => meaning.words(kind).map(word => written(word, writing)).join(" ")
+  )
   looks = List.filled_by(rail.size, index => look_of(kind, rail, index))
-  for index, meaning in meanings {
+  for index, (meaning, _) in garments {
     look = looks[index]
     expect look.cut == meaning.cut(kind) and looks.count(other => other == look) == 1
     if meaning.dye is some(dye) {
@@ -127,5 +149,32 @@ test "every garment is drawn as its host meant it, and looks like no other on it
     } else if not meaning.materials.is_empty() {
       expect meaning.materials.any(material => material.dye == look.dye)
     }
+  }
+}
+
+test "any punctuation parts two words, with no space" {
+  for (_, between) in unicode.char_indices(marks) {
+    // An apostrophe joins them, as in "cap'n".
+    is_apostrophe = between is '\'' | '’'
+    expect (drawn(:hat, ["Pink{between}fez"]) == ["pink fez"]) != is_apostrophe
+  }
+}
+
+test "part of a longer word is neither a color, a material nor a style" (
+  kind: Kind,
+  meaning: Meaning,
+) {
+  (before, after) = each(
+    ("tailo", ""),
+    ("", "ish"),
+    ("é", ""),
+    ("", "\u{301}"),
+    ("", "2"),
+    ("", "'n"),
+    ("tailo\u{ad}", ""),
+  )
+  name = meaning.words(kind).map(word => "{before}{word}{after}").join(" ")
+  for unknown in ["Thing", "Red thing"] {
+    expect look_of(kind, [unknown, name], 1) == look_of(kind, [unknown, "Mystery"], 1)
   }
 }
