@@ -77,6 +77,7 @@
 - Guesses needn't include a delay of zero, so a player can hedge.
 - Players with equal points share a place.
 - A garment is drawn by the color and the style in its name, if it has any that the page knows. A material (leather, denim, tweed, wooden, tinfoil or chrome) gives the color only if the name has none. Two that would look alike are numbered.
+- Such a word counts whatever punctuation is around it, and with an "s" or an "'s" after it. Part of a longer word doesn't, as in "tailored" or "cap'n".
 - A finished game's button does the first of these that's possible, and takes the oldest rematch if several fit. It reads "Join the rematch" for the first two, and "Play again" for the last.
   1. It takes the player to a rematch of that game in which they have a seat, even one that's over.
   2. It seats them in one that hasn't started, isn't full and hasn't removed them.
