@@ -25,7 +25,7 @@ fn finish(players: [TestClient], code: Str) {
 }
 
 // How many of the matches lie wholly inside the window, from side to side.
-fn count_in_view(tab: BrowserTab, selector: Str, width: Int) -> Int {
+pub fn count_in_view(tab: BrowserTab, selector: Str, width: Int) -> Int {
   tab.bounding_boxes(css(selector)).count(box => box.x >= 0.0 and box.x + box.width <= F64(width))
 }
 
