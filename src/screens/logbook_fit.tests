@@ -79,3 +79,37 @@ test "rivals whose names begin alike have the faces that they have in the list o
     }
   })
 }
+
+test "whatever the names, every row has its face, the start of its name and any number in view" {
+  set_time_limit(2m)
+  play(() => {
+    long = "W".repeat(99)
+
+    // Each has the rivals' names, and then the seats that get numbers.
+    (names, numbered): (List<Text>, List<Int>) = each(
+      (["{long}a", "{long}b", "{long}c", "{long}c"], [3, 4]),
+      (["שרה ".repeat(20), "שרה ".repeat(20), "\u{202e}{long}", "\u{202e}{long}"], [1, 2, 3, 4]),
+      (["Sam", "Sam", "Sam (2)", "👽".repeat(20)], [1, 2, 3, 4, 5]),
+      (["ann", "Zorp", "Bo", "Cy"], [1, 2, 5]),
+    )
+    players = ann_and(names)
+    code = started_by(players, robots: 1)
+    play_rounds(players, code, 8)
+    tab = players[0].open_tab("/games/{code}")
+    for _ in 0..3 {
+      tab.click(css(".rival.seat-1 button:first-of-type"))
+      tab.click(css(".rival.seat-2 button:last-of-type"))
+    }
+
+    for width in [320, 390, 600, 832, 834, 1280] {
+      tab.resize(width, 900)
+      tab.scroll_by(css(".logbook thead"), 1000.0, 0.0)
+      for seat in 1..=5 {
+        expect_face(tab, seat)
+        if numbered.has(seat) { expect_number(tab, seat) }
+        name = css(".rival.seat-{seat} .name")
+        expect tab.bounding_box(name).width >= 60.0 or not tab.overflows_horizontally(name)
+      }
+    }
+  })
+}
