@@ -47,6 +47,7 @@
 
 ### The page
 - A garment whose name has one color that the page knows is drawn in it, and no two garments of a kind look alike.
+- At any width from 320 up, a player can tell whose each row of the logbook is.
 
 ## Other rules
 - A game is won on points: 5 for your own delay, 2 for each rival's, and 2 for each rival who guesses yours wrong. Showing the garment that has just changed in your broadcast is a *scoop*, and your first three score 1 each.
@@ -67,7 +68,7 @@
 - Someone who left by themselves can come back, and the host can't bar them, even if they were just about to be removed. The host's question then closes, or they're told that nobody was removed.
 - A robot shows the garment that has been in its broadcast longest, except when it risks a scoop. Some never do.
 - Players who have the same name are shown with their seats' numbers. If that still leaves two alike, everyone is.
-- A long name is wrapped, so that it hides nobody's results. In the top bar and the logbook it's shortened.
+- A long name is wrapped, so that it hides nobody's results. In the top bar and the logbook it's shortened. A rival's row in the logbook always has their face, and a seat number there is never cut off.
 - Names of players or of garments are the same if they differ only in case, in spacing or in marks that can't be seen.
 - A round closes as soon as everyone has chosen, and until then a player can change their mind. The same goes for guesses.
 - Only the button sends guesses. While the form differs from what a player last sent, it warns them that their earlier guesses count, and their own line in "Aliens" says "Changes not sent". They still count as ready.

@@ -15,3 +15,6 @@ pub fn key_of(name: Str) -> Text {
 pub fn read_differently(names: [Text]) -> Bool {
   Set.of(names.map(name => key_of(name))).size == names.size
 }
+
+// What follows a player's name if another's reads the same.
+pub fn seat_suffix(seat: Int) -> Text { " ({seat + 1})" }

@@ -1,7 +1,7 @@
 // What the page shows of a game.
 import server/backend { User }
 import ../share/fashion { Wardrobe }
-import ../share/names { key_of, read_differently }
+import ../share/names { key_of, read_differently, seat_suffix }
 import ../share/setup { Pace }
 import ../share/sight { Outcome, Sight }
 import ./access
@@ -86,7 +86,7 @@ pub fn names_in(db: State, saved: Game) -> List<Text> {
 // Players who have the same name get their seats' numbers too, so that rivals can tell them apart.
 fn numbered(names: [Text]) -> List<Text> {
   keys = names.map(name => key_of(name))
-  with_numbers = List.filled_by(names.size, seat => "{names[seat]} ({seat + 1})")
+  with_numbers = List.filled_by(names.size, seat => "{names[seat]}{seat_suffix(seat)}")
   shown = List.filled_by(names.size, seat => {
     if keys.count(other => other == keys[seat]) > 1 { with_numbers[seat] } else { names[seat] }
   })

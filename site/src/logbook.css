@@ -25,10 +25,12 @@
 .eye { position: absolute; inset: .1rem auto auto .3rem; color: var(--primary); font-size: .8rem }
 
 .rival { display: grid; gap: .2rem; padding-block: .2rem }
-.who { display: flex; align-items: center; gap: .4rem }
-.who > div { display: grid; min-width: 0; line-height: 1.2 }
-.who strong { overflow: hidden; text-overflow: ellipsis; white-space: nowrap }
-.fit { font-size: .78rem }
+.who { display: grid; grid-template: "face name" "face fit" / auto minmax(0, 1fr); align-items: center; gap: 0 .4rem; line-height: 1.2 }
+.who :global(.face) { grid-area: face }
+.who strong { grid-area: name; display: flex }
+.name { overflow: hidden; text-overflow: ellipsis; white-space: nowrap }
+.seat-number { flex: none; white-space: pre }
+.fit { grid-area: fit; font-size: .78rem }
 .fit span { white-space: nowrap }
 .slider { display: flex; align-items: center; gap: .2rem }
 .slider output { flex: 1; color: var(--seat); font-size: .85rem; line-height: 1.1; text-align: center }
@@ -49,7 +51,8 @@
   .mark { inset: .1rem 0 auto; font-size: min(.65rem, var(--round-width) * .45); white-space: nowrap }
   :is(.my-hat, .my-coat, .my-shoes) { padding-bottom: 1rem }
   .eye { inset: auto 0 .1rem; font-size: .7rem }
-  .who :global(.face) { display: none }
+  .who { grid-template-areas: "name name" "face fit"; column-gap: .2rem }
+  .who :global(.face) { width: 1.8rem; height: 1.6rem }
   .slider { flex-wrap: wrap }
   .slider button { flex: 1 }
   .slider output { flex-basis: 100%; order: 1 }

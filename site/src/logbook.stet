@@ -4,6 +4,7 @@ import fields
 import icons { Icon }
 import extra/data_table
 import ../../share/fashion { is_new, Kind }
+import ../../share/names { seat_suffix }
 import ../../share/sight { Sight }
 import ../../share/sleuthing { Lead }
 import ../../share/timeline { max_delay, round_count }
@@ -142,13 +143,11 @@ view Slider(game: GamePage, seen: Sight, rival: Int, lead: Lead, on.slide: Lead)
   <div class="rival seat-{rival}">
     <div class="who">
       <Face seat={rival} is_robot={@seat.player is :robot(_)}/>
-      <div>
-        <strong>{@seat.name}</strong>
-        <small class="fit muted">
-          "{@found.matches.with_noun("match", "matches")}, "
-          <span>{@found.clashes.with_noun("clash", "clashes")}</span>
-        </small>
-      </div>
+      <ShortName name={@seat.name} seat={rival}/>
+      <small class="fit muted">
+        "{@found.matches.with_noun("match", "matches")}, "
+        <span>{@found.clashes.with_noun("clash", "clashes")}</span>
+      </small>
     </div>
     <div class="slider">
       <button
@@ -170,4 +169,14 @@ view Slider(game: GamePage, seen: Sight, rival: Int, lead: Lead, on.slide: Lead)
       </button>
     </div>
   </div>
+}
+
+// A name that's shortened to fit, and keeps any seat number.
+view ShortName(name: Str, seat: Int) {
+  unnumbered = name.strip_suffix(seat_suffix(seat))
+
+  <strong>
+    <bdi class="name">{unnumbered else name}</bdi>
+    if unnumbered is not none { <span class="seat-number">{seat_suffix(seat)}</span> }
+  </strong>
 }
