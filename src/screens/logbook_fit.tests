@@ -1,10 +1,14 @@
 // Whether the logbook can be read at each width. These measure the page in Chromium.
 import test_tabs { BoundingBox, BrowserTab, css }
 import server/scenarios { TestClient }
+import ../../share/fashion { is_new, Kind, Wardrobe }
 import ../account { joined }
+import ../games
+import ../lobby
 import ../main { play }
-import ../turns { play_rounds, started_by }
+import ../turns { play_rounds, sight_of, started_by }
 import ./fit { count_in_view }
+import ./logbook { slide }
 
 with scenarios, test_tabs
 
@@ -110,6 +114,87 @@ test "whatever the names, every row has its face, the start of its name and any 
         name = css(".rival.seat-{seat} .name")
         expect tab.bounding_box(name).width >= 60.0 or not tab.overflows_horizontally(name)
       }
+    }
+  })
+}
+
+// Opens a lobby with a ready-made wardrobe, and returns its code.
+fn host_with(tab: BrowserTab, preset: Str) -> Text {
+  tab.visit("/host")
+  tab.click(preset)
+  tab.click("Open the lobby")
+  tab.address().strip_prefix("/games/") else panic("no game is open")
+}
+
+// The host shows each garment that's new, so that it has both marks.
+fn play_to_guesses(players: [TestClient], code: Str) {
+  for rival in players[1..] { rival.send(Server.lobby.join(code)) }
+  players[0].send(Server.lobby.start(code))
+  for round in 0..8 {
+    broadcasts = sight_of(players[0], code).broadcasts
+    kind = Kind.all.first_where(it => is_new(broadcasts, round, it)) else :hat
+    for player in players { player.send(Server.turns.show(code, round, kind)) }
+  }
+}
+
+const garment_names = ".logbook .garment > span"
+
+// A name that's only there for screen readers is a pixel wide.
+fn shows_names(tab: BrowserTab) -> Bool {
+  tab.bounding_boxes(css(garment_names)).all(box => box.width > 1.0)
+}
+
+// In pixels, more than one line of a garment's name and less than two.
+const line_height = 16.0
+
+// A name that has more lines than words has been broken inside one.
+fn expect_whole_words(tab: BrowserTab) {
+  boxes = tab.bounding_boxes(css(garment_names))
+  for at, name in tab.texts(css(garment_names)) {
+    expect boxes[at].height <= line_height * F64(name.words().list().size)
+  }
+}
+
+fn overlap(a: BoundingBox, b: BoundingBox) -> Bool {
+  a.x < b.x + b.width and b.x < a.x + a.width and a.y < b.y + b.height and b.y < a.y + a.height
+}
+
+fn expect_eyes_clear(tab: BrowserTab) {
+  (eyes, marks) =
+    (tab.bounding_boxes(css(".is-new .eye")), tab.bounding_boxes(css(".is-new .mark")))
+  expect eyes.size == 7 and not eyes.any(eye => marks.any(mark => overlap(eye, mark)))
+}
+
+fn expect_readable_on_tablets(tab: BrowserTab) {
+  for width in [834, 932, 1024, 1280] {
+    tab.resize(width, 900)
+    expect_whole_words(tab)
+    expect_eyes_clear(tab)
+  }
+}
+
+test "a tablet's logbook breaks no ready-made garment's words, and no eye covers a mark" {
+  set_time_limit(2m)
+  play(() => {
+    players = ann_and(["Bo", "Cy"])
+    tab = players[0].open_tab("/")
+    code = host_with(tab, each("Earth classics", "Fancy dress"))
+    play_to_guesses(players, code)
+    tab.reload()
+    expect_readable_on_tablets(tab)
+    expect shows_names(tab)
+    for (rival, lead) in [("Bo", -3), ("Cy", 3)] {
+      slide(tab, rival, lead)
+      expect_readable_on_tablets(tab)
+    }
+
+    guess_on_time(players, code)
+    tab.reload()
+    expect tab.is_visible("Finished")
+    expect_readable_on_tablets(tab)
+    for button in ["Slide Bo left", "Slide Cy right"] {
+      while tab.is_enabled(button) { tab.click(button) }
+      expect_readable_on_tablets(tab)
     }
   })
 }
