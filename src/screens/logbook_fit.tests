@@ -1,7 +1,7 @@
 // Whether the logbook can be read at each width. These measure the page in Chromium.
 import test_tabs { BoundingBox, BrowserTab, css }
 import server/scenarios { TestClient }
-import ../../share/fashion { is_new, Kind, Wardrobe }
+import ../../share/fashion { is_new, Kind, max_rail_size, Rail, sample_wardrobe, Wardrobe }
 import ../account { joined }
 import ../games
 import ../lobby
@@ -195,6 +195,70 @@ test "a tablet's logbook breaks no ready-made garment's words, and no eye covers
     for button in ["Slide Bo left", "Slide Cy right"] {
       while tab.is_enabled(button) { tab.click(button) }
       expect_readable_on_tablets(tab)
+    }
+  })
+}
+
+// Every word in the ready-made wardrobes, with the widest first, as a lobby draws them.
+fn ready_made_words(host: TestClient, tab: BrowserTab) -> List<Text> {
+  var words = List<Text>()
+  tab.visit("/host")
+  for preset in tab.texts(css("form > .row > button")) {
+    tab.click(preset)
+    for name in tab.texts(css(".rail :has(> .garment-icon)")) {
+      for word in name.words() {
+        if not words.has(word) { words.push(word) }
+      }
+    }
+  }
+
+  var widths = Map<Text, F64>()
+  for some_words in words.chunks(max_rail_size - 1) {
+    wardrobe = Wardrobe { ..sample_wardrobe(), hats: Rail(some_words + ["x"]) }
+    tab.visit("/games/{host.send(Server.lobby.host("Words", :live, wardrobe))}")
+    boxes = tab.bounding_boxes(css("[aria-label=Hats] .garment > span"))
+    for at, word in some_words { widths[word] = boxes[at].width }
+  }
+
+  words.sort_with((a, b) => widths[a] > widths[b])
+  words
+}
+
+// Names have the least room in this window, since a pixel less hides them.
+fn narrowest_with_names(tab: BrowserTab) -> Int {
+  var hidden = 320, shown = 1600
+  while shown - hidden > 1 {
+    width = (hidden + shown) / 2
+    tab.resize(width, 900)
+    if shows_names(tab) { shown = width } else { hidden = width }
+  }
+
+  shown
+}
+
+test "wherever the logbook shows names, it has room for the widest ready-made word" {
+  set_time_limit(3m)
+  play(() => {
+    players = ann_and(["Bo", "Cy"])
+    tab = players[0].open_tab("/")
+    words = ready_made_words(players[0], tab)
+    expect words.has("stilettos") and words.has("trench")
+
+    // Some garment changes, so both of these are in the logbook.
+    widest = Rail(words[..2])
+    wardrobe = Wardrobe { hats: widest, coats: widest, shoes: widest }
+    code = players[0].send(Server.lobby.host("Long words", :live, wardrobe))
+    play_to_guesses(players, code)
+    tab.visit("/games/{code}")
+    for columns in 8..=14 {
+      if columns > 11 { slide(tab, "Cy", 1) } else if columns > 8 { slide(tab, "Bo", -1) }
+      expect tab.count(css(".logbook thead th")) == 1 + columns
+      narrowest = narrowest_with_names(tab)
+      for width in [320, 833, narrowest - 1, narrowest] {
+        tab.resize(width, 900)
+        expect_whole_words(tab)
+        expect_eyes_clear(tab)
+      }
     }
   })
 }
