@@ -60,6 +60,7 @@
 - A player sees their own calls on any device, during the rounds and beside their guesses. The results have a column for calls and list every one, by caller and then by round, unless the game has no calls.
 - A robot calls a seat as soon as what it has seen leaves that seat only one delay, and never sooner. So its calls win more than they lose.
 - The logbook marks the garment that the player showed in each closed round. A rival's garment that's slid past the first or last round stays readable in an extra column, with the round that it was shown in, and counts as neither a match nor a clash.
+- The logbook shows only the garments' pictures on a phone, and wherever its columns are too narrow for a word in the ready-made wardrobes. A longer word of the host's own may break.
 - Nothing stops one person from having a second account, which counts as another person.
 - A wardrobe has 2 to 8 each of hats, coats and shoes. Each name has up to 30 characters, and differs from the others of its kind.
 - In a code that's typed, only the letters and digits count, in either case.
