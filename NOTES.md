@@ -1,7 +1,7 @@
 # Notes
 
 ## Open questions
-- Should a running score show someone the results of games that they didn't play in? The ticket counts every earlier game, but anyone with a rematch's code can see its lobby or join it, and only its players can see a game that has started. That rule is kept for now. So a newcomer's table counts just the games that they played in, and says so, while those who played them all see the whole score.
+None.
 
 ## Rules that always hold
 ### Who may see and do what
@@ -41,7 +41,7 @@
 
 ### The running score
 - A running score is exactly the sum of the results that it counts. No game is counted twice, and nobody gets another's points.
-- It never counts a game for a reader who didn't play in it.
+- It counts only the games that its reader played in.
 - It changes no game's own scores, winner or places, and nothing in "Past games".
 - A game is a rematch of at most one other, and that's settled as it opens.
 
@@ -58,7 +58,7 @@
 - A call is for the round that the page showed when it asked. If that round has closed, the call is refused, and the page says so.
 - A player whose choice of garment would close the round is warned to call first, unless they've already called every seat.
 - A player sees their own calls on any device, during the rounds and beside their guesses. The results have a column for calls and list every one, by caller and then by round, unless the game has no calls.
-- A robot calls a seat as soon as what it has seen leaves that seat only one delay, and never sooner. So its calls win more than they lose.
+- As each round opens, a robot compares each rival's garments with its own broadcasts, and rules out the leads at which they clash. It calls a seat once that leaves it only one delay, given that delays are zero to three, someone is on time and someone is late. It doesn't compare one rival's garments with another's, or use the rule that a step changes one garment. So its calls are never wrong, but it often calls later than a careful person could, or not at all.
 - The logbook marks the garment that the player showed in each closed round. A rival's garment that's slid past the first or last round stays readable in an extra column, with the round that it was shown in, and counts as neither a match nor a clash.
 - The logbook shows only the garments' pictures on a phone, and wherever its columns are too narrow for a word in the ready-made wardrobes. A longer word of the host's own may break.
 - Nothing stops one person from having a second account, which counts as another person.
