@@ -10,7 +10,7 @@ A deduction game for two to six aliens, who each get Earth's fashion news with a
 The first two need Node 22.15 or later, and the tests that measure the page need Chromium. To play, create an account with the code that `stet run` prints in place of a mail, choose **Host a game**, and send your friends its link.
 
 ## How sure is it?
-The proofs are about the server, and everything on the page is only tested. They trust sign-in to say who is calling, and don't cover a request that crashes. A *turn* is a round, or the guesses at the end. REVIEWS.md lists the known bugs.
+The proofs are about the server, and everything on the page is only tested. They trust sign-in to say who is calling, and don't cover a request that crashes. A *turn* is a round, or the guesses at the end. The known bugs are under "Limits".
 
 **Proved of every change to a game,** and checked again as it's saved (src/state.stet):
 - A game starts in its first round, with its lobby's seats, pace and choice of calls. Someone is late, no person has moved, and nobody has called.
@@ -39,7 +39,7 @@ The compiler checks that no other request can read a saved game's secrets. The p
 - A call changes nothing that a rival sees. Its own player sees it as they sent it, and not whether it's right. It doesn't change the turn, anyone's time, or who is ready or away.
 - A turn closes as soon as its last player moves, or someone goes on.
 - Nobody can be left behind before the time that they're sent. That time is only cut, to a quarter, if they missed both of the last two rounds, and never for the guesses.
-- A robot guesses and calls only from what a person in its seat would see by then, and its calls are never wrong. That it calls as soon as it can be sure isn't proved, and it often doesn't.
+- A robot guesses and calls only from what a person in its seat would see by then, and its calls are never wrong. When it calls is only tested.
 - The logbook's comparison finds no clash when a rival's row is slid to its true place. That it finds the clashes in other places is only tested.
 
 **Proved of the scores** (share/scoring.stet, src/promises.stet, src/running_score.stet, src/access.stet and src/games.stet):
@@ -67,10 +67,29 @@ A proof can't speak of odds. So it's only tested, on many deals, that the draws 
 - Games that were saved before there were calls play on without them, and keep their scores (test/before_calls.sh). Rematches that were saved before there were running scores have one (test/before_running_score.sh).
 - How well robots play, accounts, players acting at once, lost replies and restarts.
 - The page's countdown, and that its tables, forms, logbook and top bar fit the screen, even with long names.
+- The page says whether the guesses in its form are the ones that were last sent, over random runs of changes, sends and reloads.
+- A garment is drawn in the color and the style that its name gives, over random names made from the words that the page knows.
+- The logbook keeps each rival's face and seat number in view, and breaks no word of a ready-made wardrobe. That's measured in Chromium, at chosen widths from 320 up, and in the fonts of the machine that runs the tests.
 
 src/access.tests also runs the whole server twice, with one secret changed, and compares what a player is sent. It does that for the delays and the history, a sealed choice, a sealed guess, and whether a call was made.
 
-Nothing stops players from comparing screens, or one person from taking two seats with two accounts. Games are kept for good, in memory, so many accounts together could fill the server. A running score is added up afresh for each reply, which takes about 3 ms for 200 games. Whoever runs the server can read its disk. No mail tells a player that it's their move.
+## Limits
+REVIEWS.md has the reviews that found most of these, and some faults that have since been fixed.
+- Nothing stops players from comparing screens, or one person from taking two seats with two accounts.
+- A name with hidden marks can look like another player's, with no seat numbers. Only their faces then differ.
+- A right-to-left name scrambles the words of its delay in "What Earth really wore".
+- A garment whose name has two colors is drawn in just one of them.
+- In the host's form, a comma splits a garment's name into two garments.
+- The logbook may break a word of the host's own that's longer than those in the ready-made wardrobes.
+- "Game code" takes a game's code, and not its link.
+- Signing out erases a player's logbook slides and unsent guesses from that device.
+- No mail tells a player that a game has started, or that it's their move.
+- A turn's time keeps running while the server is down.
+- A robot often calls later than it could, or not at all, and can guess against its own call.
+- A running score counts only the games that its reader played in, so two players can see different leaders.
+- If a rematch's host never starts it, nobody else can, and a new game's running score counts from nothing.
+- A running score is added up afresh for each reply, which takes about 3 ms for 200 games.
+- Games are kept for good, in memory, so many accounts together could fill the server. Whoever runs it can read its disk.
 
 ## The code
 - share/ has what both sides use: garments, scoring, and how to work out delays.
