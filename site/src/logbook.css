@@ -1,8 +1,11 @@
-.logbook { --source-width: 12.5rem; --least-width: 3.1rem }
+.logbook { --source-width: 12.5rem; --least-width: 3.1rem; --name-size: .78rem }
 .logbook :global(table) { width: 100%; min-width: calc(var(--source-width) + var(--rounds) * var(--least-width)); table-layout: fixed }
 .logbook :global(:is(th, td)) { padding: .2rem; white-space: normal; text-align: center }
 .logbook :global(:is(th, td):first-child) { width: var(--source-width); padding-inline: .5rem; text-align: start }
+.logbook :global(td:not(:first-child)) { font-size: var(--name-size) }
 
+/* An entry's own em is the room that "sneakers", the widest ready-made word, needs in its font.
+   The query below could say that in ch, but the tests' simulated browser can't read it there. */
 .entry {
   --edge: transparent;
   container-type: inline-size;
@@ -12,10 +15,10 @@
   border: 1px solid var(--edge);
   border-radius: .6rem;
   background: color-mix(in srgb, var(--edge) 10%, transparent);
-  font-size: .78rem;
+  font-size: 7.4ch;
   line-height: 1.15;
 }
-.entry :global(.garment) { flex-direction: column; gap: 0; padding-block: .9rem .3rem }
+.entry :global(.garment) { flex-direction: column; gap: 0; padding-block: .9rem .3rem; font-size: var(--name-size) }
 :is(.my-hat, .my-coat, .my-shoes) :global(.garment) { padding-bottom: 1rem }
 .is-new { --edge: var(--news); border-color: transparent }
 .matches { --edge: var(--signal) }
@@ -29,9 +32,9 @@
 /* Where there's only room for a picture, screen readers still get the name. */
 .entry :global(.garment > span) { position: absolute; width: 1px; height: 1px; overflow: hidden }
 
-/* A column shows names if it has room for "sneakers", the widest word in a ready-made wardrobe. */
+/* A column shows names if it has room for every word in the ready-made wardrobes. */
 @media (width > 52rem) {
-  @container (width >= 7.4ch) {
+  @container (width >= 1em) {
     .entry :global(.garment) { padding-block: .8rem .3rem }
     .entry :global(.garment > span) { position: static; width: auto; height: auto; overflow: visible }
     .mark { inset: .1rem .3rem auto auto }
