@@ -74,9 +74,9 @@ A proof can't speak of odds. So it's only tested, on many deals, that the draws 
 src/access.tests also runs the whole server twice, with one secret changed, and compares what a player is sent. It does that for the delays and the history, a sealed choice, a sealed guess, and whether a call was made.
 
 ## Limits
-REVIEWS.md has the reviews that found most of these, and some faults that have since been fixed.
 - Nothing stops players from comparing screens, or one person from taking two seats with two accounts.
 - A name with hidden marks can look like another player's, with no seat numbers. Only their faces then differ.
+- Rivals' faces differ only in color, so a color-blind player may have to tell two with similar names apart by their order.
 - A right-to-left name scrambles the words of its delay in "What Earth really wore".
 - A garment whose name has two colors is drawn in just one of them.
 - In the host's form, a comma splits a garment's name into two garments.
