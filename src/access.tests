@@ -2,16 +2,15 @@ import server/access_test { Customer }
 import server/scenarios { Reply, TestClient, anonymous, wait }
 import server/two_worlds
 import ./account { joined, signed_in }
-import ./calling { play_until }
-import ./contest { deal_of }
-import ./deal { Deal, rolls_giving }
+import ./deal { Deal, deal_of, rolls_giving }
 import ./dice
-import ./lobby { hosted_by }
+import ./helpers { hosted_by, known_deal, lobby_of, play_rounds, sight_of, started_by }
+import ./lobby
 import ./main { play }
 import ./people { invited }
 import ./rematch
 import ./state { Rematches }
-import ./turns { play_rounds, sight_of, started_by }
+import ./turns
 
 test "a game's earlier games go back to the first, and leave out later ones and other rematches" {
   var db = State {}
@@ -98,16 +97,14 @@ test "a rival can't tell whether a player has made a call, until the game ends" 
     )
     players[0].send(Server.turns.call(code, 1, 0, 2))
     try_refused_calls(players[0], code, 1)
-    play_until(8, players, code)
+    play_rounds(players, code, 8, showing: :shoes)
     try_refused_calls(players[0], code, 8)
   })
 }
 
 // The second seat gets the same eight broadcasts from each, though it's on time in one and three
 // steps late in the other. The shoes never change, so showing them gives nothing away.
-fn on_time_deal() -> Deal {
-  deal_of([541, 531, 131, 111, 211, 221, 321, 331, 431, 441, 141], [2, 0, 1])
-}
+fn on_time_deal() -> Deal { known_deal([2, 0, 1]) }
 
 fn late_deal() -> Deal {
   deal_of([111, 211, 221, 321, 331, 431, 441, 141, 121, 521, 511], [0, 3, 2])
@@ -119,13 +116,12 @@ test "a player can't tell the delays or the rest of the history, until the game 
   two_worlds.run(play, worlds => {
     players = three_players()
     (ann, bo) = (players[0], players[1])
-    code = hosted_by(ann)
-    for player in players[1..] { player.send(Server.lobby.join(code)) }
+    code = lobby_of(players)
     _ = worlds.secretly_either(
       owner: ann,
       outsiders: [bo, signed_in("admin"), anonymous()],
-      () => start_with(on_time_deal(), ann, code),
-      () => start_with(late_deal(), ann, code),
+      () => post_start(on_time_deal(), ann, code),
+      () => post_start(late_deal(), ann, code),
     )
     for round in 0..8 {
       expect sight_of(bo, code).broadcasts == late_deal().history[..=round]
@@ -142,7 +138,8 @@ test "a player can't tell the delays or the rest of the history, until the game 
   })
 }
 
-fn start_with(wanted: Deal, host: TestClient, code: Str) -> Reply {
+// This is `start_with` for two_worlds, which needs the whole reply.
+fn post_start(wanted: Deal, host: TestClient, code: Str) -> Reply {
   dice.load(rolls_giving(wanted))
   host.post_call(Server.lobby.start(code))
 }

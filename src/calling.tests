@@ -1,36 +1,17 @@
 // Calls, as the server takes them.
 import tasks
 import server/scenarios { TestClient, kill, move_clock, start, stored_rows }
-import ../share/fashion { Kind }
 import ../share/scoring { Call }
 import ../share/sight { Sight }
 import ../share/timeline { Delay }
 import ./account { joined, signed_in }
-import ./contest { deal_of }
-import ./deal { rolls_giving }
-import ./dice
-import ./lobby { hosted_by }
+import ./helpers {
+  dealt_to, go_on_alone, hosted_by, outcome_of, play_out, play_rounds, sight_of, started_by,
+}
 import ./main { play }
-import ./turns { go_on_alone, outcome_of, play_rounds, sight_of, started_by }
+import ./turns
 
 with scenarios
-
-// Starts a game in which the players have these delays. The shoes never change, so they're never a
-// scoop. The hat changes at every other step, so always showing it makes at least three.
-pub fn dealt_to(players: [TestClient], delays: List<Delay>) -> Text {
-  code = hosted_by(players[0])
-  for player in players[1..] { player.send(Server.lobby.join(code)) }
-  dice.load(rolls_giving(deal_of([541, 531, 131, 111, 211, 221, 321, 331, 431, 441, 141], delays)))
-  players[0].send(Server.lobby.start(code))
-  code
-}
-
-// Everyone shows this kind in each round, until `turn` is open.
-pub fn play_until(turn: Int, players: [TestClient], code: Str, kind: Kind = :shoes) {
-  for round in sight_of(players[0], code).turn..turn {
-    for player in players { player.send(Server.turns.show(code, round, kind)) }
-  }
-}
 
 fn expect_refusal(player: TestClient, code: Str, round: Int, about: Int, reason: Str) {
   before = stored_rows("contests")
@@ -50,13 +31,13 @@ test "a call that breaks a rule is refused, and changes nothing" {
 
     ann.send(Server.turns.call(code, 0, 1, 2))
     expect_refusal(ann, code, 0, 1, "already called")
-    play_until(1, players, code)
+    play_rounds(players, code, 1, showing: :shoes)
     expect_refusal(ann, code, 1, 1, "already called")
     for round in [0, 2] { expect_refusal(ann, code, round, 0, "isn't open") }
 
-    play_until(8, players, code)
+    play_rounds(players, code, 8, showing: :shoes)
     for round in [7, 8] { expect_refusal(ann, code, round, 0, "isn't open") }
-    for player in players { player.send(Server.turns.guess(code, [0, 0])) }
+    play_out(players, code)
     for round in [7, 9] { expect_refusal(ann, code, round, 0, "is over") }
     expect outcome_of(ann, code).endings.map(it => it.calls)
       == [[none, some(Call { round: 0, bet: 2 })], [none, none]]
@@ -78,7 +59,7 @@ test "after a restart a player has their call on another device, with no sign th
   play(() => {
     players = [joined("ann"), joined("bo")]
     (code, bet) = (dealt_to(players, [0, 2]), Delay(each(0, 3)))
-    play_until(1, players, code)
+    play_rounds(players, code, 1, showing: :shoes)
     before = sight_of(players[1], code)
     players[1].send(Server.turns.call(code, 1, 0, bet))
     kill()
@@ -103,8 +84,7 @@ test "a player who is away stays away after a call, and has no more time" {
     move_clock(1s)
     ann.send(Server.turns.go_on(code, 2))
 
-    play_until(8, players, code)
-    for player in players { player.send(Server.turns.guess(code, [0, 0])) }
+    play_out(players, code)
     expect scoring.score_all(outcome_of(ann, code).endings).map(it => it.calls) == [0, 6]
   })
 }

@@ -1,15 +1,11 @@
 import ../share/fashion { Rail, sample_wardrobe }
+import ./deal { deal_of }
 import ./dice { is_even, seeded }
 
-// An outfit is written as three digits, for its hat, its coat and its shoes, each counting from 1.
+// Each outfit is written as `deal_of` reads it.
 const sample_history = [111, 211, 221, 222, 322, 323, 333, 433, 443, 444, 544]
 
 fn digits(outfit: Outfit) -> Int { outfit.hat * 100 + outfit.coat * 10 + outfit.shoes + 111 }
-
-pub fn deal_of(outfits: [Int], take delays: List<Delay>) -> Deal {
-  history = outfits.map(n => Outfit { hat: n / 100 - 1, coat: n / 10 % 10 - 1, shoes: n % 10 - 1 })
-  Deal { history, delays }
-}
 
 // The three seats run two, zero and three steps late.
 pub fn sample_contest(

@@ -66,6 +66,12 @@ test "a seat says nothing of its delay, and a late one is as likely to be 1, 2 o
   expect seats_by_delay.all(seats => is_even(seats, 3)) and is_even(extra_steps, 3)
 }
 
+// An outfit is written as three digits, for its hat, its coat and its shoes, each counting from 1.
+pub fn deal_of(outfits: [Int], take delays: List<Delay>) -> Deal {
+  history = outfits.map(n => Outfit { hat: n / 100 - 1, coat: n / 10 % 10 - 1, shoes: n % 10 - 1 })
+  Deal { history, delays }
+}
+
 // The rolls that give this deal, in the order that they're used.
 pub fn rolls_giving(wanted: Deal) -> List<Int> {
   Deal { history, delays } = wanted

@@ -2,18 +2,10 @@ import tasks
 import server/scenarios { TestClient, anonymous, kill, move_clock, start }
 import ../share/fashion { sample_wardrobe }
 import ./account { joined }
-import ./games
+import ./helpers { hosted_by, page_of, play_out, remove_seat }
 import ./main { play }
 import ./rematch
-import ./turns { play_rounds }
-
-pub fn hosted_by(client: TestClient, pace: Pace = :live, has_calls: Bool = true) -> Text {
-  client.send(Server.lobby.host("Friday night", pace, sample_wardrobe(), has_calls: has_calls))
-}
-
-pub fn remove_seat(host: TestClient, code: Str, seat: Int) {
-  expect host.send(Server.lobby.remove(code, host.send(Server.games.one(code)).seats[seat].player))
-}
+import ./turns
 
 test "anyone who is signed in can host, and each game has its own code" with scenarios {
   play(() => {
@@ -38,7 +30,7 @@ test "the server refuses a bad wardrobe, even without the form" with scenarios {
 }
 
 fn names_in(client: TestClient, code: Str) -> List<Text> {
-  client.send(Server.games.one(code)).seats.map(seat => seat.name)
+  page_of(client, code).seats.map(seat => seat.name)
 }
 
 test "whoever has the code takes one seat, and can leave it" with scenarios {
@@ -92,8 +84,7 @@ test "someone whom the host removes can't come back, but someone who left can" w
     // It holds for that game alone.
     ann.send(Server.lobby.start(code))
     expect names_in(bo, code) fails e and e.message == "The host removed you from this game."
-    play_rounds([copy ann, copy cy], code, 8)
-    for player in [copy ann, copy cy] { player.send(Server.turns.guess(code, [0, 0])) }
+    play_out([copy ann, copy cy], code)
     next = ann.send(Server.rematch.ask(code))
     bo.send(Server.lobby.join(next))
     expect names_in(ann, next) == ["ann", "bo"]
@@ -105,7 +96,7 @@ test "someone who joins again as they're removed ends up with no seat" with scen
     (ann, bo) = (joined("ann"), joined("bo"))
     code = hosted_by(ann)
     bo.send(Server.lobby.join(code))
-    removal = Server.lobby.remove(code, ann.send(Server.games.one(code)).seats[1].player)
+    removal = Server.lobby.remove(code, page_of(ann, code).seats[1].player)
     simulate(only: [], () => {
       statuses = tasks.map_index(3, i => {
         if i == 0 {
@@ -187,7 +178,7 @@ test "the host starts a game once they have a rival, and then its seats are fixe
     ann.send(Server.lobby.start(code))
     expect bo.send(Server.lobby.leave(code)) fails e
       and e.message == "The game has already started."
-    removal = Server.lobby.remove(code, ann.send(Server.games.one(code)).seats[1].player)
+    removal = Server.lobby.remove(code, page_of(ann, code).seats[1].player)
     for call in [
       Server.lobby.start(code),
       Server.lobby.add_robot(code),

@@ -3,26 +3,14 @@ import tasks
 import test_tabs { css }
 import server/scenarios { TestClient, becomes_true, kill, start, wait }
 import ./account { joined }
-import ./games
-import ./lobby { hosted_by, remove_seat }
+import ./helpers { finished_by, hosted_by, page_of, remove_seat }
 import ./main { play }
-import ./turns { play_rounds, started_by }
-
-fn finished_by(players: [TestClient], has_calls: Bool = true) -> Text {
-  code = started_by(players, robots: 1, has_calls: has_calls)
-  play_rounds(players, code, 8)
-  for player in players {
-    player.send(Server.turns.guess(code, List.filled(players.size + 1, 0)))
-  }
-
-  code
-}
 
 test "one player opens a rematch with the same robots, and another joins it"
     with scenarios, test_tabs {
   play(() => {
     players = [joined("ann"), joined("bo")]
-    address = "/games/{finished_by(players)}"
+    address = "/games/{finished_by(players, robots: 1)}"
     (ann, bo) = (players[0].open_tab(address), players[1].open_tab(address))
     bo.click("Play again")
     expect bo.is_enabled("Start the broadcasts")
@@ -36,15 +24,15 @@ test "one player opens a rematch with the same robots, and another joins it"
 test "a rematch has calls just if its game had" with scenarios {
   play(() => {
     (ann, has_calls) = (joined("ann"), each(true, false))
-    next = ann.send(Server.rematch.ask(finished_by([copy ann], has_calls: has_calls)))
-    expect ann.send(Server.games.one(next)).has_calls == has_calls
+    next = ann.send(Server.rematch.ask(finished_by([copy ann], robots: 1, has_calls: has_calls)))
+    expect page_of(ann, next).has_calls == has_calls
   })
 }
 
 test "those who miss a rematch can open another" with scenarios, test_tabs {
   play(() => {
     players = ["ann", "bo", "cy", "di"].map(name => joined(name))
-    code = finished_by(players)
+    code = finished_by(players, robots: 1)
     anns = players[0].send(Server.rematch.ask(code))
     expect players[1].send(Server.rematch.ask(code)) == anns
     players[0].send(Server.lobby.start(anns))
@@ -68,7 +56,7 @@ test "a player joins the oldest rematch that has room and hasn't removed them"
     with scenarios, test_tabs {
   play(() => {
     players = ["ann", "bo", "cy"].map(name => joined(name))
-    (ann, code) = (players[0], finished_by(players))
+    (ann, code) = (players[0], finished_by(players, robots: 1))
     anns = ann.send(Server.rematch.ask(code))
     expect players[1].send(Server.rematch.ask(code)) == anns
     remove_seat(ann, anns, 2)
@@ -91,7 +79,7 @@ test "three players race for a rematch's last seat, and the other two share a ne
     with scenarios {
   play(() => {
     players = ["ann", "bo", "cy", "di"].map(name => joined(name))
-    code = finished_by(players)
+    code = finished_by(players, robots: 1)
     anns = players[0].send(Server.rematch.ask(code))
     for _ in 0..3 { players[0].send(Server.lobby.add_robot(anns)) }
     simulate(only: [], () => {
@@ -104,10 +92,10 @@ test "three players race for a rematch's last seat, and the other two share a ne
 test "two players who ask at once end up in one lobby" with scenarios {
   play(() => {
     players = [joined("ann"), joined("bo")]
-    code = finished_by(players)
+    code = finished_by(players, robots: 1)
     simulate(only: [], () => {
       opened = tasks.map_index(2, i => players[i].send(Server.rematch.ask(code)))
-      expect opened[0] == opened[1] and players[0].send(Server.games.one(opened[0])).seats.size == 3
+      expect opened[0] == opened[1] and page_of(players[0], opened[0]).seats.size == 3
     })
   })
 }
@@ -115,7 +103,7 @@ test "two players who ask at once end up in one lobby" with scenarios {
 test "a rematch is only for players, once their game is over" with scenarios {
   play(() => {
     (ann, bo) = (joined("ann"), joined("bo"))
-    code = finished_by([copy ann, copy bo])
+    code = finished_by([copy ann, copy bo], robots: 1)
     expect joined("mal").send(Server.rematch.ask(code)) fails e and e.kind is :forbidden
 
     // One that's called off can be opened again, but one that has started takes nobody else.
@@ -135,7 +123,7 @@ test "a player who has hosted all that they may can't open a rematch, but can jo
   set_time_limit(2m)
   play(() => {
     (ann, bo) = (joined("ann"), joined("bo"))
-    code = finished_by([copy ann, copy bo])
+    code = finished_by([copy ann, copy bo], robots: 1)
     for _ in 1..200 { _ = hosted_by(ann) }
     expect ann.send(Server.rematch.ask(code)) fails e and e.message.contains("200 games")
     opened = bo.send(Server.rematch.ask(code))
@@ -204,7 +192,7 @@ fn happen(
       model.people.retain(it => it != person)
     }
     :removal if is_guest => {
-      seats = guest.send(Server.games.one(code)).seats
+      seats = page_of(guest, code).seats
       remove_seat(host, code, seats.find_where(it => it.is_mine) else panic("they're a guest"))
       model.people.retain(it => it != person)
       model.removed.push(person)
@@ -214,7 +202,7 @@ fn happen(
       model.robots += 1
     }
     :free_a_seat if model.robots > 1 => {
-      seats = host.send(Server.games.one(code)).seats
+      seats = page_of(host, code).seats
       remove_seat(host, code, seats.find_where(it => it.player is :robot(_)) else panic("no robot"))
       model.robots -= 1
     }
@@ -235,7 +223,7 @@ test "whatever has become of a game's rematches, the button does what it says" w
   play(() => {
     names: List<Text> = ["ann", "bo", "cy", "di"]
     players = names.map(name => joined(name))
-    code = finished_by(players)
+    code = finished_by(players, robots: 1)
     var rng = random.new(each(0..12)), rematches = List<Model>()
     for step in 0..40 {
       person = rng.below(4)
@@ -252,12 +240,11 @@ test "whatever has become of a game's rematches, the button does what it says" w
       }
 
       for seat, player in players {
-        expect player.send(Server.games.one(code)).has_rematch
-          == (offered_to(seat, rematches) is not none)
+        expect page_of(player, code).has_rematch == (offered_to(seat, rematches) is not none)
       }
 
       for model in rematches {
-        seats = players[model.people[0]].send(Server.games.one(model.code)).seats
+        seats = page_of(players[model.people[0]], model.code).seats
         people = seats.filter(it => it.player is :person(_)).map(it => it.name)
         expect people == model.people.map(it => names[it]) and seats.size == model.seat_count()
       }

@@ -2,29 +2,17 @@ import random
 import server/scenarios { TestClient, kill, start }
 import ./account { joined, signed_in }
 import ./games { GamePage }
-import ./lobby { hosted_by }
+import ./helpers { finished_by, page_of, play_out }
+import ./lobby
 import ./main { play }
 import ./rematch
-import ./turns { play_rounds, started_by }
 
 with scenarios
-
-fn page_of(player: TestClient, code: Str) -> GamePage { player.send(Server.games.one(code)) }
-
-// Plays a game that has started to its end, whatever the points.
-pub fn play_out(people: [TestClient], code: Str) {
-  play_rounds(people, code, 8)
-  seat_count = page_of(people[0], code).seats.size
-  for person in people {
-    person.send(Server.turns.guess(code, List.filled(seat_count, 0)))
-  }
-}
 
 test "a stranger with a rematch's code is sent no result of the game before it" {
   play(() => {
     ann = joined("ann")
-    first = started_by([copy ann], robots: 1)
-    play_out([copy ann], first)
+    first = finished_by([copy ann], robots: 1)
     second = ann.send(Server.rematch.ask(first))
     for stranger in [joined("mal"), signed_in("admin")] {
       for is_seated in [false, true] {
@@ -92,8 +80,7 @@ test "however rematches branch and players come and go, the score is what a shee
   set_time_limit(2m)
   play(() => {
     people = names.map(name => joined(name))
-    first = started_by(people, robots: 1)
-    play_out(people, first)
+    first = finished_by(people, robots: 1)
     var rng = random.new(each(0..6))
     var sheets: List<Sheet> = [Sheet { code: first, lines: [line_for(page_of(people[0], first))] }]
     while sheets.size < 7 {

@@ -1,49 +1,13 @@
 import tasks
 import server/scenarios { TestClient, kill, move_clock, start, wait }
 import ../share/fashion { Outfit }
-import ../share/setup { Pace }
-import ../share/sight { Outcome, Sight }
 import ./account { joined, signed_in }
 import ./games
-import ./lobby { hosted_by }
+import ./helpers {
+  finished_by, go_on_alone, lobby_of, outcome_of, page_of, play_rounds, sight_of, started_by,
+}
+import ./lobby
 import ./main { play }
-
-// Starts a game that the first player hosts, and returns its code.
-pub fn started_by(
-  players: [TestClient],
-  robots: Int = 0,
-  pace: Pace = :live,
-  has_calls: Bool = true,
-) -> Text {
-  code = hosted_by(players[0], pace, has_calls: has_calls)
-  for player in players[1..] { player.send(Server.lobby.join(code)) }
-  for _ in 0..robots { players[0].send(Server.lobby.add_robot(code)) }
-  players[0].send(Server.lobby.start(code))
-  code
-}
-
-// Each player shows a hat, a coat and shoes in turn, and each seat begins one further on.
-pub fn play_rounds(players: [TestClient], code: Str, count: Int) {
-  for round in 0..count {
-    for seat, player in players {
-      player.send(Server.turns.show(code, round, Kind.all[(round + seat) % 3]))
-    }
-  }
-}
-
-pub fn go_on_alone(player: TestClient, code: Str, round: Int, after: Duration) {
-  player.send(Server.turns.show(code, round, :hat))
-  move_clock(after)
-  player.send(Server.turns.go_on(code, round))
-}
-
-pub fn sight_of(player: TestClient, code: Str) -> Sight {
-  player.send(Server.games.one(code)).sight else panic("it hasn't started")
-}
-
-pub fn outcome_of(player: TestClient, code: Str) -> Outcome {
-  player.send(Server.games.one(code)).outcome else panic("it isn't over")
-}
 
 test "what's revealed at the end explains every broadcast, even after a restart" with scenarios {
   play(() => {
@@ -54,7 +18,7 @@ test "what's revealed at the end explains every broadcast, even after a restart"
     start([])
     play_rounds(players, code, 8)
     for player in players {
-      expect player.send(Server.games.one(code)).outcome is none
+      expect page_of(player, code).outcome is none
       player.send(Server.turns.guess(code, [0, 1, 2, 3, 0, 1]))
     }
 
@@ -74,10 +38,7 @@ test "games with the same setup get their own history and delays, even after a r
     players = [joined("ann")]
     var histories = Set<List<Outfit>>(), delays = Set<List<Delay>>()
     for _ in 0..4 {
-      code = started_by(players, robots: 5)
-      play_rounds(players, code, 8)
-      players[0].send(Server.turns.guess(code, [0, 0, 0, 0, 0, 0]))
-      end = outcome_of(players[0], code)
+      end = outcome_of(players[0], finished_by(players, robots: 5))
       histories.add(end.history)
       delays.add(end.endings.map(it => it.delay))
       kill()
@@ -93,7 +54,7 @@ test "a stranger can't see or play a game that has started, and nor can an admin
   play(() => {
     code = started_by([joined("ann")], robots: 1)
     for stranger in [joined("mal"), signed_in("admin")] {
-      expect stranger.send(Server.games.one(code)) fails e and e.kind is :forbidden
+      expect page_of(stranger, code) fails e and e.kind is :forbidden
       for call in [
         Server.lobby.join(code),
         Server.turns.show(code, 0, :hat),
@@ -180,8 +141,7 @@ test "a late choice races with going on, and just one of them closes the round" 
 test "someone who joins as the game starts is dealt in, or else turned away" with scenarios {
   play(() => {
     players = [joined("ann"), joined("bo")]
-    code = hosted_by(players[0])
-    players[0].send(Server.lobby.add_robot(code))
+    code = lobby_of(players[..1], robots: 1)
     steps = [Server.lobby.start(code), Server.lobby.join(code)]
     simulate(only: [], () => {
       replies = tasks.map_index(2, i => players[i].post_call(steps[i]))

@@ -2,9 +2,9 @@ import test_tabs { BrowserTab, css }
 import server/scenarios { becomes_true, wait }
 import ../../share/scoring
 import ../account { joined }
-import ../calling { dealt_to, play_until }
+import ../helpers { dealt_to, outcome_of, play_out, play_rounds, sight_of, started_by }
 import ../main { play }
-import ../turns { outcome_of, sight_of, started_by }
+import ../turns
 
 with scenarios, test_tabs
 
@@ -23,7 +23,7 @@ test "the page asks before a call, and says what it would win or lose" {
       (0, "Call ann 0 late", "Call yourself on time?", "8 points"),
       (7, "Call bo 2 late", "Call bo 2 steps late?", "1 point"),
     )
-    play_until(round, players, code)
+    play_rounds(players, code, round, showing: :shoes)
     tab = players[0].open_tab("/games/{code}")
     tab.click(label)
     expect tab.has_text(css("dialog"), question)
@@ -44,7 +44,7 @@ test "a player sees their own calls on any device, in the rounds and beside thei
     code = started_by(players)
     (ann, bo) = (players[0].open_tab("/games/{code}"), players[1].open_tab("/games/{code}"))
     call(bo, "cy", 3)
-    play_until(2, players, code)
+    play_rounds(players, code, 2, showing: :shoes)
     wait(2s)
     bo.click(css(".choice-hat"))
     call(bo, "bo", 1)
@@ -54,7 +54,7 @@ test "a player sees their own calls on any device, in the rounds and beside thei
     expect phone.texts(css(".calls li:not(:first-child) .my-call")) == mine
     expect phone.count(css(".calls button")) == 4
 
-    play_until(8, players, code)
+    play_rounds(players, code, 8, showing: :shoes)
     wait(2s)
     expect phone.texts(css(".picker:has(.my-call) strong")) == ["bo (you)", "cy"]
     expect phone.texts(css(".my-call")) == mine and phone.count(css(".calls")) == 0
@@ -66,18 +66,17 @@ test "a call that arrives after its round is refused, and can be made again for 
   play(() => {
     players = [joined("ann"), joined("bo")]
     code = dealt_to(players, [0, 2])
-    play_until(2, players, code)
+    play_rounds(players, code, 2, showing: :shoes)
     tab = players[1].open_tab("/games/{code}")
     tab.set_network(:late_request(2s))
     call(tab, "ann", 0)
-    play_until(3, players, code)
+    play_rounds(players, code, 3, showing: :shoes)
     tab.set_network(:ok)
     wait(10s)
     expect tab.has_text(css("body"), "That round isn't open any more, so your call wasn't made.")
 
     call(tab, "ann", 0)
-    play_until(8, players, code)
-    for player in players { player.send(Server.turns.guess(code, [0, 0])) }
+    play_out(players, code)
     expect scoring.score_all(outcome_of(players[1], code).endings)[1].calls == 5
   })
 }
@@ -86,10 +85,10 @@ test "a call isn't moved to the next turn if its round closes while the page is 
   play(() => {
     players = [joined("ann"), joined("bo")]
     (code, round) = (started_by(players), each(2, 7))
-    play_until(round, players, code)
+    play_rounds(players, code, round, showing: :shoes)
     tab = players[1].open_tab("/games/{code}")
     tab.click("Call ann 0 late")
-    play_until(round + 1, players, code)
+    play_rounds(players, code, round + 1, showing: :shoes)
     wait(3s)
     expect tab.has_text(css("dialog"), "In round {round + 1} a call")
     tab.click("Make the call")
@@ -142,7 +141,7 @@ test "a rival's open page is sent nothing as a call is made, not even the time" 
   play(() => {
     players = [joined("ann"), joined("bo")]
     code = started_by(players)
-    play_until(1, players, code)
+    play_rounds(players, code, 1, showing: :shoes)
     tab = players[0].open_tab(if each(true, false) { "/games/{code}" } else { "/" })
     wait(4500ms)  // This is between two ticks of the countdown.
     before = tab.received_text()
@@ -170,11 +169,11 @@ test "the results have a column for calls, and list each with its points" {
     players = [joined("ann"), joined("bo")]
     code = dealt_to(players, [0, 2])
     for (round, caller, about, bet) in [(1, 0, 0, 0), (2, 1, 1, 1), (4, 0, 1, 2), (7, 1, 0, 0)] {
-      play_until(round, players, code, :hat)
+      play_rounds(players, code, round, showing: :hat)
       players[caller].send(Server.turns.call(code, round, about, bet))
     }
 
-    play_until(8, players, code, :hat)
+    play_rounds(players, code, 8, showing: :hat)
     for player in players { player.send(Server.turns.guess(code, [0, 2])) }
     tab = players[each(0, 1)].open_tab("/games/{code}")
     expect tab.texts(css(".scores thead th"))[7] == "Calls"
@@ -195,7 +194,7 @@ test "a total below zero shows in the results and in past games" {
     code = dealt_to(players, [0, 3])
     players[1].send(Server.turns.call(code, 0, 1, 0))
     players[1].send(Server.turns.call(code, 0, 0, 1))
-    play_until(8, players, code)
+    play_rounds(players, code, 8, showing: :shoes)
     players[0].send(Server.turns.guess(code, [0, 3]))
     wait(6m)
     players[0].send(Server.turns.go_on(code, 8))
@@ -212,10 +211,10 @@ test "a call can decide who wins" {
   play(() => {
     players = [joined("ann"), joined("bo"), joined("cy")]
     code = dealt_to(players, [0, 1, 1])
-    play_until(3, players, code)
+    play_rounds(players, code, 3, showing: :shoes)
     players[0].send(Server.turns.call(code, 3, 1, 2))
     players[1].send(Server.turns.call(code, 3, 2, 1))
-    play_until(8, players, code)
+    play_rounds(players, code, 8, showing: :shoes)
     for seat, player in players {
       player.send(Server.turns.guess(code, [0, 1, if seat == 1 { 3 } else { 1 }]))
     }

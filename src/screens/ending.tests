@@ -2,8 +2,9 @@ import test_tabs { BrowserTab, css }
 import server/scenarios { TestClient, becomes_true, wait }
 import ../../share/sight { Outcome }
 import ../account { joined }
+import ../helpers { outcome_of, play_rounds, sight_of, started_by }
 import ../main { play }
-import ../turns { outcome_of, play_rounds, sight_of, started_by }
+import ../turns
 import ./logbook { slide }
 import ./rounds { names_of }
 
@@ -64,7 +65,7 @@ test "guesses that haven't been sent outlast a reload, and stay with their game"
 }
 
 // Ann says that nobody is late, Bo says that the delays are 1, 2 and 3, and Cy runs out of time.
-fn finish(players: [TestClient], code: Str) -> Outcome {
+fn end_with_mixed_guesses(players: [TestClient], code: Str) -> Outcome {
   players[0].send(Server.turns.guess(code, [0, 0, 0]))
   players[1].send(Server.turns.guess(code, [1, 2, 3]))
   wait(6m)
@@ -72,7 +73,7 @@ fn finish(players: [TestClient], code: Str) -> Outcome {
   outcome_of(players[0], code)
 }
 
-// Each seat's points after `finish`, for its own delay, rivals read, rivals fooled and scoops.
+// Each seat's points after those guesses, for its own delay, rivals read, rivals fooled and scoops.
 fn points_in(end: Outcome) -> List<List<Int>> {
   ann = end.endings.map(it => if it.delay == 0 { 1 } else { 0 })
   bo = List.filled_by(3, seat => if end.endings[seat].delay == seat + 1 { 1 } else { 0 })
@@ -84,7 +85,7 @@ fn points_in(end: Outcome) -> List<List<Int>> {
   ]
 }
 
-// What each seat is told of its own delay after `finish`.
+// What each seat is told of its own delay after those guesses.
 fn verdict_for(seat: Int, truth: Int) -> Text {
   remark = match (seat, truth) {
     (0, 0) | (1, 2) => ", just as you guessed"
@@ -100,7 +101,7 @@ test "the scores add up, and the first screen remembers a player's own" {
   play(() => {
     has_calls = each(false, true)
     (players, code) = ready_to_guess(has_calls)
-    end = finish(players, code)
+    end = end_with_mixed_guesses(players, code)
     totals = points_in(end).map(points => points.sum())
     for seat, player in players {
       tab = player.open_tab("/games/{code}")
@@ -124,7 +125,7 @@ test "the end shows the history, what each player received of it, and every gues
   play(() => {
     (players, code) = ready_to_guess()
     tab = players[2].open_tab("/games/{code}")
-    end = finish(players, code)
+    end = end_with_mixed_guesses(players, code)
     expect becomes_true(2s, () => tab.is_visible("Finished"))
 
     (history, captions) = (end.history.map(names_of), tab.texts(css("figcaption")))

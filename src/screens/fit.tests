@@ -3,11 +3,11 @@ import test_tabs { BrowserTab, css }
 import server/scenarios { TestClient }
 import ../../share/fashion { sample_wardrobe }
 import ../account { joined }
+import ../helpers { finished_by, play_out, play_rounds, rematch_of, seat_guests, started_by }
 import ../lobby
 import ../main { play }
-import ../turns { play_rounds, started_by }
+import ../turns
 import ./logbook { slide }
-import ./running_score { rematch_of }
 
 with scenarios, test_tabs
 
@@ -15,13 +15,6 @@ fn open_at_width(width: Int, player: TestClient, address: Str) -> BrowserTab {
   tab = player.open_tab(address)
   tab.resize(width, 900)
   tab
-}
-
-fn finish(players: [TestClient], code: Str) {
-  play_rounds(players, code, 8)
-  for player in players {
-    player.send(Server.turns.guess(code, List.filled(players.size, 0)))
-  }
 }
 
 // How many of the matches lie wholly inside the window, from side to side.
@@ -32,8 +25,7 @@ pub fn count_in_view(tab: BrowserTab, selector: Str, width: Int) -> Int {
 test "one long name doesn't hide anyone's results" {
   play(() => {
     players = [joined("ann", shown_as: "W".repeat(100)), joined("bo"), joined("cy")]
-    code = started_by(players)
-    finish(players, code)
+    code = finished_by(players)
     tab = open_at_width(1280, players[1], "/games/{code}")
     expect count_in_view(tab, ".scores .total", 1280) == 3
     expect count_in_view(tab, ".guesses .badge", 1280) == 9
@@ -56,7 +48,7 @@ test "a full table of the longest names fits every screen of a game" {
     (width, piece) = (each(1280, 1024), each("W", "Wam "))
     players = List.filled_by(6, seat => joined("p{seat}", shown_as: piece.repeat(100)[..100]))
     code = players[0].send(Server.lobby.host("W".repeat(60), :live, sample_wardrobe()))
-    for player in players[1..] { player.send(Server.lobby.join(code)) }
+    seat_guests(players, code)
     address = "/games/{code}"
     tab = open_at_width(width, players[0], address)
     expect_to_fit(tab)
@@ -74,7 +66,7 @@ test "a full table of the longest names fits every screen of a game" {
     play_rounds(players, code, 8)
     expect_to_fit_at(tab, address, "Send my guesses")
     expect_to_fit_at(tab, "/", "Your move")
-    for player in players { player.send(Server.turns.guess(code, List.filled(6, 0))) }
+    play_out(players, code)
     expect_to_fit_at(tab, "/", "Past games")
     expect_to_fit_at(tab, address, "Scores")
     expect count_in_view(tab, ".scores .total", width) == 6
@@ -104,7 +96,7 @@ test "every call fits a phone or a tablet, as it's made, beside the guesses and 
     tab.reload()
     expect count_in_view(tab, ".picker .my-call", width) == 6
     expect not tab.overflows_horizontally(css("html, .picker, .picker .called"))
-    for player in players { player.send(Server.turns.guess(code, List.filled(6, 0))) }
+    play_out(players, code)
     tab.reload()
     expect count_in_view(tab, ".all-calls .badge", width) == 36
     expect count_in_view(tab, ".scores .total", width) == 6
@@ -120,12 +112,12 @@ test "a running score of six of the longest names keeps every figure in view" {
     players = List.filled_by(6, seat => joined("p{seat}", shown_as: name))
     first = started_by(players)
     call_every_seat(players, first)
-    finish(players, first)
+    play_out(players, first)
     second = rematch_of(first, players)
     for is_over in [false, true] {
       if is_over {
         players[0].send(Server.lobby.start(second))
-        finish(players, second)
+        play_out(players, second)
       }
 
       tab = players[0].open_tab("/games/{second}")

@@ -2,9 +2,9 @@
 import test_tabs { BrowserTab, css }
 import server/scenarios { becomes_true, wait }
 import ../../share/timeline { Delay }
-import ../games
+import ../helpers { outcome_of, page_of }
 import ../main { play }
-import ../turns { outcome_of }
+import ../turns
 import ./ending { chosen_in, ready_to_guess }
 import ./logbook { slide }
 
@@ -99,7 +99,7 @@ test "whatever a player does, their page says whether its guesses are the ones t
     fill_in(ann, [0, 0, 1])
     ann.click("Send my guesses")
     var last_sent = form_in(ann)
-    known_to_bo = players[1].send(Server.games.one(code))
+    known_to_bo = page_of(players[1], code)
     for step in steps {
       can_send = form_in(ann) != last_sent
       match step {
@@ -125,7 +125,7 @@ test "whatever a player does, their page says whether its guesses are the ones t
 
       wait(2s)
       expect_page_to_say(ann, is_sent: form_in(ann) == last_sent)
-      expect players[1].send(Server.games.one(code)) == known_to_bo
+      expect page_of(players[1], code) == known_to_bo
     }
 
     for rival in players[1..] { rival.send(Server.turns.guess(code, [0, 0, 0])) }

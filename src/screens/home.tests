@@ -1,9 +1,8 @@
 import test_tabs { css }
 import server/scenarios
 import ../account { joined }
-import ../lobby { hosted_by }
+import ../helpers { hosted_by, play_rounds, started_by }
 import ../main { play }
-import ../turns { play_rounds, started_by }
 
 with scenarios, test_tabs
 

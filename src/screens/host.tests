@@ -2,7 +2,7 @@ import test_tabs { BrowserTab, css }
 import server/scenarios { TestClient }
 import ../../share/fashion { Wardrobe }
 import ../account { joined }
-import ../games
+import ../helpers { page_of }
 import ../main { play }
 
 fn code_in(tab: BrowserTab) -> Text {
@@ -24,7 +24,7 @@ test "a host enters garments of their own, and is told of a mistake" with scenar
     tab.type("Hats", "Colander")
     tab.press("enter")
     tab.click("Open the lobby")
-    page = ann.send(Server.games.one(code_in(tab)))
+    page = page_of(ann, code_in(tab))
     expect page.title == "Mars Gala" and page.pace is :slow
     expect page.wardrobe == Wardrobe {
       hats: ["Black bowler", "Colander"],
@@ -58,7 +58,7 @@ test "what a host has entered outlasts a reload or a visit elsewhere, until the 
     }
 
     tab.click("Open the lobby")
-    page = ann.send(Server.games.one(code_in(tab)))
+    page = page_of(ann, code_in(tab))
     expect page.wardrobe.hats == ["Black bowler", "Red beret", "Colander"]
     expect page.title == "Mars Gala" and page.pace is :slow
 

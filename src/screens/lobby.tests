@@ -1,7 +1,7 @@
 import test_tabs { css }
 import server/scenarios { becomes_true, wait }
 import ../account { joined }
-import ../lobby { hosted_by }
+import ../helpers { hosted_by }
 import ../main { play }
 
 with scenarios, test_tabs

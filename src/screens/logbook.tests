@@ -2,9 +2,10 @@ import test_tabs { BrowserTab, css }
 import server/scenarios { TestClient }
 import ../../share/fashion { Kind, sample_wardrobe, Wardrobe }
 import ../account { joined }
+import ../helpers { play_rounds, sight_of, started_by }
 import ../lobby
 import ../main { play }
-import ../turns { play_rounds, sight_of, started_by }
+import ../turns
 import ./rounds { names_of }
 
 with scenarios, test_tabs

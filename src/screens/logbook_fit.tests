@@ -3,10 +3,10 @@ import test_tabs { BoundingBox, BrowserTab, css }
 import server/scenarios { TestClient }
 import ../../share/fashion { is_new, Kind, max_rail_size, Rail, sample_wardrobe, Wardrobe }
 import ../account { joined }
-import ../games
+import ../helpers { play_out, play_rounds, seat_guests, sight_of, started_by }
 import ../lobby
 import ../main { play }
-import ../turns { play_rounds, sight_of, started_by }
+import ../turns
 import ./fit { count_in_view }
 import ./logbook { slide }
 
@@ -14,12 +14,6 @@ with scenarios, test_tabs
 
 fn ann_and(rivals: [Text]) -> List<TestClient> {
   [joined("ann")] + List.filled_by(rivals.size, at => joined("p{at}", shown_as: rivals[at]))
-}
-
-fn guess_on_time(players: [TestClient], code: Str) {
-  for player in players {
-    player.send(Server.turns.guess(code, List.filled(players.size, 0)))
-  }
 }
 
 // The target shows in the head of this seat's row, with nothing cut off.
@@ -47,10 +41,7 @@ test "rivals who share a name have their seats' numbers in full view" {
     players = ann_and(["Christopher", "Christopher", "Christopher Smith", "Christopher Smith"])
     code = started_by(players)
     for stage in ["Round 1 of 8", "Finished"] {
-      if stage == "Finished" {
-        play_rounds(players, code, 8)
-        guess_on_time(players, code)
-      }
+      if stage == "Finished" { play_out(players, code) }
 
       tab = players[0].open_tab("/games/{code}")
       expect tab.is_visible(stage)
@@ -128,7 +119,7 @@ fn host_with(tab: BrowserTab, preset: Str) -> Text {
 
 // The host shows each garment that's new, so that it has both marks.
 fn play_to_guesses(players: [TestClient], code: Str) {
-  for rival in players[1..] { rival.send(Server.lobby.join(code)) }
+  seat_guests(players, code)
   players[0].send(Server.lobby.start(code))
   for round in 0..8 {
     broadcasts = sight_of(players[0], code).broadcasts
@@ -188,7 +179,7 @@ test "a tablet's logbook breaks no ready-made garment's words, and no eye covers
       expect_readable_on_tablets(tab)
     }
 
-    guess_on_time(players, code)
+    play_out(players, code)
     tab.reload()
     expect tab.is_visible("Finished")
     expect_readable_on_tablets(tab)

@@ -1,9 +1,9 @@
 import test_tabs { BrowserTab, css }
 import server/scenarios
 import ../account { joined }
+import ../helpers { play_rounds }
 import ../lobby
 import ../main { play }
-import ../turns { play_rounds }
 
 with scenarios, test_tabs
 

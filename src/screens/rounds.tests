@@ -4,8 +4,9 @@ import server/scenarios { TestClient, becomes_true, move_clock, wait }
 import ../../share/fashion { Outfit, sample_wardrobe }
 import ../../share/setup { Pace }
 import ../account { joined }
+import ../helpers { go_on_alone, sight_of, started_by }
 import ../main { play }
-import ../turns { go_on_alone, sight_of, started_by }
+import ../turns
 
 with scenarios, test_tabs
 

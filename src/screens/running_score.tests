@@ -3,26 +3,19 @@ import server/scenarios { TestClient, becomes_true, kill, start, wait }
 import ../../share/scoring
 import ../../share/timeline { Delay }
 import ../account { joined }
-import ../contest { deal_of }
-import ../deal { rolls_giving }
-import ../dice
-import ../lobby { hosted_by }
+import ../helpers {
+  finished_by, known_deal, lobby_of, outcome_of, play_out, rematch_of, start_with,
+}
+import ../lobby
 import ../main { play }
-import ../rematch
-import ../running_score { play_out }
-import ../turns { outcome_of, started_by }
+import ../turns
 
 with scenarios, test_tabs
 
 // ## Games that end as a test wants
-// `players` is always in seat order.
+// `players` is always in seat order, and each one's delay is their seat's number.
 
-// Each player's delay is their seat's number. The shoes never change, so they're never a scoop.
-fn begin(players: [TestClient], code: Str, robots: Int = 0) {
-  delays = List.filled_by(players.size + robots, seat => Delay(seat))
-  dice.load(rolls_giving(deal_of([541, 531, 131, 111, 211, 221, 321, 331, 431, 441, 141], delays)))
-  players[0].send(Server.lobby.start(code))
-}
+fn delays_by_seat(count: Int) -> List<Delay> { List.filled_by(count, seat => Delay(seat)) }
 
 // What a player's calls have to score. Right guesses add 7 between two players, and 9 among three.
 // Someone who is to end with -16 makes no guesses.
@@ -54,7 +47,7 @@ fn play_rounds_for(totals: [Int], players: [TestClient], code: Str) {
 }
 
 fn guess_for(totals: [Int], players: [TestClient], code: Str) {
-  truth = List.filled_by(players.size, seat => Delay(seat))
+  truth = delays_by_seat(players.size)
   for seat, player in players {
     if totals[seat] != -16 { player.send(Server.turns.guess(code, truth)) }
   }
@@ -66,27 +59,14 @@ fn guess_for(totals: [Int], players: [TestClient], code: Str) {
 }
 
 fn finish_with(totals: [Int], players: [TestClient], code: Str) {
-  begin(players, code)
+  start_with(known_deal(delays_by_seat(players.size)), players[0], code)
   play_rounds_for(totals, players, code)
   guess_for(totals, players, code)
 }
 
-fn lobby_of(players: [TestClient]) -> Text {
-  code = hosted_by(players[0])
-  for player in players[1..] { player.send(Server.lobby.join(code)) }
-  code
-}
-
-pub fn finished_with(totals: [Int], players: [TestClient]) -> Text {
+fn finished_with(totals: [Int], players: [TestClient]) -> Text {
   code = lobby_of(players)
   finish_with(totals, players, code)
-  code
-}
-
-// The first player opens it, and the rest join it by its code.
-pub fn rematch_of(last: Str, players: [TestClient]) -> Text {
-  code = players[0].send(Server.rematch.ask(last))
-  for player in players[1..] { player.send(Server.lobby.join(code)) }
   code
 }
 
@@ -124,7 +104,7 @@ test "a running score adds up three games, in the lobby and the results of each 
       expect rows_for(player, second) == ["ann|1|1|21", "bo|1|0|3"]
     }
 
-    begin(bo_first, second)
+    start_with(known_deal([0, 1]), bo, second)
     expect_none_at("Round 1 of 8", ann, second)
     play_rounds_for([-16, 7], bo_first, second)
     expect_none_at("Guessing", ann, second)
@@ -170,9 +150,8 @@ test "only those who have a seat get a row, and another rematch of the same game
 test "a robot keeps its own figures as robots are removed and added" {
   play(() => {
     ann = joined("ann")
-    first = hosted_by(ann)
-    for _ in 0..2 { ann.send(Server.lobby.add_robot(first)) }
-    begin([copy ann], first, robots: 2)
+    first = lobby_of([copy ann], robots: 2)
+    start_with(known_deal([0, 1, 2]), ann, first)
     play_out([copy ann], first)
     totals = scoring.score_all(outcome_of(ann, first).endings).map(it => it.total())
     expect totals[1] != totals[2]  // Or else a mix-up wouldn't show.
@@ -221,8 +200,7 @@ test "equal points go in seat order, and an open lobby's rows follow its seats" 
 test "a newcomer isn't shown the games that they missed, nor given the points of a robot's name" {
   play(() => {
     (ann, zorp) = (joined("ann"), joined("zorp", shown_as: "Zorp"))
-    first = started_by([copy ann], robots: 1)
-    play_out([copy ann], first)
+    first = finished_by([copy ann], robots: 1)
     second = rematch_of(first, [copy ann, copy zorp])
     expect ann.send(Server.lobby.remove(second, :robot("Zorp")))
     expect rows_for(ann, second)[1] == "Zorp|0|0|0"
