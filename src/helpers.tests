@@ -1,5 +1,5 @@
-// What scenes share, to bring a game to any stage and read it back. screens/helpers.tests has the
-// same for the page. A scene gets its server from main.tests, and its users from account.tests.
+// What scenes share, to bring a game to any stage and read it back. screens/page_helpers.tests has
+// those for the page. A scene gets its server from main.tests, and its users from account.tests.
 //
 // `players` has the people in a game, in seat order, so the first is its host.
 import server/scenarios { TestClient, move_clock }

@@ -5,6 +5,7 @@ import ../account { joined }
 import ../helpers { dealt_to, outcome_of, play_out, play_rounds, sight_of, started_by }
 import ../main { play }
 import ../turns
+import ./page_helpers { rows_in }
 
 with scenarios, test_tabs
 
@@ -159,11 +160,6 @@ test "a game without calls offers none" {
   })
 }
 
-// The cells of each row, with bars between them.
-fn rows_in(tab: BrowserTab, table: Str, width: Int) -> List<Text> {
-  tab.texts(css("{table} tbody tr > *")).chunks(width).map(cells => cells.join("|"))
-}
-
 test "the results have a column for calls, and list each with its points" {
   play(() => {
     players = [joined("ann"), joined("bo")]
@@ -177,9 +173,9 @@ test "the results have a column for calls, and list each with its points" {
     for player in players { player.send(Server.turns.guess(code, [0, 2])) }
     tab = players[each(0, 1)].open_tab("/games/{code}")
     expect tab.texts(css(".scores thead th"))[7] == "Calls"
-    expect rows_in(tab, ".scores", 9)
+    expect rows_in(tab, ".scores")
       == ["ann|1st|on time|+5|+2|+0|+3|+11|21", "bo|2nd|2 steps late|+5|+2|+0|+3|−7|3"]
-    expect rows_in(tab, ".all-calls", 5) == [
+    expect rows_in(tab, ".all-calls") == [
       "ann|ann|2|on time|+7",
       "ann|bo|5|2 steps late|+4",
       "bo|bo|3|1 step late|−8",
@@ -200,7 +196,7 @@ test "a total below zero shows in the results and in past games" {
     players[0].send(Server.turns.go_on(code, 8))
 
     tab = players[1].open_tab("/games/{code}")
-    expect rows_in(tab, ".scores", 9)
+    expect rows_in(tab, ".scores")
       == ["ann|1st|on time|+5|+2|+0|+0|+0|7", "bo|2nd|3 steps late|+0|+0|+0|+0|−16|−16"]
     tab.visit("/")
     expect tab.texts(css(".past tbody tr > *"))[3..] == ["2nd", "−16"]

@@ -5,22 +5,12 @@ import ../account { joined }
 import ../helpers { outcome_of, play_rounds, sight_of, started_by }
 import ../main { play }
 import ../turns
-import ./logbook { slide }
-import ./rounds { names_of }
+import ./page_helpers { chosen_in, names_of, ready_to_guess, slide }
 
 with scenarios, test_tabs
 
 const names: List<Text> = ["ann", "bo", "cy"]
 const delays: List<Text> = ["on time", "1 step late", "2 steps late", "3 steps late"]
-
-pub fn ready_to_guess(has_calls: Bool = true) -> (List<TestClient>, Text) {
-  players = names.map(name => joined(name))
-  code = started_by(players, has_calls: has_calls)
-  play_rounds(players, code, 8)
-  (players, code)
-}
-
-pub fn chosen_in(tab: BrowserTab) -> List<Text> { tab.texts(css(".picker [aria-pressed=true]")) }
 
 test "a player copies their guesses from the logbook, changes one, and sends them" {
   play(() => {

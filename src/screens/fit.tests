@@ -7,7 +7,7 @@ import ../helpers { finished_by, play_out, play_rounds, rematch_of, seat_guests,
 import ../lobby
 import ../main { play }
 import ../turns
-import ./logbook { slide }
+import ./page_helpers { count_in_view, slide }
 
 with scenarios, test_tabs
 
@@ -15,11 +15,6 @@ fn open_at_width(width: Int, player: TestClient, address: Str) -> BrowserTab {
   tab = player.open_tab(address)
   tab.resize(width, 900)
   tab
-}
-
-// How many of the matches lie wholly inside the window, from side to side.
-pub fn count_in_view(tab: BrowserTab, selector: Str, width: Int) -> Int {
-  tab.bounding_boxes(css(selector)).count(box => box.x >= 0.0 and box.x + box.width <= F64(width))
 }
 
 test "one long name doesn't hide anyone's results" {

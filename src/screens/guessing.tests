@@ -5,8 +5,7 @@ import ../../share/timeline { Delay }
 import ../helpers { outcome_of, page_of }
 import ../main { play }
 import ../turns
-import ./ending { chosen_in, ready_to_guess }
-import ./logbook { slide }
+import ./page_helpers { chosen_in, ready_to_guess, slide, statuses }
 
 with scenarios, test_tabs
 
@@ -17,8 +16,6 @@ fn fill_in(tab: BrowserTab, delays: [Int]) {
 }
 
 fn is_warned(tab: BrowserTab) -> Bool { tab.has_text(css("form footer"), warning) }
-
-fn statuses(tab: BrowserTab) -> List<Text> { tab.texts(css(".crew .status")) }
 
 test "a player is warned of changes that they haven't sent, and their earlier guesses are scored" {
   play(() => {

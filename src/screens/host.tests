@@ -4,10 +4,7 @@ import ../../share/fashion { Wardrobe }
 import ../account { joined }
 import ../helpers { page_of }
 import ../main { play }
-
-fn code_in(tab: BrowserTab) -> Text {
-  tab.address().strip_prefix("/games/") else panic("no game is open")
-}
+import ./page_helpers { code_in }
 
 test "a host enters garments of their own, and is told of a mistake" with scenarios, test_tabs {
   play(() => {

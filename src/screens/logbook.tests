@@ -6,15 +6,9 @@ import ../helpers { play_rounds, sight_of, started_by }
 import ../lobby
 import ../main { play }
 import ../turns
-import ./rounds { names_of }
+import ./page_helpers { names_of, slide }
 
 with scenarios, test_tabs
-
-pub fn slide(tab: BrowserTab, name: Str, lead: Int) {
-  for _ in 0..lead.abs() {
-    tab.click("Slide {name} {if lead < 0 { "left" } else { "right" }}")
-  }
-}
 
 fn received_by(player: TestClient, code: Str) -> List<List<Text>> {
   sight_of(player, code).broadcasts.map(names_of)

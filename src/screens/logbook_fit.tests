@@ -7,8 +7,7 @@ import ../helpers { play_out, play_rounds, seat_guests, sight_of, started_by }
 import ../lobby
 import ../main { play }
 import ../turns
-import ./fit { count_in_view }
-import ./logbook { slide }
+import ./page_helpers { code_in, count_in_view, slide }
 
 with scenarios, test_tabs
 
@@ -114,7 +113,7 @@ fn host_with(tab: BrowserTab, preset: Str) -> Text {
   tab.visit("/host")
   tab.click(preset)
   tab.click("Open the lobby")
-  tab.address().strip_prefix("/games/") else panic("no game is open")
+  code_in(tab)
 }
 
 // The host shows each garment that's new, so that it has both marks.

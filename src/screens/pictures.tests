@@ -4,6 +4,7 @@ import ../account { joined }
 import ../helpers { play_rounds }
 import ../lobby
 import ../main { play }
+import ./page_helpers { code_in }
 
 with scenarios, test_tabs
 
@@ -64,7 +65,7 @@ test "a garment has its own color in the host's form, the lobby and the logbook"
     tab.click("Open the lobby")
     expect pictures_in(tab, ".rail") == expected
 
-    code = tab.address().strip_prefix("/games/") else panic("no game is open")
+    code = code_in(tab)
     ann.send(Server.lobby.add_robot(code))
     ann.send(Server.lobby.start(code))
     play_rounds([copy ann], code, 8)

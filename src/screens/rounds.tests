@@ -7,14 +7,9 @@ import ../account { joined }
 import ../helpers { go_on_alone, sight_of, started_by }
 import ../main { play }
 import ../turns
+import ./page_helpers { names_of, statuses }
 
 with scenarios, test_tabs
-
-// The names of an outfit's hat, coat and shoes.
-pub fn names_of(outfit: Outfit) -> List<Text> {
-  wardrobe = sample_wardrobe()
-  [wardrobe.hats[outfit.hat], wardrobe.coats[outfit.coat], wardrobe.shoes[outfit.shoes]]
-}
 
 test "each player chooses from their own broadcast, and then sees what the other showed" {
   play(() => {
@@ -28,7 +23,7 @@ test "each player chooses from their own broadcast, and then sees what the other
     ann.click(css(".choice-hat"))
     ann.click(css(".choice-coat"))
     expect ann.texts(css(".choice[aria-pressed=true] .garment")) == [first[0][1]]
-    expect becomes_true(2s, () => bo.texts(css(".crew .status")) == ["Ready", "Thinking"])
+    expect becomes_true(2s, () => statuses(bo) == ["Ready", "Thinking"])
     expect bo.count(css(".crew .garment")) == 0
 
     bo.click(css(".choice-shoes"))
@@ -76,7 +71,7 @@ test "a player goes on without a rival who has gone, and waits less once they're
     players = [joined("ann"), joined("bo")]
     tab = players[0].open_tab("/games/{started_by(players)}")
     for (time, status) in [(2m, "Thinking"), (2m, "Thinking"), (30s, "Away")] {
-      expect tab.texts(css(".crew .status")) == ["Thinking", status]
+      expect statuses(tab) == ["Thinking", status]
       expect not tab.is_visible("Go on without them")
       tab.click(css(".choice-hat"))
       wait(time - 10s)

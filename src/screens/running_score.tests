@@ -9,6 +9,7 @@ import ../helpers {
 import ../lobby
 import ../main { play }
 import ../turns
+import ./page_helpers { rows_in }
 
 with scenarios, test_tabs
 
@@ -72,13 +73,11 @@ fn finished_with(totals: [Int], players: [TestClient]) -> Text {
 
 // ## What the page shows
 
-fn rows_in(tab: BrowserTab) -> List<Text> {
-  tab.texts(css(".running-score tbody tr > *")).chunks(4).map(cells => cells.join("|"))
-}
+const tallies = ".running-score"
 
 fn rows_for(player: TestClient, code: Str) -> List<Text> {
   tab = player.open_tab("/games/{code}")
-  rows = rows_in(tab)
+  rows = rows_in(tab, tallies)
   tab.close()
   rows
 }
@@ -112,7 +111,7 @@ test "a running score adds up three games, in the lobby and the results of each 
     for (player, past) in [(ann, "7|21"), (bo, "−16|3")] {
       tab = player.open_tab("/games/{second}")
       expect tab.texts(css(".running-score thead th")) == ["Alien", "Games", "Wins", "Points"]
-      expect rows_in(tab) == ["ann|2|2|28", "bo|2|0|−13"]
+      expect rows_in(tab, tallies) == ["ann|2|2|28", "bo|2|0|−13"]
       expect tab.texts(css(".scores .total")) == ["7", "−16"]
       expect tab.texts(css(".total.below-zero")) == ["−16", "−13"]
       tab.visit("/")
@@ -162,14 +161,14 @@ test "a robot keeps its own figures as robots are removed and added" {
 
     tab = ann.open_tab("/games/{first}")
     tab.click("Play again")
-    expect rows_in(tab).sorted() == rows.sorted()
+    expect rows_in(tab, tallies).sorted() == rows.sorted()
     wait(1s)
     tab.click("Remove Zorp")
-    expect rows_in(tab).sorted() == [rows[2], rows[0]]
+    expect rows_in(tab, tallies).sorted() == [rows[2], rows[0]]
     wait(1s)
     tab.click("Add a robot")
     expect tab.texts(css(".seat strong")) == ["ann", "Blix", "Zorp"]
-    expect rows_in(tab).sorted() == rows.sorted()
+    expect rows_in(tab, tallies).sorted() == rows.sorted()
   })
 }
 
@@ -179,7 +178,7 @@ test "two people with one name each have their own figures, under their seats' n
     first = finished_with([7, -16], [copy winner, copy loser])
     tab = loser.open_tab("/games/{rematch_of(first, [copy loser, copy winner])}")
     expect tab.texts(css(".seat strong")) == ["Sam (1)", "Sam (2)"]
-    expect rows_in(tab) == ["Sam (2)|1|1|7", "Sam (1)|1|0|−16"]
+    expect rows_in(tab, tallies) == ["Sam (2)|1|1|7", "Sam (1)|1|0|−16"]
     expect tab.count(css(".running-score tbody tr:first-child .seat-1")) == 1
   })
 }
@@ -189,11 +188,11 @@ test "equal points go in seat order, and an open lobby's rows follow its seats" 
     (ann, bo) = (joined("ann"), joined("bo"))
     second = rematch_of(finished_with([7, 7], [copy ann, copy bo]), [copy bo])
     tab = bo.open_tab("/games/{second}")
-    expect rows_in(tab) == ["bo|1|1|7"]
+    expect rows_in(tab, tallies) == ["bo|1|1|7"]
     ann.send(Server.lobby.join(second))
-    expect becomes_true(2s, () => rows_in(tab) == ["bo|1|1|7", "ann|1|1|7"])
+    expect becomes_true(2s, () => rows_in(tab, tallies) == ["bo|1|1|7", "ann|1|1|7"])
     ann.send(Server.lobby.leave(second))
-    expect becomes_true(2s, () => rows_in(tab) == ["bo|1|1|7"])
+    expect becomes_true(2s, () => rows_in(tab, tallies) == ["bo|1|1|7"])
   })
 }
 
@@ -209,10 +208,10 @@ test "a newcomer isn't shown the games that they missed, nor given the points of
     expect tab.count(css(".running table")) == 0
 
     finish_with([3, 21], [copy ann, copy zorp], second)
-    expect becomes_true(2s, () => rows_in(tab) == ["Zorp|1|1|21", "ann|1|0|3"])
+    expect becomes_true(2s, () => rows_in(tab, tallies) == ["Zorp|1|1|21", "ann|1|0|3"])
     expect tab.texts(css(".running p")) == ["This leaves out 1 game that you didn't play in."]
     anns = ann.open_tab("/games/{second}")
-    expect rows_in(anns).any(row => row.starts_with("ann|2|"))
+    expect rows_in(anns, tallies).any(row => row.starts_with("ann|2|"))
       and anns.count(css(".running p")) == 0
   })
 }
