@@ -2,18 +2,9 @@
 # Starts the built server on data that the last release without running scores saved. In it Ann beat
 # Bo by 10 to 4, he hosted the rematch and beat her by 3 to 2, and she has opened a rematch of that.
 set -eu
+. "$(dirname "$0")/helpers.sh"
 tar -xzf "$(dirname "$0")/before_running_score.tgz"
-"$PROGRAM" >server.log 2>&1 &
-server=$!
-trap 'kill "$server"' EXIT
-curl -fs --retry 30 --retry-connrefused --retry-delay 1 "$URL/healthz" >/dev/null
-
-call() {
-  curl -sS --fail-with-body --max-time 30 -b cookies -c cookies \
-    -H "Content-Type: application/json" -H "Origin: $URL" \
-    -H "Idempotency-Key: $(od -An -N16 -tx1 /dev/urandom | tr -d ' ')" \
-    -d "$2" "$URL/_calls/$1"
-}
+start_server
 
 first='"C9JR4NH32TN7"' second='"M5DK43B2X27P"' lobby='"QT7MF9WT4HSF"'
 
@@ -21,12 +12,12 @@ first='"C9JR4NH32TN7"' second='"M5DK43B2X27P"' lobby='"QT7MF9WT4HSF"'
 expect_both_games() {
   anns="{\"seat\":$2,\"games\":2,\"wins\":1,\"points\":12}"
   bos="{\"seat\":$3,\"games\":2,\"wins\":1,\"points\":7}"
-  call games/one "{\"code\":$1}" | grep -qF "\"tallies\":[$anns,$bos],\"counted\":2,\"missed\":0"
+  request games/one "{\"code\":$1}" | grep -qF "\"tallies\":[$anns,$bos],\"counted\":2,\"missed\":0"
 }
 
 for name in ann bo; do
-  call account/sign_in "{\"email\":\"$name@example.com\",\"password\":\"a-long-password\"}"
-  call games/one "{\"code\":$first}" >first_page
+  sign_in "$name"
+  request games/one "{\"code\":$first}" >first_page
   if grep tallies first_page; then
     echo "A game that isn't a rematch has a running score."
     exit 1
