@@ -203,3 +203,15 @@ test "one account can't fill the server with games, and it holds up nobody else"
     expect hosted_by(mal) succeeds
   })
 }
+
+test "a game that's called off makes room for just one more that day" with scenarios {
+  set_time_limit(2m)
+  play(() => {
+    (ann, refusal) = (joined("ann"), "You've hosted 200 games in a day. Try again tomorrow.")
+    lobbies = List.filled_by(200, _ => hosted_by(ann))
+    expect hosted_by(ann) fails e and e.message == refusal
+    ann.send(Server.lobby.call_off(lobbies[100]))
+    expect hosted_by(ann) succeeds
+    expect hosted_by(ann) fails e and e.message == refusal
+  })
+}

@@ -2,8 +2,9 @@ import random
 import tasks
 import test_tabs { css }
 import server/scenarios { TestClient, becomes_true, kill, start, wait }
+import ../share/fashion { Wardrobe }
 import ./account { joined }
-import ./helpers { finished_by, hosted_by, page_of, remove_seat }
+import ./helpers { finished_by, hosted_by, page_of, play_out, remove_seat, seat_guests }
 import ./main { play }
 
 test "one player opens a rematch with the same robots, and another joins it"
@@ -18,6 +19,31 @@ test "one player opens a rematch with the same robots, and another joins it"
     wait(1s)
     ann.click("Join the rematch")
     expect ann.texts(css(".seat strong")) == ["bo", "Zorp", "ann"]
+  })
+}
+
+test "a rematch has its game's name, wardrobe and pace, and only its new host in a seat"
+    with scenarios, test_tabs {
+  play(() => {
+    players = [joined("ann"), joined("bo")]
+    wardrobe = Wardrobe {
+      hats: ["Colander", "Red fez"],
+      coats: ["Cape", "Parka"],
+      shoes: ["Clogs", "Heels"],
+    }
+
+    code = players[0].send(Server.lobby.host("Mars Gala", :slow, wardrobe))
+    seat_guests(players, code)
+    players[0].send(Server.lobby.start(code))
+    play_out(players, code)
+
+    bo = players[1].open_tab("/games/{code}")
+    bo.click("Play again")
+    expect bo.texts(css("h1")) == ["Mars Gala"]
+    expect bo.texts(css(".rail li")) == ["Colander", "Red fez", "Cape", "Parka", "Clogs", "Heels"]
+    expect bo.is_visible("1 of 6 seats taken, with a day a round.")
+    expect bo.texts(css(".seat strong")) == ["bo"]
+      and bo.texts(css(".seat .badge")) == ["Host", "You"]
   })
 }
 

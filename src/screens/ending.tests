@@ -2,7 +2,7 @@ import test_tabs { BrowserTab, css }
 import server/scenarios { TestClient, becomes_true, wait }
 import ../../share/sight { Outcome }
 import ../account { joined }
-import ../helpers { outcome_of, play_rounds, sight_of, started_by }
+import ../helpers { dealt_to, outcome_of, play_rounds, sight_of, started_by }
 import ../main { play }
 import ../turns
 import ./page_helpers { chosen_in, names_of, ready_to_guess, slide }
@@ -146,4 +146,37 @@ fn mark(guess: Int, truth: Int) -> Text {
 
 fn color_on_runway(tab: BrowserTab, step: Int, kind: Str) -> Text? {
   tab.attribute(css("figure:nth-child({step + 1}) .worn-{kind} path:first-child"), "fill")
+}
+
+test "two players with equal points share the win, and both are first in their past games" {
+  play(() => {
+    players = [joined("ann"), joined("bo")]
+    code = dealt_to(players, [0, 2])
+    play_rounds(players, code, 8, showing: :shoes)
+    for player in players { player.send(Server.turns.guess(code, [0, 2])) }
+    tab = players[each(0, 1)].open_tab("/games/{code}")
+    expect tab.is_visible("ann and bo share the win!") and tab.count(css(".verdict .face")) == 2
+    expect tab.texts(css(".scores .total")) == ["7", "7"]
+    tab.visit("/")
+    expect tab.texts(css(".past tbody tr > *"))[3..] == ["1st", "7"]
+  })
+}
+
+test "the results' logbook opens as it truly lines up, however it was slid before" {
+  play(() => {
+    players = [joined("ann"), joined("bo")]
+    code = dealt_to(players, [0, 2])
+    play_rounds(players, code, 8, showing: :shoes)
+    tab = players[0].open_tab("/games/{code}")
+    slide(tab, "bo", 1)
+    expect tab.is_visible("1 ahead of you")
+    for player in players { player.send(Server.turns.guess(code, [0, 2])) }
+    expect becomes_true(2s, () => tab.is_visible("ann and bo share the win!"))
+    expect tab.is_visible("2 behind you") and tab.texts(css(".fit")) == ["6 matches, 0 clashes"]
+
+    slide(tab, "bo", 1)
+    expect tab.is_visible("1 behind you")
+    tab.reload()
+    expect tab.is_visible("2 behind you")
+  })
 }

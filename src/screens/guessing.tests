@@ -2,10 +2,11 @@
 import test_tabs { BrowserTab, css }
 import server/scenarios { becomes_true, wait }
 import ../../share/timeline { Delay }
-import ../helpers { outcome_of, page_of }
+import ../account { joined }
+import ../helpers { dealt_to, outcome_of, page_of, play_rounds }
 import ../main { play }
 import ../turns
-import ./page_helpers { chosen_in, ready_to_guess, slide, statuses }
+import ./page_helpers { chosen_in, ready_to_guess, rows_in, slide, statuses }
 
 with scenarios, test_tabs
 
@@ -127,5 +128,27 @@ test "whatever a player does, their page says whether its guesses are the ones t
 
     for rival in players[1..] { rival.send(Server.turns.guess(code, [0, 0, 0])) }
     expect outcome_of(players[0], code).endings[0].guesses == last_sent.map(delay => Delay(delay))
+  })
+}
+
+test "a player who goes on with changes unsent is scored on what they sent, and the rest on nothing" {
+  set_time_limit(2m)
+  play(() => {
+    players = [joined("ann"), joined("bo")]
+    code = dealt_to(players, [0, 1])
+    play_rounds(players, code, 8, showing: :shoes)
+    ann = players[0].open_tab("/games/{code}")
+    for label in ["ann is 0 late", "bo is 1 late", "Send my guesses", "bo is 3 late"] {
+      ann.click(label)
+    }
+
+    wait(5m + 50s)
+    expect not ann.is_visible("Go on without them")
+    wait(12s)
+    expect ann.is_visible("Whoever isn't ready will make no guesses.")
+    expect statuses(ann) == ["Changes not sent", "Thinking"]
+    ann.click("Go on without them")
+    expect ann.is_visible("Finished") and ann.texts(css(".scores .total")) == ["7", "0"]
+    expect rows_in(ann, ".guesses") == ["ann|0, right|1, right", "bo|No guess|No guess"]
   })
 }

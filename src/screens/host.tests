@@ -4,6 +4,7 @@ import ../../share/fashion { Wardrobe }
 import ../account { joined }
 import ../helpers { page_of }
 import ../main { play }
+import ../my_games
 import ./page_helpers { code_in }
 
 test "a host enters garments of their own, and is told of a mistake" with scenarios, test_tabs {
@@ -87,5 +88,36 @@ test "a game has calls unless its host turns them off, and the lobby says which"
     guest = joined("bo").open_tab(tab.address())
     expect guest.is_visible("This game has calls.") == has_calls
     expect guest.is_visible("This game has no calls.") != has_calls
+  })
+}
+
+test "no lobby opens with too long a name or too many hats, and one opens at those limits"
+    with scenarios, test_tabs {
+  play(() => {
+    ann = joined("ann")
+    tab = ann.open_tab("/host")
+    tab.type("Name of the game", "x".repeat(61))
+    tab.click("Open the lobby")
+    expect tab.is_visible("Enter a name of up to 60 characters.")
+    expect tab.address() == "/host" and ann.send(Server.my_games.list()).ongoing.is_empty()
+
+    tab.type("Name of the game", "x".repeat(60))
+    for hat in ["Colander", "Bowler", "Tiara", "Stetson"] {
+      tab.type("Hats", hat)
+      tab.press("enter")
+    }
+
+    tab.click("Open the lobby")
+    expect tab.is_visible("There's only room for 8.") and tab.is_visible("Mend the wardrobe first.")
+    expect tab.address() == "/host" and ann.send(Server.my_games.list()).ongoing.is_empty()
+
+    tab.click("Remove: Bowler")
+    tab.click("Open the lobby")
+    page = page_of(ann, code_in(tab))
+    expect page.title == "x".repeat(60)
+    expect page.wardrobe.hats == [
+      "Red fez", "Blue beret", "Black top hat", "Gold crown", "Green beanie", "Colander", "Tiara",
+      "Stetson",
+    ]
   })
 }

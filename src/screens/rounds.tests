@@ -237,3 +237,18 @@ test "the countdown catches up after an outage" {
     expect becomes_true(3s, () => tab.is_visible("Go on without them"))
   })
 }
+
+test "someone who plays only robots has no countdown, and can take as long as they like" {
+  play(() => {
+    ann = joined("ann")
+    tab = ann.open_tab("/games/{started_by([ann], robots: 2)}")
+    for time in [0s, 10m] {
+      wait(time)
+      expect tab.is_visible("Round 1 of 8") and statuses(tab) == ["Thinking", "Ready", "Ready"]
+      expect not tab.has_text(css(".crew"), "without") and tab.count(css(".crew > small")) == 0
+    }
+
+    tab.click(css(".choice-hat"))
+    expect tab.is_visible("Round 2 of 8")
+  })
+}
