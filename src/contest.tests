@@ -200,11 +200,13 @@ test "a player who is away doesn't shorten anyone else's time" {
 }
 
 test "even a player who was away has the full time to guess" {
-  var contest = moved(after_rounds(7, sample_contest()), 0, :show(7, :hat))
-  contest = moved(contest, 0, :go_on(7), at: 2m)
-  contest = moved(contest, 0, :guess([2, 0, 3]), at: 2m)
-  expect moved(contest, 0, :go_on(8), at: 8m - 1s) fails Refusal.still_has_time
-  expect moved(contest, 0, :go_on(8), at: 8m).outcome() is some(end)
+  var contest = gone_on_after(2m, gone_on_after(2m, after_rounds(5, sample_contest())))
+  expect contest.sight(0).aliens.map(it => it.is_away) == [false, true, true]
+  contest = gone_on_after(30s, contest)
+  began = contest.turn_began - Moment.epoch()
+  contest = moved(contest, 0, :guess([2, 0, 3]), at: began)
+  expect moved(contest, 0, :go_on(8), at: began + 6m - 1s) fails Refusal.still_has_time
+  expect moved(contest, 0, :go_on(8), at: began + 6m).outcome() is some(end)
     and end.endings[1].guesses is none
 }
 

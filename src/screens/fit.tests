@@ -159,13 +159,6 @@ test "a logbook whose rows are slid past its ends keeps every garment in view" {
 // In pixels, enough for the whole hint, or for a name like "Yellow raincoat".
 const room_to_type = 140.0
 
-test "the coats' row has room for its hint" {
-  play(() => {
-    tab = open_at_width(1280, joined("ann"), "/host")
-    expect tab.bounding_box(css("#rail-coat")).width >= room_to_type
-  })
-}
-
 test "every row has room to type, whatever its garments leave over" {
   set_time_limit(2m)
   play(() => {
