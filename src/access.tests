@@ -62,7 +62,7 @@ test "a rival can't tell which garment a player has chosen, until the round clos
       () => players[1].post_call(Server.turns.show(code, 1, :hat)),
       () => players[1].post_call(Server.turns.show(code, 1, :shoes)),
     )
-    try_refused_calls(players[0], code, 1)
+    try_refused_requests(players[0], code, 1)
     players[0].send(Server.turns.show(code, 1, :hat))
   })
 }
@@ -79,7 +79,7 @@ test "a rival can't tell what a player has guessed, until the game ends" with sc
       () => players[1].post_call(Server.turns.guess(code, [0, 1, 2])),
       () => players[1].post_call(Server.turns.guess(code, [3, 0, 0])),
     )
-    try_refused_calls(players[0], code, 8)
+    try_refused_requests(players[0], code, 8)
     players[0].send(Server.turns.guess(code, [0, 0, 0]))
   })
 }
@@ -96,9 +96,9 @@ test "a rival can't tell whether a player has made a call, until the game ends" 
       () => players[1].post_call(Server.turns.call(code, 1, 0, 2)),
     )
     players[0].send(Server.turns.call(code, 1, 0, 2))
-    try_refused_calls(players[0], code, 1)
+    try_refused_requests(players[0], code, 1)
     play_rounds(players, code, 8, showing: :shoes)
-    try_refused_calls(players[0], code, 8)
+    try_refused_requests(players[0], code, 8)
   })
 }
 
@@ -129,12 +129,12 @@ test "a player can't tell the delays or the rest of the history, until the game 
         bo.send(Server.turns.call(code, round, round, on_time_deal().delays[round]))
       }
 
-      try_refused_calls(bo, code, round)
+      try_refused_requests(bo, code, round)
       for player in players { player.send(Server.turns.show(code, round, :shoes)) }
     }
 
     bo.send(Server.turns.guess(code, on_time_deal().delays))
-    try_refused_calls(bo, code, 8)
+    try_refused_requests(bo, code, 8)
   })
 }
 
@@ -160,8 +160,8 @@ fn make_examples(user: TestClient, rival: TestClient) {
 }
 
 // A refusal could give a secret away too, so this tries the open turn and those beside it.
-fn try_refused_calls(player: TestClient, code: Str, turn: Int) {
-  for call in [
+fn try_refused_requests(player: TestClient, code: Str, turn: Int) {
+  for request in [
     Server.lobby.leave(code),
     Server.turns.guess(code, [0]),
     Server.turns.show(code, turn - 1, :hat),
@@ -172,7 +172,7 @@ fn try_refused_calls(player: TestClient, code: Str, turn: Int) {
     Server.turns.call(code, turn - 1, 0, 0),
     Server.turns.call(code, turn, 3, 0),
   ] {
-    expect player.send(call) fails e and e.kind is :invalid
+    expect player.send(request) fails e and e.kind is :invalid
   }
 }
 
@@ -182,7 +182,7 @@ const only_for_admins = """
   /_calls/people/set_disabled
   """
 
-// This is called for each of two users, on one server. If the test can't make an export work, it
+// This runs for each of two users, on one server. If the test can't make an export work, it
 // prints a line to add here, and a release waits for that.
 fn set_up_users(name: Str) -> Customer {
   (user, signed_out, admin) = (joined(name), joined("old-{name}"), signed_in("admin"))

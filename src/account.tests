@@ -6,8 +6,8 @@ import server/scenarios {
 import ./main { play }
 import ./people { invited }
 
-// `Server.FILE.NAME(…)` makes the call that the page would. A client's `send` sends it and returns
-// the result, or fails as it would on the page. `post_call` returns the whole reply.
+// `Server.FILE.NAME(…)` makes the request that the page would. A client's `send` sends it and
+// returns the result, or fails as it would on the page. `post_call` returns the whole reply.
 pub fn joined(name: Str, shown_as: Str? = none) -> TestClient {
   if not anyone_may_join { return invited(name).0 }
   since = checkpoint()

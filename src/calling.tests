@@ -48,7 +48,7 @@ test "a call's delay is from 0 to 3" {
   play(() => {
     (ann, bet) = (joined("ann"), each(-1, 3, 4))
     code = started_by([copy ann], robots: 1)
-    reply = ann.with_header("idempotency-key", "first-call")
+    reply = ann.with_header("idempotency-key", "first-request")
       .post("/_calls/turns/call", "\{\"code\":\"{code}\",\"round\":0,\"about\":1,\"bet\":{bet}}")
     expect reply.contains("Choose a delay from 0 to 3.") == (bet != 3)
     expect (sight_of(ann, code).my_calls[1] is none) == (bet != 3)
@@ -112,9 +112,9 @@ test "a call that's sent again after a crash is made once, and isn't refused as 
   play(() => {
     ann = joined("ann")
     code = started_by([ann], robots: 1)
-    same_call = ann.with_header("idempotency-key", "first-call")
-    _ = simulate(() => same_call.post_call(Server.turns.call(code, 0, 1, 2)))
-    same_call.send(Server.turns.call(code, 0, 1, 2))
+    with_one_key = ann.with_header("idempotency-key", "first-request")
+    _ = simulate(() => with_one_key.post_call(Server.turns.call(code, 0, 1, 2)))
+    with_one_key.send(Server.turns.call(code, 0, 1, 2))
     expect sight_of(ann, code).my_calls == [none, some(Call { round: 0, bet: 2 })]
   })
 }

@@ -13,7 +13,7 @@ import ./state { State }
 pub data Seat { player: Player, name: Text, is_host: Bool, is_mine: Bool }
 
 // `sight` is none in the lobby, and `outcome` is none until the game is over. `has_rematch` says
-// whether there's one that the caller is in, or could join.
+// whether there's one that the user is in, or could join.
 pub data GamePage {
   code: Text,
   title: Text,
@@ -44,7 +44,7 @@ export query one(user: User, db: State, code: Text) -> GamePage {
 
   claim if succeeds and db.contest(code) is none { result.sight is none and result.outcome is none }
 
-  // The running score is the caller's own, and its rows belong to the seats that are sent with it.
+  // The running score is the user's own, and its rows belong to the seats that are sent with it.
   claim if succeeds and db.games.row(code) is some(found) {
     result.seats.size == found.players.size
       and every number, seat in result.seats { seat.player == found.players[number] }

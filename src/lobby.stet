@@ -12,7 +12,7 @@ import ./dice { Dice }
 import ./game { Game, Player }
 import ./state { max_games_a_day, State }
 
-// Opens a lobby with the caller in its first seat, and returns its code.
+// Opens a lobby with the user in its first seat, and returns its code.
 export mutation host(
   _user: User,
   title: Title,

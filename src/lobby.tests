@@ -52,8 +52,8 @@ test "only the host adds robots, removes players and calls the game off" with sc
     code = hosted_by(ann)
     bo.send(Server.lobby.join(code))
     for _ in 0..2 { ann.send(Server.lobby.add_robot(code)) }
-    for call in [Server.lobby.add_robot(code), Server.lobby.call_off(code)] {
-      expect bo.send(call) fails e and e.message == "Only the host can do that."
+    for request in [Server.lobby.add_robot(code), Server.lobby.call_off(code)] {
+      expect bo.send(request) fails e and e.message == "Only the host can do that."
     }
 
     expect bo.send(Server.lobby.remove(code, :robot("Zorp"))) fails e
@@ -179,12 +179,12 @@ test "the host starts a game once they have a rival, and then its seats are fixe
     expect bo.send(Server.lobby.leave(code)) fails e
       and e.message == "The game has already started."
     removal = Server.lobby.remove(code, page_of(ann, code).seats[1].player)
-    for call in [
+    for request in [
       Server.lobby.start(code),
       Server.lobby.add_robot(code),
       Server.lobby.call_off(code),
     ] {
-      expect ann.send(call) fails e and e.message == "The game has already started."
+      expect ann.send(request) fails e and e.message == "The game has already started."
     }
 
     expect ann.send(removal) fails e and e.message == "The game has already started."

@@ -1,8 +1,9 @@
 // What players do.
 part of contest
 
-// A move names its turn, so that one from a screen that's behind can't land in the next. A call is
-// sent in the same way, but its player hasn't moved by making one.
+// Anything that a player sends during play. It names its turn, so that one from a screen that's
+// behind can't land in the next. That includes a call, so that it's checked and saved like the
+// rest, but a player has only *moved*, in the game's sense, once they've sent a garment or guesses.
 pub type Move =
   | show(round: Int, kind: Kind)
   | guess(delays: List<Delay>)
@@ -55,10 +56,16 @@ pub fn Contest.make_move(edit self, seat: Int, move: Move, now: Moment) {
     :show(round, kind) => @show(seat, round, kind)
     :guess(delays) => @guess(seat, delays)
     :go_on(turn) => @check_may_go_on(seat, turn, now)
-    :call(round, about, bet) => return @call(seat, round, about, bet)
+    :call(round, about, bet) => @call(seat, round, about, bet)
   }
 
-  if move is :go_on(_) or @has_everyone_moved() { @close_turn(now) }
+  closes_turn = match move {
+    :show(..) | :guess(_) => @has_everyone_moved()
+    :go_on(_) => true
+    :call(..) => false  // A call makes nobody ready, so the round stays open.
+  }
+
+  if closes_turn { @close_turn(now) }
 }
 
 fn Contest.show(edit self, seat: Int, round: Int, kind: Kind) {

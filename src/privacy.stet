@@ -1,5 +1,5 @@
-// Proves that no reply depends on a game's secrets. Each function makes a call, swaps a game's
-// contest for one that looks the same to the caller, and makes the call again. Nothing runs this.
+// Proves that no reply depends on a game's secrets. Each function makes a request, swaps a game's
+// contest for one that looks the same to the user, and makes the request again. Nothing runs this.
 import server/backend { Tx, User }
 import server/private_rows { Private }
 import ./access
@@ -21,8 +21,8 @@ spec fn looks_same(db: State, user_id: Str, code: Str, other: Contest) -> Bool {
 
 type Reply<T, E> = answered(T) | refused(E)
 
-fn reply<T, E>(call: fn() -> T fails E) -> Reply<T, E> {
-  :answered(call() catch refusal { return :refused(refusal) })
+fn reply<T, E>(request: fn() -> T fails E) -> Reply<T, E> {
+  :answered(request() catch refusal { return :refused(refusal) })
 }
 
 pub fn game_keeps_secrets(
@@ -115,7 +115,7 @@ fn try_move(db: State, edit tx: Tx, code: Text, move: Move) {
   }
 }
 
-// Asking for a rematch only looks inside a contest by this call.
+// Asking for a rematch only looks inside a contest by `access.finished_game`.
 pub fn rematch_keeps_secrets(
   edit db: State,
   user_id: Str,

@@ -12,7 +12,7 @@ export mutation show(edit db: State, edit tx: Tx, code: Text, round: Int, kind: 
   access.make_move(edit db, tx.user_id, code, :show(round, kind), tx.now)
 }
 
-// `delays` has a guess for each seat, including the caller's own.
+// `delays` has a guess for each seat, including the sender's own.
 export mutation guess(edit db: State, edit tx: Tx, code: Text, delays: List<Delay>) {
   claim is_played(old db, db, old tx, code, :guess(delays), succeeds)
 
@@ -33,7 +33,7 @@ export mutation call(edit db: State, edit tx: Tx, code: Text, round: Int, about:
   access.make_move(edit db, tx.user_id, code, :call(round, about, bet), tx.now)
 }
 
-// A move is accepted just when it's valid for the caller's own seat, and is then saved there.
+// A move is accepted just when it's valid for the sender's own seat, and is then saved there.
 spec fn is_played(
   before: State,
   after: State,

@@ -55,14 +55,14 @@ test "a stranger can't see or play a game that has started, and nor can an admin
     code = started_by([joined("ann")], robots: 1)
     for stranger in [joined("mal"), signed_in("admin")] {
       expect page_of(stranger, code) fails e and e.kind is :forbidden
-      for call in [
+      for request in [
         Server.lobby.join(code),
         Server.turns.show(code, 0, :hat),
         Server.turns.guess(code, [0, 0]),
         Server.turns.go_on(code, 0),
         Server.turns.call(code, 0, 0, 0),
       ] {
-        expect stranger.send(call) fails e and e.message == "That game has started without you."
+        expect stranger.send(request) fails e and e.message == "That game has started without you."
       }
     }
   })
@@ -157,9 +157,9 @@ test "a move is made once, even if the server crashes or its disk fails" with sc
   play(() => {
     ann = joined("ann")
     code = started_by([ann], robots: 1)
-    same_call = ann.with_header("idempotency-key", "first-move")
-    _ = simulate(() => same_call.post_call(Server.turns.show(code, 0, :coat)))
-    same_call.send(Server.turns.show(code, 0, :coat))
+    with_one_key = ann.with_header("idempotency-key", "first-request")
+    _ = simulate(() => with_one_key.post_call(Server.turns.show(code, 0, :coat)))
+    with_one_key.send(Server.turns.show(code, 0, :coat))
     expect sight_of(ann, code).aliens[0].shown.map(it => it.kind) == [Kind.coat]
   })
 }
