@@ -12,7 +12,7 @@ The first two need Node 22.15 or later, and the tests that measure the page need
 ## How sure is it?
 The proofs are about the server, and everything on the page is only tested. They trust sign-in to say who is calling, and don't cover a request that crashes. A *turn* is a round, or the guesses at the end. The known bugs are under "Limits".
 
-**Proved of every change to a game,** and checked again as it's saved (src/state.stet):
+**Proved of every change to a game,** and checked again as it's saved (src/state_rules.stet):
 - A game starts in its first round, with its lobby's seats, pace and choice of calls. Someone is late, no person has moved, and nobody has called.
 - The history and the delays never change, and nor does a round that has closed or a game that's over.
 - Turns close one at a time. One closes only when everyone has moved, or when time is up for all who haven't and a player who has moved goes on. Nobody can shorten or stretch a turn's time.
