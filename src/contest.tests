@@ -132,7 +132,7 @@ test "only a garment that has just come in is a scoop" {
 
 test "a robot guesses from its own sight, once the rounds are over" {
   contest = after_rounds(8, sample_contest([false, true, false]))
-  expect contest.guesses[1] == sleuthing.robot_guesses(contest.sight(1))
+  expect contest.guesses[1] == robots.guesses(contest.sight(1))
   expect contest.sight(0).aliens.map(it => it.has_moved) == [false, true, false]
 }
 

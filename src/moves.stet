@@ -106,24 +106,22 @@ fn Contest.close_turn(edit self, now: Moment) {
 
 fn Contest.let_robots_call(edit self) {
   @calls = List.filled_by(@calls.size, seat => {
-    if @is_robot[seat] { sleuthing.robot_calls(@sight(seat)) } else { @calls[seat] }
+    if @is_robot[seat] { robots.calls(@sight(seat)) } else { @calls[seat] }
   })
 }
 
 fn Contest.let_robots_guess(edit self) {
   claim every seat, is_robot in @is_robot {
-    if is_robot {
-      @guesses[seat] == some(sleuthing.robot_guesses(@sight(seat)))
-    }
+    if is_robot { @guesses[seat] == some(robots.guesses(@sight(seat))) }
   }
 
   @guesses = List.filled_by(@seat_count(), seat => {
-    if @is_robot[seat] { some(sleuthing.robot_guesses(@sight(seat))) } else { @guesses[seat] }
+    if @is_robot[seat] { some(robots.guesses(@sight(seat))) } else { @guesses[seat] }
   })
 
   prove every seat in 0..@seat_count() {
-    sleuthing.robot_guesses(@sight(seat)) == sleuthing.robot_guesses((old self).sight(seat))
+    robots.guesses(@sight(seat)) == robots.guesses((old self).sight(seat))
   } by {
-    sleuthing.guesses_go_by_garments(@sight(seat), (old self).sight(seat))
+    robots.guesses_go_by_garments(@sight(seat), (old self).sight(seat))
   }
 }

@@ -179,12 +179,11 @@ pub proof fn robots_call_rightly(contest: Contest, seat: Int, about: Int) {
   require contest.has_late_player()
 
   spec seen = contest.sight(seat)
-  claim if seen.my_calls.get(about) is some(none)
-      and sleuthing.robot_calls(seen)[about] is some(call) {
+  claim if seen.my_calls.get(about) is some(none) and robots.calls(seen)[about] is some(call) {
     call.bet == contest.dealt.delays[about]
   }
 
-  sleuthing.calls_agree_with(seen, contest.dealt.delays, about)
+  robots.calls_agree_with(seen, contest.dealt.delays, about)
 }
 
 // The logbook never crosses out a garment when a rival's row is slid to where it truly belongs.

@@ -47,7 +47,7 @@ spec fn robots_guessed_fairly(was: Contest, now: Contest, mover: Int) -> Bool {
     if is_robot and seat != mover {
       now.guesses[seat]
         == if was.turn == 7 and now.turn == 8 {
-          some(sleuthing.robot_guesses(now.sight(seat)))
+          some(robots.guesses(now.sight(seat)))
         } else {
           was.guesses[seat]
         }
@@ -63,7 +63,7 @@ spec fn robots_called_fairly(was: Contest, now: Contest, mover: Int) -> Bool {
       if was.is_robot[seat] and seat != mover {
         now.calls[seat]
           == if was.turn < now.turn < 8 {
-            sleuthing.robot_calls(Sight { ..now.sight(seat), my_calls: made })
+            robots.calls(Sight { ..now.sight(seat), my_calls: made })
           } else {
             made
           }
