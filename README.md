@@ -42,7 +42,7 @@ The compiler checks that no other request can read a saved game's secrets. The p
 - A robot guesses and calls only from what a person in its seat would see by then, and its calls are never wrong. When it calls is only tested.
 - The logbook's comparison finds no clash when a rival's row is slid to its true place. That it finds the clashes in other places is only tested.
 
-**Proved of the scores** (share/scoring.stet, src/promises.stet, src/running_score.stet, src/access.stet and src/games.stet):
+**Proved of the scores** (share/scoring.stet, src/promises.stet, src/running_score.stet, src/lineage.stet and src/games.stet):
 - The results come only at the end, and have the true history, delays, guesses, calls and scoops.
 - The points for guessing, for fooling rivals, for scoops and for calls are each as NOTES.md says. First place goes to everyone who has the highest total.
 - A rematch has a running score in its lobby and its results. There's none in the rounds or the guesses, or in a game that isn't a rematch.

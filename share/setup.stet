@@ -3,8 +3,6 @@
 pub const min_players = 2
 pub const max_players = 6
 
-pub const removal_notice = "The host removed you from this game."
-
 pub type Title = Text
   where not it.is_blank() and it.char_count() <= 60, "Enter a name of up to 60 characters."
 

@@ -1,5 +1,4 @@
 // How long a game is, and how late its news can be. The code counts rounds from 0.
-import json { Json }
 
 pub const round_count = 8
 pub const max_delay = 3
@@ -19,5 +18,3 @@ pub type Turn = Int where 0 <= it <= game_over
 
 pub const guessing_turn = round_count
 pub const game_over = guessing_turn + 1
-
-pub data ServerTime is Json { now: Moment }

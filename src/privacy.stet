@@ -5,6 +5,7 @@ import server/private_rows { Private }
 import ./access
 import ./contest { Contest, Move }
 import ./games
+import ./lineage
 import ./my_games
 import ./running_score
 import ./state { State }
@@ -43,7 +44,7 @@ pub fn game_keeps_secrets(
   }
 
   // A running score looks at earlier games too, but only by their outcomes.
-  prove identical(access.earlier_codes(db, asked), access.earlier_codes(old db, asked))
+  prove identical(lineage.earlier_codes(db, asked), lineage.earlier_codes(old db, asked))
   prove every any_code: Text {
     identical(
       running_score.played(db, user.id, any_code),
@@ -52,8 +53,8 @@ pub fn game_keeps_secrets(
   }
 
   prove identical(
-    access.earlier_codes(db, asked).map(it => running_score.played(db, user.id, it)),
-    access.earlier_codes(old db, asked).map(it => running_score.played(old db, user.id, it)),
+    lineage.earlier_codes(db, asked).map(it => running_score.played(db, user.id, it)),
+    lineage.earlier_codes(old db, asked).map(it => running_score.played(old db, user.id, it)),
   )
   after = reply(() => games.one(user, db, asked))
   proof_only(identical(before, after))

@@ -3,6 +3,7 @@ import server/backend { After, Tx, User }
 import ./access
 import ./codes
 import ./game { Game, Player }
+import ./lineage
 import ./lobby
 import ./state { Rematches, State }
 
@@ -36,7 +37,7 @@ Rematch is backend.Change {
 
     // Those that were called off are dropped here, so opening and calling off can't fill the
     // server.
-    codes = access.rematch_codes(db, @code) + [copy @new_code]
+    codes = lineage.rematch_codes(db, @code) + [copy @new_code]
     lobby.open(edit db, @new_code, next)
     db.rematches.put(@code, Rematches { codes })
     @new_code

@@ -2,7 +2,7 @@
 import server/backend
 import server/http
 import server/verbs { Verbs }
-import ../share/timeline { ServerTime }
+import ../share/server_time { ServerTime }
 import ./account
 import ./account_mail
 import ./games
@@ -30,7 +30,7 @@ pub fn add(edit router: backend.Router) {
   rematch.add_routes(edit router)
   reset.add_routes(edit router)
   turns.add_routes(edit router)
-  router.read("GET /time", server_time)
+  router.read("GET /time", tell_time)
   backend.add_sign_out(edit router, database)
   router.background(() => account_mail.send_codes(database))
   router.background(() => account_mail.send_links(database))
@@ -38,7 +38,7 @@ pub fn add(edit router: backend.Router) {
 
 // The page counts down by this, since a device's own clock may be wrong. It mustn't be a query. A
 // page can follow those, and would be sent a new time at each save, which gives away a sealed call.
-fn server_time(_: http.SignedIn<Text>) -> ServerTime { ServerTime { now: Clock.now() } }
+fn tell_time(_: http.SignedIn<Text>) -> ServerTime { ServerTime { now: Clock.now() } }
 
 // Says who sent each request.
 pub fn identify(request: backend.Credentials) -> backend.Identity {

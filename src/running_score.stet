@@ -2,6 +2,7 @@
 import ../share/scoring { Score }
 import ./access
 import ./game { Player }
+import ./lineage
 import ./state { State }
 
 pub data Tally { seat: Int, games: Int, wins: Int, points: Int }
@@ -26,10 +27,10 @@ pub fn of(db: State, user_id: Str, code: Str, players: [Player]) -> RunningScore
 
   latest = played(db, user_id, code)
   if db.contests.has(code) and latest is none { return none }
-  earlier = access.earlier_codes(db, code).map(it => played(db, user_id, it))
+  earlier = lineage.earlier_codes(db, code).map(it => played(db, user_id, it))
   if earlier.is_empty() { return none }
 
-  prove db.is_rematch(code, of: access.earlier_codes(db, code)[0])
+  prove db.is_rematch(code, of: lineage.earlier_codes(db, code)[0])
   add_up(players, latest, earlier)
 }
 
@@ -85,7 +86,7 @@ spec fn has_finished(db: State, user_id: Str, code: Str) -> Bool {
 }
 
 spec fn results_up_to(db: State, user_id: Str, code: Str) -> [Played?] {
-  [played(db, user_id, code)] + access.earlier_codes(db, code).map(it => played(db, user_id, it))
+  [played(db, user_id, code)] + lineage.earlier_codes(db, code).map(it => played(db, user_id, it))
 }
 
 // Each seat has one row. The most points come first, and equal points go in seat order.

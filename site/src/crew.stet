@@ -1,9 +1,10 @@
 // Who has moved in this turn, and what to do about those who haven't.
 import locale
 import tab
+import ../../share/server_time { ServerTime }
 import ../../share/setup { Pace }
 import ../../share/sight { Alien, Sight }
-import ../../share/timeline { round_count, ServerTime }
+import ../../share/timeline { round_count }
 import ../../src/games { GamePage }
 import ../../src/turns
 import ./pictures { Face, GarmentTag }

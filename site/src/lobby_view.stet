@@ -5,7 +5,8 @@ import router
 import widgets/dialog
 import widgets/toasts
 import ../../share/fashion { Garment, Kind, Wardrobe }
-import ../../share/setup { max_players, min_players, removal_notice }
+import ../../share/notices { removal_notice }
+import ../../share/setup { max_players, min_players }
 import ../../src/games { GamePage, Seat }
 import ../../src/lobby
 import ./pictures { Face, GarmentTag }
