@@ -10,7 +10,8 @@ import ./game { Game, Player }
 import ./running_score { RunningScore }
 import ./state { State }
 
-pub data Seat { player: Player, name: Text, is_host: Bool, is_mine: Bool }
+// Whoever has a seat.
+pub data Occupant { player: Player, name: Text, is_host: Bool, is_mine: Bool }
 
 // `sight` is none in the lobby, and `outcome` is none until the game is over. `has_rematch` says
 // whether there's one that the user is in, or could join.
@@ -20,7 +21,7 @@ pub data GamePage {
   pace: Pace,
   wardrobe: Wardrobe,
   has_calls: Bool,
-  seats: List<Seat>,
+  seats: List<Occupant>,
   was_removed: Bool,
   sight: Sight?,
   outcome: Outcome?,
@@ -47,7 +48,7 @@ export query one(user: User, db: State, code: Text) -> GamePage {
   // The running score is the user's own, and its rows belong to the seats that are sent with it.
   claim if succeeds and db.games.row(code) is some(found) {
     result.seats.size == found.players.size
-      and every number, seat in result.seats { seat.player == found.players[number] }
+      and every seat, occupant in result.seats { occupant.player == found.players[seat] }
       and result.running_score == running_score.of(db, user.id, code, found.players)
   }
 
@@ -58,7 +59,7 @@ export query one(user: User, db: State, code: Text) -> GamePage {
     pace: saved.pace,
     wardrobe: saved.wardrobe,
     has_calls: saved.has_calls,
-    seats: seats_of(user, saved, names_in(db, saved)),
+    seats: occupants_of(user, saved, names_in(db, saved)),
     was_removed: saved.removed.has(user.id),
     sight: access.sight(db, user.id, code),
     outcome: access.outcome(db, user.id, code),
@@ -67,10 +68,10 @@ export query one(user: User, db: State, code: Text) -> GamePage {
   }
 }
 
-fn seats_of(user: User, saved: Game, names: [Text]) -> List<Seat> {
+fn occupants_of(user: User, saved: Game, names: [Text]) -> List<Occupant> {
   List.filled_by(names.size, seat => {
     player = saved.players[seat]
-    Seat {
+    Occupant {
       player,
       name: names[seat],
       is_host: player == :person(saved.host_id),

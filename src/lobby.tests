@@ -30,7 +30,7 @@ test "the server refuses a bad wardrobe, even without the form" with scenarios {
 }
 
 fn names_in(client: TestClient, code: Str) -> List<Text> {
-  page_of(client, code).seats.map(seat => seat.name)
+  page_of(client, code).seats.map(it => it.name)
 }
 
 test "whoever has the code takes one seat, and can leave it" with scenarios {

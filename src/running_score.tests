@@ -36,19 +36,19 @@ const names: List<Text> = ["ann", "bo", "cy", "di"]
 fn line_for(page: GamePage) -> Map<Text, Int> {
   scores = scoring.score_all(page.outcome?.endings else panic("it's over"))
   var line = Map<Text, Int>()
-  for number, seat in page.seats { line[seat.name] = scores[number].total() }
+  for seat, occupant in page.seats { line[occupant.name] = scores[seat].total() }
   line
 }
 
 fn added_up(lines: [Map<Text, Int>], reader: Str, page: GamePage) -> RunningScore {
   seen = lines.filter(line => line.has(reader))
   var tallies = List<Tally>()
-  for number, seat in page.seats {
-    own = seen.filter(line => line.has(seat.name))
-    wins = own.count(line => line.get(seat.name) == line.values().max())
-    points = own.sum(line => line.get(seat.name) else panic("they played"))
+  for seat, occupant in page.seats {
+    own = seen.filter(line => line.has(occupant.name))
+    wins = own.count(line => line.get(occupant.name) == line.values().max())
+    points = own.sum(line => line.get(occupant.name) else panic("they played"))
     ahead = tallies.count(other => other.points >= points)
-    tallies.insert(ahead, Tally { seat: number, games: own.size, wins, points })
+    tallies.insert(ahead, Tally { seat, games: own.size, wins, points })
   }
 
   RunningScore { tallies, counted: seen.size, missed: lines.size - seen.size }
@@ -62,9 +62,9 @@ fn gather(people: [TestClient], last: Sheet, edit rng: random.Rng) -> (Int, Text
   code = people[host].send(Server.rematch.ask(last.code))
   if page_of(people[host], code).outcome is not none { return none }
 
-  for seat in page_of(people[host], code).seats {
-    if seat.player is :robot(_) {
-      _ = people[host].send(Server.lobby.remove(code, seat.player))
+  for occupant in page_of(people[host], code).seats {
+    if occupant.player is :robot(_) {
+      _ = people[host].send(Server.lobby.remove(code, occupant.player))
     }
   }
 

@@ -5,7 +5,7 @@ import ../../share/sight { Sight }
 import ../../share/timeline { Delay, max_delay, Round }
 import ../../src/games { GamePage }
 import ../../src/turns
-import ./pictures { Face }
+import ./players { Face, Name }
 import ./words
 
 // A call that waits for the player's answer. It keeps its round, even if that closes meanwhile.
@@ -46,7 +46,7 @@ pub view CallList(game: GamePage, seen: Sight) {
 
 // `dialog.confirm` would go with the list as the last round closes, and not say why.
 view Confirm(game: GamePage, question: Question, on.accept, on.cancel) {
-  live seat = game.seats[question.about]
+  live called = game.seats[question.about]
 
   <dialog.AlertDialog
     class="confirm"
@@ -55,7 +55,7 @@ view Confirm(game: GamePage, question: Question, on.accept, on.cancel) {
     on.close={on.cancel()}
   >
     <h2 id="call-question">
-      "Call {if @seat.is_mine { "yourself" } else { @seat.name }} {words.delay(question.call.bet)}?"
+      "Call {if @called.is_mine { "yourself" } else { @called.name }} {words.delay(question.call.bet)}?"
     </h2>
     <p id="call-stakes">"{stakes(question.call.round)} It can't be changed or taken back."</p>
     <div class="confirm-buttons">
@@ -66,19 +66,17 @@ view Confirm(game: GamePage, question: Question, on.accept, on.cancel) {
 }
 
 view CallRow(game: GamePage, about: Int, call: Call?, on.pick: Delay) {
-  live seat = game.seats[about]
+  live name = game.seats[about].name
 
   <li>
-    <Face seat={about} is_robot={@seat.player is :robot(_)}/>
-    <strong>
-      {@seat.name} if @seat.is_mine { " (you)" }
-    </strong>
+    <Face game={game} seat={about}/>
+    <Name game={game} seat={about}/>
     if call is some(made) {
       <MyCall call={made}/>
     } else {
       <div class="segmented">
         for bet in 0..=max_delay {
-          <button aria-label="Call {@seat.name} {bet} late" on.click={on.pick(bet)}>"{bet}"</button>
+          <button aria-label="Call {@name} {bet} late" on.click={on.pick(bet)}>"{bet}"</button>
         }
       </div>
     }

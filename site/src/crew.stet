@@ -7,13 +7,14 @@ import ../../share/sight { Alien, Sight }
 import ../../share/timeline { round_count }
 import ../../src/games { GamePage }
 import ../../src/turns
-import ./pictures { Face, GarmentTag }
+import ./pictures { GarmentTag }
+import ./players { Face, Name }
 import ./words
 
 // `has_unsent_changes` is about the player's own guesses.
 pub view Crew(game: GamePage, seen: Sight, has_unsent_changes: Bool) {
   // Robots never go on without anyone.
-  live has_company = game.seats.count(seat => seat.player is :person(_)) > 1
+  live has_company = game.seats.count(it => it.player is :person(_)) > 1
 
   <div class="card crew">
     <div class="row">
@@ -23,12 +24,12 @@ pub view Crew(game: GamePage, seen: Sight, has_unsent_changes: Bool) {
       }
     </div>
     <ul>
-      for number, alien in seen.aliens key number {
+      for seat, alien in seen.aliens key seat {
         <CrewMember
           game={game}
-          number={number}
+          seat={seat}
           alien={alien}
-          has_unsent_changes={has_unsent_changes and number == seen.seat}
+          has_unsent_changes={has_unsent_changes and seat == seen.seat}
         />
       }
     </ul>
@@ -38,15 +39,11 @@ pub view Crew(game: GamePage, seen: Sight, has_unsent_changes: Bool) {
   </div>
 }
 
-view CrewMember(game: GamePage, number: Int, alien: Alien, has_unsent_changes: Bool) {
-  live seat = game.seats[number]
-
+view CrewMember(game: GamePage, seat: Int, alien: Alien, has_unsent_changes: Bool) {
   <li>
-    <Face seat={number} is_robot={@seat.player is :robot(_)}/>
+    <Face game={game} seat={seat}/>
     <div>
-      <strong>
-        {@seat.name} if @seat.is_mine { " (you)" }
-      </strong>
+      <Name game={game} seat={seat}/>
       if has_unsent_changes {
         <small class="status warning">"Changes not sent"</small>
       } else if alien.has_moved {

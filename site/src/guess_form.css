@@ -1,6 +1,6 @@
 form { max-width: none; gap: .7rem }
 .picker { display: flex; align-items: center; gap: .6rem }
-.picker strong { flex: 1; min-width: 0; overflow-wrap: anywhere }
+.picker :global(strong) { flex: 1; min-width: 0; overflow-wrap: anywhere }
 .segmented { flex: none }
 .segmented button { width: clamp(2.4rem, 7vw, 4rem); height: 2.3rem; font-size: 1.05rem; font-weight: 700 }
 .segmented [aria-pressed=true] { background: var(--signal); color: #10241b }

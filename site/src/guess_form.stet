@@ -8,7 +8,7 @@ import ../../share/timeline { Delay, max_delay }
 import ../../src/games { GamePage }
 import ../../src/turns
 import ./call_list { MyCall }
-import ./pictures { Face }
+import ./players { Face, Name }
 
 // What's in a player's form, and how that compares with the guesses that they last sent.
 pub helper guess_draft(code: Text, seen: Sight) {
@@ -58,7 +58,7 @@ pub view GuessForm(game: GamePage, seen: Sight, draft: guess_draft, leads: List<
     for seat, delay in draft.chosen key seat {
       <DelayPicker
         game={game}
-        number={seat}
+        seat={seat}
         chosen={delay}
         call={seen.my_calls.get(seat) else none}
         on.pick={draft.pick(seat, value)}
@@ -78,20 +78,18 @@ pub view GuessForm(game: GamePage, seen: Sight, draft: guess_draft, leads: List<
   </form>
 }
 
-view DelayPicker(game: GamePage, number: Int, chosen: Delay?, call: Call?, on.pick: Delay) {
-  live seat = game.seats[number]
+view DelayPicker(game: GamePage, seat: Int, chosen: Delay?, call: Call?, on.pick: Delay) {
+  live name = game.seats[seat].name
 
   <div class="picker">
-    <Face seat={number} is_robot={@seat.player is :robot(_)}/>
-    <strong>
-      {@seat.name} if @seat.is_mine { " (you)" }
-    </strong>
+    <Face game={game} seat={seat}/>
+    <Name game={game} seat={seat}/>
     if call is some(made) { <div class="called"><MyCall call={made}/></div> }
     <div class="segmented">
       for delay in 0..=max_delay {
         <button
           type="button"
-          aria-label="{@seat.name} is {delay} late"
+          aria-label="{@name} is {delay} late"
           aria-pressed={chosen == delay}
           on.click={on.pick(delay)}
         >

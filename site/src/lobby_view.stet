@@ -7,14 +7,15 @@ import widgets/toasts
 import ../../share/fashion { Garment, Kind, Wardrobe }
 import ../../share/notices { removal_notice }
 import ../../share/setup { max_players, min_players }
-import ../../src/games { GamePage, Seat }
+import ../../src/games { GamePage, Occupant }
 import ../../src/lobby
-import ./pictures { Face, GarmentTag }
+import ./pictures { GarmentTag }
+import ./players { Face }
 import ./results { RunningTable }
 import ./words
 
 pub view Lobby(game: GamePage) {
-  live is_hosting = game.seats.any(seat => seat.is_mine and seat.is_host)
+  live is_hosting = game.seats.any(it => it.is_mine and it.is_host)
 
   <div class="card invitation">
     <div>
@@ -42,12 +43,12 @@ pub view Lobby(game: GamePage) {
       }
     </header>
     <ul class="tiles">
-      for number, seat in game.seats key seat.player {
+      for seat, occupant in game.seats key occupant.player {
         <SeatCard
-          code={game.code}
-          number={number}
+          game={game}
           seat={seat}
-          may_remove={@is_hosting and not seat.is_host}
+          occupant={occupant}
+          may_remove={@is_hosting and not occupant.is_host}
         />
       }
     </ul>
@@ -92,7 +93,7 @@ view HostButtons(game: GamePage) {
 }
 
 view GuestButtons(game: GamePage) {
-  if game.seats.any(seat => seat.is_mine) {
+  if game.seats.any(it => it.is_mine) {
     <span role="status">"You're in. Waiting for the host to start."</span>
     <button on.click={await Server.lobby.leave(game.code)}>"Leave"</button>
   } else if game.was_removed {
@@ -104,17 +105,17 @@ view GuestButtons(game: GamePage) {
   }
 }
 
-view SeatCard(code: Str, number: Int, seat: Seat, may_remove: Bool) {
+view SeatCard(game: GamePage, seat: Int, occupant: Occupant, may_remove: Bool) {
   <li class="card seat">
-    <Face seat={number} is_robot={seat.player is :robot(_)}/>
-    <strong>{seat.name}</strong>
-    if seat.is_host { <span class="badge">"Host"</span> }
-    if seat.is_mine { <span class="badge primary">"You"</span> }
+    <Face game={game} seat={seat}/>
+    <strong>{occupant.name}</strong>
+    if occupant.is_host { <span class="badge">"Host"</span> }
+    if occupant.is_mine { <span class="badge primary">"You"</span> }
     if may_remove {
       <button
         class="ghost icon end"
-        aria-label="Remove {seat.name}"
-        on.click={await remove(code, seat)}
+        aria-label="Remove {occupant.name}"
+        on.click={await remove(game.code, occupant)}
       >
         <Icon name={icons.x}/>
       </button>
@@ -122,17 +123,17 @@ view SeatCard(code: Str, number: Int, seat: Seat, may_remove: Bool) {
   </li>
 }
 
-fn remove(code: Str, seat: Seat) {
-  is_sure = seat.player is :robot(_)
+fn remove(code: Str, occupant: Occupant) {
+  is_sure = occupant.player is :robot(_)
     or await dialog.confirm(
-      "Remove {seat.name}?",
+      "Remove {occupant.name}?",
       detail: "They can never take a seat in this game again.",
       accept: "Remove them",
       is_destructive: true,
     )
 
-  if is_sure and not await Server.lobby.remove(code, seat.player) {
-    toasts.show("{seat.name} had already gone, so nobody was removed.", kind: :warning)
+  if is_sure and not await Server.lobby.remove(code, occupant.player) {
+    toasts.show("{occupant.name} had already gone, so nobody was removed.", kind: :warning)
   }
 }
 

@@ -9,7 +9,8 @@ import ../../share/sight { Sight }
 import ../../share/sleuthing { Lead }
 import ../../share/timeline { max_delay, round_count }
 import ../../src/games { GamePage }
-import ./pictures { Face, GarmentTag }
+import ./pictures { GarmentTag }
+import ./players { Face }
 import ./words
 
 // A row is either one kind of garment in the player's broadcasts, or what a rival has shown.
@@ -133,7 +134,7 @@ view Shown(game: GamePage, seen: Sight, rival: Int, lead: Lead, column: Int) {
 }
 
 view Slider(game: GamePage, seen: Sight, rival: Int, lead: Lead, on.slide: Lead) {
-  live seat = game.seats[rival]
+  live name = game.seats[rival].name
   live found = sleuthing.fit(seen.broadcasts, seen.aliens[rival].shown, lead)
 
   fn slide_by(steps: Int) {
@@ -142,8 +143,8 @@ view Slider(game: GamePage, seen: Sight, rival: Int, lead: Lead, on.slide: Lead)
 
   <div class="rival seat-{rival}">
     <div class="who">
-      <Face seat={rival} is_robot={@seat.player is :robot(_)}/>
-      <ShortName name={@seat.name} seat={rival}/>
+      <Face game={game} seat={rival}/>
+      <ShortName name={@name} seat={rival}/>
       <small class="fit muted">
         "{@found.matches.with_noun("match", "matches")}, "
         <span>{@found.clashes.with_noun("clash", "clashes")}</span>
@@ -152,7 +153,7 @@ view Slider(game: GamePage, seen: Sight, rival: Int, lead: Lead, on.slide: Lead)
     <div class="slider">
       <button
         class="icon small"
-        aria-label="Slide {@seat.name} left"
+        aria-label="Slide {@name} left"
         disabled={lead == -max_delay}
         on.click={slide_by(-1)}
       >
@@ -161,7 +162,7 @@ view Slider(game: GamePage, seen: Sight, rival: Int, lead: Lead, on.slide: Lead)
       <output>{words.lead(lead)}</output>
       <button
         class="icon small"
-        aria-label="Slide {@seat.name} right"
+        aria-label="Slide {@name} right"
         disabled={lead == max_delay}
         on.click={slide_by(1)}
       >

@@ -53,7 +53,7 @@ pub view DressedAlien(seat: Int, wardrobe: Wardrobe, outfit: Outfit) {
   </svg>
 }
 
-pub view Face(seat: Int, is_robot: Bool) {
+pub view Head(seat: Int, is_robot: Bool) {
   <svg class="face seat-{seat}" viewBox="16 20 88 76" aria-hidden="true">
     if is_robot { <RobotHead/> } else { <AlienHead/> }
   </svg>

@@ -8,7 +8,6 @@
 .verdict :global(svg.face) { width: 6rem; height: 5.2rem }
 .verdict h2 { font-size: 1.9rem; line-height: 1.2; overflow-wrap: anywhere }
 .verdict p { color: var(--foreground) }
-.name { display: flex; align-items: center; gap: .5rem }
 .total { color: var(--signal); font-size: 1.2rem }
 .total.below-zero { color: var(--clash) }
 .running { max-width: 40rem }

@@ -10,7 +10,7 @@ import ../../src/games { GamePage }
 import ../../src/rematch
 import ../../src/running_score { Tally }
 import ./logbook { Logbook }
-import ./pictures { Face }
+import ./players { Face, PlayerTag }
 import ./runway { Runway }
 import ./words
 
@@ -27,7 +27,7 @@ pub view Results(game: GamePage, seen: Sight, outcome: Outcome) {
   <div class="card verdict">
     <div class="row">
       for winner in @winners key winner.seat {
-        <Face seat={winner.seat} is_robot={game.seats[winner.seat].player is :robot(_)}/>
+        <Face game={game} seat={winner.seat}/>
       }
     </div>
     <hgroup>
@@ -98,7 +98,7 @@ view Scores(game: GamePage, standings: List<Standing>) {
   <data_table.Table table={@scores} label="Scores" class="scores">
     view cell(standing, field) {
       match field {
-        "name" => <Name game={game} seat={standing.seat}/>
+        "name" => <PlayerTag game={game} seat={standing.seat}/>
         "place" => "{words.place(standing.place)}"
         "delay" => "{words.delay(standing.delay)}"
         "score.calls" => "{words.gain(standing.score.calls)}"
@@ -143,7 +143,7 @@ view Tallies(game: GamePage, tallies: List<Tally>) {
   <data_table.Table table={@listed} label="Running score" class="running-score">
     view cell(row, field) {
       match field {
-        "name" => <Name game={game} seat={row.tally.seat}/>
+        "name" => <PlayerTag game={game} seat={row.tally.seat}/>
         "tally.points" => <Total points={row.tally.points}/>
         else => "{@listed.cell_text(row, field)}"
       }
@@ -170,7 +170,7 @@ view Guesses(game: GamePage, outcome: Outcome, standings: List<Standing>) {
           some(guess) => <span class="badge danger">"{guess}, wrong"</span>
         }
       } else {
-        <Name game={game} seat={guesser.seat}/>
+        <PlayerTag game={game} seat={guesser.seat}/>
       }
     }
   </data_table.Table>
@@ -212,8 +212,8 @@ view AllCalls(game: GamePage, outcome: Outcome) {
   <data_table.Table table={@listed} label="Calls" class="all-calls" empty="Nobody made a call.">
     view cell(call, field) {
       match field {
-        "caller" => <Name game={game} seat={call.caller}/>
-        "about" => <Name game={game} seat={call.about}/>
+        "caller" => <PlayerTag game={game} seat={call.caller}/>
+        "about" => <PlayerTag game={game} seat={call.about}/>
         "round" => "{call.round}"
         "bet" => "{words.delay(call.bet)}"
         else => <span class="badge" class.success={call.points > 0} class.danger={call.points < 0}>
@@ -226,11 +226,4 @@ view AllCalls(game: GamePage, outcome: Outcome) {
 
 view Total(points: Int) {
   <strong class="total" class.below-zero={points < 0}>{words.points(points)}</strong>
-}
-
-view Name(game: GamePage, seat: Int) {
-  <span class="name">
-    <Face seat={seat} is_robot={game.seats[seat].player is :robot(_)}/>
-    <strong>{game.seats[seat].name}</strong>
-  </span>
 }

@@ -1,0 +1,1 @@
+.name { display: flex; align-items: center; gap: .5rem }
