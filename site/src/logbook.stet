@@ -14,7 +14,9 @@ import ./players { Face }
 import ./words
 
 // A row is either one kind of garment in the player's broadcasts, or what a rival has shown.
-data Row { id: Text, kind: Kind? = none, rival: Int? = none }
+type Source = broadcasts(Kind) | rival(seat: Int)
+
+data Row { id: Text, shows: Source }
 
 Row is fields.Fields
 
@@ -35,38 +37,37 @@ pub view Logbook(game: GamePage, seen: Sight, leads: List<Lead>, on.slide: (Int,
     style.--rounds="{@rounds.size}"
   >
     view cell(row, field) {
-      match (row.kind, row.rival, field.to_int()) {
-        (some(kind), _, none) => <strong>"Your {kind.name}"</strong>
-        (some(kind), _, some(round)) => <Received
+      match (row.shows, field.to_int()) {
+        (:broadcasts(kind), none) => <strong>"Your {kind.name}"</strong>
+        (:broadcasts(kind), some(round)) => <Received
           game={game}
           seen={seen}
           kind={kind}
           round={round}
         />
-        (_, some(rival), none) => <Slider
+        (:rival(rival), none) => <Slider
           game={game}
           seen={seen}
           rival={rival}
           lead={leads[rival]}
           on.slide={on.slide((rival, value))}
         />
-        (_, some(rival), some(round)) => <Shown
+        (:rival(rival), some(round)) => <Shown
           game={game}
           seen={seen}
           rival={rival}
           lead={leads[rival]}
           column={round}
         />
-        else => {}
       }
     }
   </data_table.Table>
 }
 
 fn rows_for(seen: Sight) -> List<Row> {
-  var rows = Kind.all.map(kind => Row { id: kind.name, kind })
+  var rows = Kind.all.map(kind => Row { id: kind.name, shows: :broadcasts(kind) })
   for rival in 0..seen.aliens.size {
-    if rival != seen.seat { rows.push(Row { id: "seat-{rival}", rival }) }
+    if rival != seen.seat { rows.push(Row { id: "seat-{rival}", shows: :rival(rival) }) }
   }
 
   rows
