@@ -1,4 +1,5 @@
 // Adding up the results of a game and of those that it's a rematch of.
+import fields
 import ../share/scoring { Score }
 import ./access
 import ./game { Player }
@@ -6,6 +7,8 @@ import ./lineage
 import ./state { State }
 
 pub data Tally { seat: Int, games: Int, wins: Int, points: Int }
+
+pub Tally is fields.Fields
 
 // `tallies` has one for each seat, with the leader's first. Only a game's players may see its
 // results, so those that the reader `missed` are left out, and the rest are `counted`.

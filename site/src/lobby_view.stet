@@ -11,7 +11,7 @@ import ../../src/games { GamePage, Occupant }
 import ../../src/lobby
 import ./pictures { GarmentTag }
 import ./players { Face }
-import ./results { RunningTable }
+import ./running_table { RunningTable }
 import ./words
 
 pub view Lobby(game: GamePage) {

@@ -1,0 +1,1 @@
+.running { max-width: 40rem }
